@@ -1,0 +1,27 @@
+// These tests break each rule in `State.rules` on purpose. The routes never do, so nothing else
+// would notice if a rule were weakened or removed.
+
+const yoruba = Language { name: "Yorùbá", max_unreadable_percent: 10 }
+
+// Returns whether the rules let `user_id` make this edit. Only "editor" is an editor.
+fn is_allowed(user_id: Str, make_edit: fn(edit State)) -> Bool {
+  var before = State {}
+  before.languages.put("yo", yoruba)
+
+  role = if user_id == "editor" { editor_role } else { 0 }
+  var after = copy before, tx = saved_state.fake_tx(user_id, Moment.epoch(), role)
+  make_edit(edit after)
+  saved_state.run_rules(before, after, edit tx)
+  tx.broken_rule is none
+}
+
+test "only editors change a language" {
+  expect is_allowed("editor", state => state.languages.put("ha", yoruba))
+  expect not is_allowed("ann", state => state.languages.put("ha", yoruba))
+  expect not is_allowed("", state => state.languages.put("yo", Language { ..yoruba, name: "x" }))
+}
+
+test "the press has at most 1,000 languages" {
+  expect is_allowed("editor", state => for i in 1..1_000 { state.languages.put("{i}", yoruba) })
+  expect not is_allowed("editor", state => for i in 0..1_000 { state.languages.put("{i}", yoruba) })
+}
