@@ -1,0 +1,17 @@
+// Alphabets that the tests share.
+import ./alphabet { Alphabet }
+
+pub fn list(spaced: Str) -> List<Text> { spaced.words().map(word => copy word) }
+
+pub const yoruba_letters = "a b d e ẹ f g gb h i j k l m n o ọ p r s ṣ t u w y"
+
+pub fn yoruba() -> Alphabet { Alphabet(list(yoruba_letters), list("◌̀ ◌́ ◌̄")) }
+
+pub fn igbo() -> Alphabet {
+  letters = "a b ch d e f g gb gh gw h i ị j k kp kw l m n ṅ nw ny o ọ p r s sh t u ụ v w y z"
+  Alphabet(list(letters), list("◌̀ ◌́"))
+}
+
+pub fn hausa() -> Alphabet {
+  Alphabet(list("a b ɓ c d ɗ e f g h i j k ƙ ƙw l m n o r s sh t ts u w y ʼy z ʼ"), [])
+}
