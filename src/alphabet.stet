@@ -75,8 +75,14 @@ pub data Piece { chars: List<Char>, letter: Text?, tones: List<Text> }
 
 pub fn Piece.written(self) -> Text { composed(@chars) }
 
-// No letter of the alphabet fits where `rest` begins.
-pub data NotInAlphabet { rest: Text }
+// `letter` is the first part of `word` at which no letter of the alphabet fits.
+pub data NotInAlphabet { word: Text, letter: Text }
+
+fn not_in_alphabet(word: [Char], at: Size) -> NotInAlphabet {
+  require at < word.size
+
+  NotInAlphabet { word: composed(word), letter: unicode.first_graphemes(composed(word[at..]), 1) }
+}
 
 fn Alphabet.is_joiner(self, c: Char) -> Bool { c == '-' or (c == '\'' and not @has_apostrophe()) }
 
@@ -166,7 +172,7 @@ fn Alphabet.split_chars(self, word: [Char]) -> List<Piece> {
 
   var pieces = List<Piece>(), at: Size = 0
   while at < word.size {
-    piece = @first_piece(word[at..]) else fail NotInAlphabet { rest: composed(word[at..]) }
+    piece = @first_piece(word[at..]) else fail not_in_alphabet(word, at)
     at += piece.chars.size
     pieces.push(piece)
   }

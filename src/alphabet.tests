@@ -34,18 +34,18 @@ test "an apostrophe is a letter only where the alphabet says so" {
   expect needed(hausa(), "sa'a") == "s a '"
   expect written(igbo(), "n'ya") == "n ' y a" and needed(igbo(), "n'ya") == "n y a"
   expect needed(igbo(), "na-eri") == "n a e r i"
-  expect Alphabet(list("a s 'y"), []).split("sa'a") fails NotInAlphabet { rest: "'a" }
+  expect Alphabet(list("a s 'y"), []).split("sa'a") fails NotInAlphabet { letter: "'", .. }
 }
 
 test "what the alphabet lacks is refused, and not dropped" {
-  expect yoruba().split("bụ") fails NotInAlphabet { rest: "ụ" }
-  expect yoruba().split("bâ") fails NotInAlphabet { rest: "â" }
-  expect yoruba().split("be\u{329}") fails NotInAlphabet { rest: "e\u{329}" }
-  expect yoruba().split("ba´") fails NotInAlphabet { rest: "´" }
+  expect yoruba().split("bụ") fails NotInAlphabet { letter: "ụ", .. }
+  expect yoruba().split("bâ") fails NotInAlphabet { letter: "â", .. }
+  expect yoruba().split("be\u{329}") fails NotInAlphabet { letter: "e\u{329}", .. }
+  expect yoruba().split("ba´") fails NotInAlphabet { letter: "´", .. }
   expect yoruba().split("\u{301}a") fails NotInAlphabet { .. }
   expect yoruba().split("a-\u{301}a") fails NotInAlphabet { .. }
-  expect hausa().split("bà") fails NotInAlphabet { rest: "à" }
-  expect igbo().split("ca") fails NotInAlphabet { rest: "ca" }
+  expect hausa().split("bà") fails NotInAlphabet { letter: "à", .. }
+  expect igbo().split("ca") fails NotInAlphabet { letter: "c", .. }
 }
 
 test "an alphabet that could be read two ways is refused" {

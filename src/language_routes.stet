@@ -1,22 +1,61 @@
-// The routes by which editors supply a language.
+// The routes by which editors supply a language, and everyone looks at it.
+import error
 import json { Json }
-import server/http { Request, Response, Staff }
+import server/http { Request, Response, SignedIn, Staff }
 import server/verbs { Verbs }
+import ./alphabet { Alphabet }
 import ./language { Language, LanguageCode, Percent }
+import ./refusals
 import ./state { database }
 
-pub fn add_routes(edit router: http.Router<Text>) { router.write("PUT /languages/:code", supply) }
+pub fn add_routes(edit router: http.Router<Text>) {
+  router.write("PUT /languages/:code", supply)
+  router.read("GET /languages", list)
+  router.read("GET /languages/:code", show)
+  router.read("GET /languages/:code/letters", split)
+}
 
 type LanguageName = Text where 1 <= it.char_count() <= 100 and not it.is_blank()
+pub type TypedSound = Text where it.size <= 32
+type ListedWord = Text where it.size <= 100
+type Letters = List<TypedSound> where 1 <= it.size <= 200
+type ToneMarks = List<TypedSound> where it.size <= 20
+type ListedWords = List<ListedWord> where it.size <= 1_000
 
-data LanguageForm is Json { name: LanguageName, max_unreadable_percent: Percent = 10 }
+data LanguageForm is Json {
+  name: LanguageName,
+  letters: Letters,
+  tone_marks: ToneMarks = [],
+  sight_words: ListedWords = [],
+  max_unreadable_percent: Percent = 10,
+}
 
-data LanguageReply is Json { code: Text, name: Text, max_unreadable_percent: Int }
+fn LanguageForm.language(self) -> Language {
+  alphabet = Alphabet(@letters, @tone_marks) catch e { fail refusals.bad_alphabet(e) }
+  var language = Language { name: @name, alphabet, max_unreadable_percent: @max_unreadable_percent }
+  for typed in @sight_words {
+    word = language.word(typed) catch e { fail refusals.not_one_word(e) }
+    language.sight_words.add(word)
+  }
 
-fn language_reply(code: Str, language: Language) -> LanguageReply {
+  language
+}
+
+// An editor can change this reply and send it back.
+data LanguageReply is Json {
+  name: Text,
+  letters: List<Text>,
+  tone_marks: List<Text>,
+  sight_words: List<Text>,
+  max_unreadable_percent: Int,
+}
+
+fn language_reply(language: Language) -> LanguageReply {
   LanguageReply {
-    code,
     name: language.name,
+    letters: language.alphabet.letter_names(),
+    tone_marks: language.alphabet.tone_names(),
+    sight_words: language.sight_words.keys(),
     max_unreadable_percent: language.max_unreadable_percent,
   }
 }
@@ -28,10 +67,42 @@ fn supply(
   code: LanguageCode,
   form: LanguageForm,
 ) -> Response {
-  language = Language { name: form.name, max_unreadable_percent: form.max_unreadable_percent }
+  language = form.language()
   database.write(request, editor, (state, _) => {
     status: u16 = if state.languages.has(code) { 200 } else { 201 }
     state.languages.put(code, language)
-    http.json_of(status, language_reply(code, language))
+    http.json_of(status, language_reply(language))
   })
+}
+
+data ListedLanguage is Json { code: Text, name: Text }
+data LanguagesReply is Json { languages: List<ListedLanguage> }
+
+fn list(_: SignedIn<Text>, request: Request) -> LanguagesReply {
+  database.read(request, state => {
+    var languages = List<ListedLanguage>()
+    for row in state.languages.all() {
+      languages.push(ListedLanguage { code: row.key(), name: row.value().name })
+    }
+
+    LanguagesReply { languages }
+  })
+}
+
+fn show(_: SignedIn<Text>, code: LanguageCode) -> LanguageReply {
+  language_reply(error.found(database.state().languages.get(code)))
+}
+
+data WordQuery is http.Query { word: ListedWord }
+data SplitReply is Json { word: Text, letters: List<Text>, sounds: List<Text> }
+
+fn split(_: SignedIn<Text>, code: LanguageCode, query: WordQuery) -> SplitReply {
+  language = error.found(database.state().languages.get(code))
+  word = language.word(query.word) catch e { fail refusals.not_one_word(e) }
+  pieces = language.alphabet.split(word) catch e { fail refusals.not_in_alphabet(e) }
+  SplitReply {
+    word,
+    letters: pieces.map(piece => piece.written()),
+    sounds: alphabet.sounds_in(pieces),
+  }
 }

@@ -11,6 +11,7 @@ import server/members
 import server/saved_state
 import ./accounts
 import ./language_routes
+import ./refusals
 import ./state { database }
 
 fn add_routes(edit router: http.Router<Text>) {
@@ -31,7 +32,7 @@ fn main() {
   port = settings.port("PORT") else 8080
 
   http_config = http.Config {
-    max_body: 65_536,
+    max_body: 262_144,
     staff_role: state.editor_role,
     logged_params: ["code", "id"],  // The log shows these for each write, so they aren't secrets.
   }
@@ -46,7 +47,7 @@ fn main() {
         port,
         http_config,
         sign_in,
-        http.coded_errors,
+        refusals.respond,
         add_routes,
         store: database.upkeep(),
       )

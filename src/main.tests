@@ -16,7 +16,10 @@ fn log_in(name: Str) -> TestClient {
     .with_login(anonymous().post("/login", "name={name}&password={name}+password", :form))
 }
 
-const yoruba = `{"name":"Yorùbá"}`
+const yoruba = """
+  \{"name": "Yorùbá", "letters": ["a", "b", "e", "ẹ", "g", "gb", "m", "o", "ọ"],
+   "tone_marks": ["◌̀", "◌́"], "sight_words": ["Àti", "ni"]}
+  """
 
 test "an editor supplies a language, which survives a crash" with scenarios {
   with_server(() => {
@@ -28,7 +31,36 @@ test "an editor supplies a language, which survives a crash" with scenarios {
 
     kill()
     start([])
-    expect editor.put("/languages/yo", yoruba).status() == 200
+    expect editor.get("/languages").json_at("languages") == `[{"code":"yo","name":"Yorùbá"}]`
+    shown = editor.get("/languages/yo")
+    expect shown.body == added.body and shown.json_at("sight_words") == `["àti","ni"]`
+    expect editor.put("/languages/yo", shown.body).status() == 200
+    expect editor.get("/languages/ha").status() == 404
+  })
+}
+
+test "a bad alphabet or sight word is refused, and quoted" with scenarios {
+  with_server(() => {
+    editor = log_in("chief")
+    twice = editor.put("/languages/yo", `{"name":"Y","letters":["gb","GB"]}`)
+    expect twice.status() == 422 and twice.text_at("message") == "“GB” is listed twice."
+    phrase = editor.put("/languages/yo", `{"name":"Y","letters":["a"],"sight_words":["a a"]}`)
+    expect phrase.status() == 422 and phrase.text_at("error") == "not_one_word"
+    expect editor.get("/languages/yo").status() == 404
+  })
+}
+
+test "anyone who's signed in can see how a word splits" with scenarios {
+  with_server(() => {
+    _ = log_in("chief").put("/languages/yo", yoruba)
+    ann = sign_up("ann")
+    split = ann.get("/languages/yo/letters?word={"Ẹ̀gbà".percent_encode()}")
+    expect split.json_at("letters") == `["ẹ̀","gb","à"]`
+    expect split.json_at("sounds") == `["ẹ","◌̀","gb","a"]`
+
+    refused = ann.get("/languages/yo/letters?word={"bạba".percent_encode()}")
+    expect refused.status() == 422
+    expect refused.text_at("message") == "“bạba” has “ạ” (U+1EA1), which isn't in the alphabet."
   })
 }
 
@@ -45,12 +77,13 @@ test "an old session needs the password to delete the account" with scenarios {
 fn set_up_customer(name: Str) -> Customer {
   (editor, adult) = (log_in("chief"), sign_up(name))
   _ = editor.put("/languages/yo", yoruba)
+  _ = adult.get("/languages/yo/letters?word=baba")
   Customer { people: [adult], staff: [editor], staff_only: ["PUT /languages/:code"] }
 }
 
 test "each route keeps adults apart" with scenarios {
   set_time_limit(5m)
-  access_test.run(with_server, set_up_customer)
+  access_test.run(with_server, set_up_customer, [:shared("GET /languages/*")])
 }
 
 // This fails if a generated request breaks a rule in state.stet, causes a panic or gets a 500.

@@ -1,7 +1,13 @@
 // These tests break each rule in `State.rules` on purpose. The routes never do, so nothing else
 // would notice if a rule were weakened or removed.
 
-const yoruba = Language { name: "Yorùbá", max_unreadable_percent: 10 }
+import ./alphabet { Alphabet }
+
+const yoruba = Language {
+  name: "Yorùbá",
+  alphabet: Alphabet(["a"], []),
+  max_unreadable_percent: 10,
+}
 
 // Returns whether the rules let `user_id` make this edit. Only "editor" is an editor.
 fn is_allowed(user_id: Str, make_edit: fn(edit State)) -> Bool {

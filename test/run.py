@@ -7,6 +7,7 @@ import urllib.error
 import urllib.request
 
 CHIEF = {"name": "chief", "password": "a long password"}
+YORUBA = {"name": "Yorùbá", "letters": ["a", "b"]}
 
 
 def start():
@@ -34,13 +35,13 @@ def call(token, method, path, body=None, status=200):
 server = start()
 try:
     editor = call(None, "POST", "/login", CHIEF)["token"]
-    call(editor, "PUT", "/languages/yo", {"name": "Yorùbá"}, 201)
+    call(editor, "PUT", "/languages/yo", YORUBA, 201)
 
     # It's really on the disk.
     server.kill()
     server.wait()
     server = start()
-    call(editor, "PUT", "/languages/yo", {"name": "Yorùbá"}, 200)
+    call(editor, "PUT", "/languages/yo", YORUBA, 200)
 
     server.terminate()
     assert server.wait(20) == 0, "the server didn't stop cleanly"

@@ -1,0 +1,47 @@
+// Refusals that quote what the caller wrote, so that they can find and mend it. What's quoted goes
+// in the reply, and never in the log.
+import error
+import json
+import server/http
+import ./alphabet { BadAlphabet, NotInAlphabet }
+import ./language { NotOneWord }
+
+fn about(take refusal: error.Error, sentence: Literal, text: Str) -> error.Error {
+  error.with_sentence(refusal, sentence, [("text", text)])
+}
+
+pub fn bad_alphabet(problem: BadAlphabet) -> error.Error {
+  refusal = error.new(422, code: "bad_alphabet")
+  match problem {
+    :not_a_letter(text) => about(refusal, `“{text}” can't be a letter.`, text)
+    :not_a_tone_mark(text) => about(refusal, `“{text}” isn't one combining mark.`, text)
+    :has_tone(text) => about(refusal, `The letter “{text}” has a tone mark in it.`, text)
+    :repeated(text) => about(refusal, `“{text}” is listed twice.`, text)
+  }
+}
+
+pub fn not_one_word(problem: NotOneWord) -> error.Error {
+  about(error.new(422, code: "not_one_word"), `“{text}” isn't one word.`, problem.typed)
+}
+
+// The code points tell apart marks that look alike, and show what's invisible.
+pub fn not_in_alphabet(problem: NotInAlphabet) -> error.Error {
+  code_points = problem.letter.char_list().map(c => "U+{Int(c).hex(4).upper_ascii()}").join(" ")
+  error.with_sentence(
+    error.new(422, code: "not_in_alphabet"),
+    `“{word}” has “{letter}” ({code_points}), which isn't in the alphabet.`,
+    [("code_points", code_points), ("letter", problem.letter), ("word", problem.word)],
+  )
+}
+
+// Makes the response for every failure. Each quoted value is also a field of its own.
+pub fn respond(request: http.Request, failure: error.Error) -> http.Response {
+  (sentence, values) = failure.sentence() else return http.coded_errors(request, failure)
+  var message = sentence, body = json.object().put("error", failure.client_code())
+  for (name, value) in values {
+    message = message.replace("\{{name}}", value)
+    body = body.put(name, value)
+  }
+
+  http.json(failure.status, body.put("message", message).finish())
+}
