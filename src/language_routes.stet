@@ -3,10 +3,11 @@ import error
 import json { Json }
 import server/http { Request, Response, SignedIn, Staff }
 import server/verbs { Verbs }
-import ./alphabet { Alphabet }
+import ./alphabet { Alphabet, NotInAlphabet }
 import ./language { Language, LanguageCode, Percent }
 import ./refusals
 import ./state { database }
+import ./story { Book, Story, WrongLength }
 
 pub fn add_routes(edit router: http.Router<Text>) {
   router.write("PUT /languages/:code", supply)
@@ -60,7 +61,16 @@ fn language_reply(language: Language) -> LanguageReply {
   }
 }
 
-// Adds the language, or replaces it.
+fn split_again(language: Language, book: Book) -> Story {
+  Story(language, book.story.title, book.story.text) catch e {
+    match e {
+      NotInAlphabet(problem) => fail refusals.needed_by_story(book.id, problem)
+      WrongLength(_) => panic("the number of words doesn't depend on the alphabet")
+    }
+  }
+}
+
+// Adds the language, or replaces it and splits its stories by the new alphabet.
 fn supply(
   editor: Staff<Text>,
   request: Request,
@@ -71,6 +81,10 @@ fn supply(
   database.write(request, editor, (state, _) => {
     status: u16 = if state.languages.has(code) { 200 } else { 201 }
     state.languages.put(code, language)
+    for book in state.books(code) {
+      state.stories.put((code, book.id), Frozen.of(split_again(language, book)))
+    }
+
     http.json_of(status, language_reply(language))
   })
 }

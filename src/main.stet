@@ -13,10 +13,12 @@ import ./accounts
 import ./language_routes
 import ./refusals
 import ./state { database }
+import ./story_routes
 
 fn add_routes(edit router: http.Router<Text>) {
   accounts.add_routes(edit router)
   language_routes.add_routes(edit router)
+  story_routes.add_routes(edit router)
   router.health("/healthz", () => true)
 }
 

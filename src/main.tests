@@ -1,7 +1,9 @@
 // These tests run the real server on a simulated network, disk and clock.
+import json
+import tasks
 import server/access_test { Customer }
 import server/request_search
-import server/scenarios { TestClient, anonymous, as_user, day, kill, start, wait }
+import server/scenarios { Reply, TestClient, anonymous, as_user, day, kill, start, wait }
 
 fn with_server(scene: fn()) {
   scenarios.run(main, settings: ["ADMIN_NAME=chief", "ADMIN_PASSWORD=chief password"], scene)
@@ -64,6 +66,73 @@ test "anyone who's signed in can see how a word splits" with scenarios {
   })
 }
 
+fn publish(editor: TestClient, text: Str) -> Reply {
+  editor.post(
+    "/languages/yo/stories",
+    json.object().put("title", "A story").put("text", text).finish(),
+  )
+}
+
+// Supplies Yoruba and these stories. Returns the editor and the stories' ids.
+fn open_press(texts: [Str]) -> (TestClient, List<Text>) {
+  editor = log_in("chief")
+  _ = editor.put("/languages/yo", yoruba)
+  (editor, texts.map(text => publish(editor, text).text_at("id")))
+}
+
+test "an editor publishes and withdraws stories, which keep their order and their text"
+    with scenarios {
+  with_server(() => {
+    (editor, ids) = open_press(["Ọmọ, o\u{323}mo\u{323}!", "Bàbá", "gbe"])
+    ann = sign_up("ann")
+    expect publish(ann, "ọmọ").status() == 403
+    expect ann.get("/languages/yo/stories/{ids[0]}").text_at("text") == "Ọmọ, o\u{323}mo\u{323}!"
+
+    expect editor.delete("/languages/yo/stories/{ids[1]}").status() == 204
+    expect editor.delete("/languages/yo/stories/{ids[1]}").status() == 404
+    listed = ann.get("/languages/yo/stories")
+    expect listed.int_at("stories.size") == 2 and listed.int_at("stories.0.word_count") == 2
+    expect listed.text_at("stories.0.id") == ids[0] and listed.text_at("stories.1.id") == ids[2]
+  })
+}
+
+test "a story with a mark that the alphabet lacks is refused" with scenarios {
+  with_server(() => {
+    (editor, _) = open_press([])
+    refused = publish(editor, "Ọmọ bǎbá")
+    expect refused.status() == 422 and refused.text_at("word") == "bǎbá"
+    expect publish(editor, "?").text_at("error") == "wrong_length"
+    expect editor.get("/languages/yo/stories").int_at("stories.size") == 0
+  })
+}
+
+test "an alphabet can't lose a letter or a tone mark that a story needs" with scenarios {
+  with_server(() => {
+    (editor, ids) = open_press(["ọmọ", "bàbá"])
+    refused = editor.put("/languages/yo", yoruba.replace(`"◌̀", `, ""))
+    expect refused.status() == 409 and refused.text_at("story") == ids[1]
+    expect editor.get("/languages/yo").int_at("tone_marks.size") == 2
+    expect editor.put("/languages/yo", yoruba.replace(`"ẹ", `, "")).status() == 200
+  })
+}
+
+test "a story and an alphabet that's without its letter aren't both accepted" with scenarios {
+  with_server(() => {
+    (editor, _) = open_press([])
+    statuses = simulate(only: [], () => tasks.map_index(2, i => {
+      reply = if i == 0 {
+        publish(editor, "ẹ")
+      } else {
+        editor.put("/languages/yo", yoruba.replace(`"ẹ", `, ""))
+      }
+
+      reply.status()
+    }))
+
+    expect statuses == [201, 409] or statuses == [422, 200]
+  })
+}
+
 test "an old session needs the password to delete the account" with scenarios {
   with_server(() => {
     ann = sign_up("ann")
@@ -75,10 +144,10 @@ test "an old session needs the password to delete the account" with scenarios {
 
 // A customer is one adult. The tests below find each route by themselves.
 fn set_up_customer(name: Str) -> Customer {
-  (editor, adult) = (log_in("chief"), sign_up(name))
-  _ = editor.put("/languages/yo", yoruba)
+  (editor, _) = open_press(["ọmọ"])
+  adult = sign_up(name)
   _ = adult.get("/languages/yo/letters?word=baba")
-  Customer { people: [adult], staff: [editor], staff_only: ["PUT /languages/:code"] }
+  Customer { people: [adult], staff: [editor], staff_only: ["PUT POST DELETE /languages/*"] }
 }
 
 test "each route keeps adults apart" with scenarios {

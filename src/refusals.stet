@@ -34,6 +34,14 @@ pub fn not_in_alphabet(problem: NotInAlphabet) -> error.Error {
   )
 }
 
+pub fn needed_by_story(story_id: Str, problem: NotInAlphabet) -> error.Error {
+  error.with_sentence(
+    error.conflict(code: "needed_by_story"),
+    `Story {story} has “{word}”, whose “{letter}” wouldn't be in the alphabet.`,
+    [("story", story_id), ("letter", problem.letter), ("word", problem.word)],
+  )
+}
+
 // Makes the response for every failure. Each quoted value is also a field of its own.
 pub fn respond(request: http.Request, failure: error.Error) -> http.Response {
   (sentence, values) = failure.sentence() else return http.coded_errors(request, failure)

@@ -1,5 +1,6 @@
-// Alphabets that the tests share.
+// Alphabets and languages that the tests share.
 import ./alphabet { Alphabet }
+import ./language { Language, Percent }
 
 pub fn list(spaced: Str) -> List<Text> { spaced.words().map(word => copy word) }
 
@@ -14,4 +15,9 @@ pub fn igbo() -> Alphabet {
 
 pub fn hausa() -> Alphabet {
   Alphabet(list("a b ɓ c d ɗ e f g h i j k ƙ ƙw l m n o r s sh t ts u w y ʼy z ʼ"), [])
+}
+
+pub fn yoruba_language(max_unreadable_percent: Percent = 10) -> Language {
+  sight_words = Set.of(list("àti ni victor"))
+  Language { name: "Yorùbá", alphabet: yoruba(), sight_words, max_unreadable_percent }
 }

@@ -2,19 +2,27 @@
 import server/saved_state { Tx }
 import server/store
 import ./language { Language }
+import ./story { Book, Story }
 
 // Everyone who signs up has role 0, and can guide children.
 pub const editor_role = 1
 
 pub const max_languages = 1_000
+pub const max_stories = 500  // in each language
 
 pub type State {
-  pub languages: store.Table<Text, Language> = store.Table(),  // by code
+  pub languages: store.Table<Text, Language> = store.Table(),             // by code
+  pub stories: store.Table<(Text, Text), Frozen<Story>> = store.Table(),  // by language and id
 }
 
 pub State is store.Tables
 
 pub const database = saved_state.Database<State>.new()
+
+// A language's stories, in the order that they were published.
+pub fn State.books(self, code: Str) -> List<Book> {
+  @stories.all().under(code).to_list().map((((_, id), story)) => Book { id, story })
+}
 
 pub State is saved_state.Stored {
   keeps_members = true
@@ -22,16 +30,26 @@ pub State is saved_state.Stored {
   // This runs after every change. If a rule is broken, nothing is saved.
   fn rules(before: State, after: State, edit tx: Tx) {
     // A new table won't compile until it's listed here.
-    State { languages } = after
+    State { languages, stories } = after
 
     is_editor = tx.role >= editor_role
     by_editors = languages.all_changes(before.languages, (_, _, _) => is_editor)
+      and stories.all_changes(before.stories, (_, _, _) => is_editor)
     tx.guard_rule("only editors change what the press supplies", by_editors)
 
     tx.guard_rule(
       "the press has at most 1,000 languages",
       languages.size() <= max_languages,
       message: "The press has too many languages.",
+    )
+
+    tx.guard_rule(
+      "a language has at most 500 stories",
+      stories.all_changes(
+        before.stories,
+        ((code, _), _, _) => stories.count_under(code) <= max_stories,
+      ),
+      message: "This language has too many stories.",
     )
   }
 }

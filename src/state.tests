@@ -9,10 +9,16 @@ const yoruba = Language {
   max_unreadable_percent: 10,
 }
 
+fn add_story(edit state: State, number: Int) {
+  story = Story(yoruba, "A", "a") catch _ { panic("the story is in the alphabet") }
+  state.stories.put(("yo", "{number}"), Frozen.of(story))
+}
+
 // Returns whether the rules let `user_id` make this edit. Only "editor" is an editor.
 fn is_allowed(user_id: Str, make_edit: fn(edit State)) -> Bool {
   var before = State {}
   before.languages.put("yo", yoruba)
+  add_story(edit before, 0)
 
   role = if user_id == "editor" { editor_role } else { 0 }
   var after = copy before, tx = saved_state.fake_tx(user_id, Moment.epoch(), role)
@@ -30,4 +36,15 @@ test "only editors change a language" {
 test "the press has at most 1,000 languages" {
   expect is_allowed("editor", state => for i in 1..1_000 { state.languages.put("{i}", yoruba) })
   expect not is_allowed("editor", state => for i in 0..1_000 { state.languages.put("{i}", yoruba) })
+}
+
+test "only editors publish and withdraw stories" {
+  expect is_allowed("editor", state => state.stories.remove(("yo", "0")))
+  expect not is_allowed("ann", state => state.stories.remove(("yo", "0")))
+  expect not is_allowed("ann", state => add_story(edit state, 1))
+}
+
+test "a language has at most 500 stories" {
+  expect is_allowed("editor", state => for i in 1..500 { add_story(edit state, i) })
+  expect not is_allowed("editor", state => for i in 1..501 { add_story(edit state, i) })
 }

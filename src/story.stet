@@ -1,0 +1,48 @@
+// A story, with what each of its words asks of a reader.
+import server/store
+import ./alphabet
+import ./language { Language }
+
+pub const max_words = 1_000
+
+// `sounds` is none for a sight word that the alphabet can't spell, such as a foreign name.
+pub data Word { text: Text, sounds: List<Text>? }
+
+pub fn Word.has_sound(self, sound: Str) -> Bool { @sounds is some(sounds) and sounds.has(sound) }
+
+pub fn Word.new(language: Language, text: Str) -> Word {
+  claim if succeeds { result.text == text }
+  claim if succeeds and result.sounds is none { language.sight_words.has(text) }
+
+  pieces = language.alphabet.split(text) catch e {
+    if language.sight_words.has(text) { return Word { text, sounds: none } }
+    fail e
+  }
+
+  Word { text, sounds: alphabet.sounds_in(pieces) }
+}
+
+pub type Story {
+  pub readonly title: Text,
+  pub readonly text: Text,
+  pub readonly words: List<Word>,  // The running words of `text`, with their repeats.
+}
+
+pub Story is store.Row, Equal
+
+pub data WrongLength {}
+
+pub fn Story.new(language: Language, title: Str, text: Str) -> Story {
+  // Every word that's found in the text is counted.
+  claim if succeeds { result.text == text }
+  claim if succeeds {
+    result.words.map(word => word.text) == language.words_in(text)
+  }
+
+  found = language.words_in(text)
+  if found.is_empty() or found.size > max_words { fail WrongLength {} }
+  Story { title, text, words: found.map(word => Word(language, word)) }
+}
+
+// A story in the library. Lists of them share the stored stories.
+pub data Book { id: Text, story: Frozen<Story> }
