@@ -8,17 +8,24 @@ import server/auth
 import server/config
 import server/http
 import server/members
+import server/private_rows
 import server/saved_state
+import ./access
 import ./accounts
+import ./child_routes
 import ./language_routes
 import ./refusals
 import ./state { database }
 import ./story_routes
 
+// A child's record is only opened by these functions, whichever route asks for it.
+claim never uses private_rows.read_as except [access.reader_for, access.writer_for]
+
 fn add_routes(edit router: http.Router<Text>) {
   accounts.add_routes(edit router)
   language_routes.add_routes(edit router)
   story_routes.add_routes(edit router)
+  child_routes.add_routes(edit router)
   router.health("/healthz", () => true)
 }
 

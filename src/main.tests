@@ -23,6 +23,10 @@ const yoruba = """
    "tone_marks": ["◌̀", "◌́"], "sight_words": ["Àti", "ni"]}
   """
 
+fn with_share(percent: Int) -> Text {
+  yoruba.replace("}", ", \"max_unreadable_percent\": {percent}}")
+}
+
 test "an editor supplies a language, which survives a crash" with scenarios {
   with_server(() => {
     editor = log_in("chief")
@@ -133,6 +137,28 @@ test "a story and an alphabet that's without its letter aren't both accepted" wi
   })
 }
 
+// Returns the child's path.
+fn enrol(adult: TestClient) -> Text {
+  body = json.object().put("name", "{adult.name}'s child").put("language", "yo").finish()
+  "/children/{adult.post("/children", body).text_at("id")}"
+}
+
+test "only the adult who enrolled a child sees her or removes her" with scenarios {
+  with_server(() => {
+    (editor, _) = open_press([])
+    ann = sign_up("ann")
+    child = enrol(ann)
+    for other in [sign_up("bo"), editor] {
+      expect other.get(child).status() == 404 and other.delete(child).status() == 404
+      expect other.get("/children").int_at("children.size") == 0
+    }
+
+    expect ann.get("/children").text_at("children.0.name") == "ann's child"
+    expect ann.delete(child).status() == 204 and ann.get(child).status() == 404
+    expect ann.post("/children", `{"name":"Bisi","language":"ha"}`).status() == 422
+  })
+}
+
 test "an old session needs the password to delete the account" with scenarios {
   with_server(() => {
     ann = sign_up("ann")
@@ -145,9 +171,16 @@ test "an old session needs the password to delete the account" with scenarios {
 // A customer is one adult. The tests below find each route by themselves.
 fn set_up_customer(name: Str) -> Customer {
   (editor, _) = open_press(["ọmọ"])
-  adult = sign_up(name)
+  _ = editor.put("/languages/yo", with_share(20))
+  (adult, spare) = (sign_up(name), log_in(name))
+  _ = enrol(adult)
   _ = adult.get("/languages/yo/letters?word=baba")
-  Customer { people: [adult], staff: [editor], staff_only: ["PUT POST DELETE /languages/*"] }
+  Customer {
+    people: [adult],
+    leavers: [(spare, spare.new_request("POST", "/logout", ""))],
+    staff: [editor],
+    staff_only: ["PUT POST DELETE /languages/*"],
+  }
 }
 
 test "each route keeps adults apart" with scenarios {

@@ -1,4 +1,5 @@
 // The stored data, and the rules that every change to it follows.
+import server/private_rows { Private }
 import server/saved_state { Tx }
 import server/store
 import ./language { Language }
@@ -8,11 +9,16 @@ import ./story { Book, Story }
 pub const editor_role = 1
 
 pub const max_languages = 1_000
-pub const max_stories = 500  // in each language
+pub const max_stories = 500   // in each language
+pub const max_children = 500  // for each adult
+
+// A child who learns in two languages has two records.
+pub data Child { name: Text, language: Text }
 
 pub type State {
-  pub languages: store.Table<Text, Language> = store.Table(),             // by code
-  pub stories: store.Table<(Text, Text), Frozen<Story>> = store.Table(),  // by language and id
+  pub languages: store.Table<Text, Language> = store.Table(),               // by code
+  pub stories: store.Table<(Text, Text), Frozen<Story>> = store.Table(),    // by language and id
+  pub children: store.Table<(Text, Text), Private<Child>> = store.Table(),  // by adult and id
 }
 
 pub State is store.Tables
@@ -24,13 +30,19 @@ pub fn State.books(self, code: Str) -> List<Book> {
   @stories.all().under(code).to_list().map((((_, id), story)) => Book { id, story })
 }
 
+// Deletes the records of a removed member's children. The library calls it as that member.
+pub fn State.remove_member(edit self, edit tx: Tx, _member_id: Str) {
+  State { languages: _, stories: _, children: _ } = self  // A new table has to be listed here.
+  _ = @children.remove_range(:under(tx.user_id))
+}
+
 pub State is saved_state.Stored {
   keeps_members = true
 
   // This runs after every change. If a rule is broken, nothing is saved.
   fn rules(before: State, after: State, edit tx: Tx) {
     // A new table won't compile until it's listed here.
-    State { languages, stories } = after
+    State { languages, stories, children } = after
 
     is_editor = tx.role >= editor_role
     by_editors = languages.all_changes(before.languages, (_, _, _) => is_editor)
@@ -50,6 +62,16 @@ pub State is saved_state.Stored {
         ((code, _), _, _) => stories.count_under(code) <= max_stories,
       ),
       message: "This language has too many stories.",
+    )
+
+    by_her_adult = children.all_changes(before.children, ((adult, _), _, _) => adult == tx.user_id)
+      and children.all_new_values(before.children, row => row.owner, owner => owner == tx.user_id)
+    tx.guard_rule("only her own adult changes a child's record", by_her_adult)
+
+    tx.guard_rule(
+      "an adult has at most 500 children",
+      children.count_under(tx.user_id) <= max_children,
+      message: "You have too many children enrolled.",
     )
   }
 }

@@ -14,11 +14,16 @@ fn add_story(edit state: State, number: Int) {
   state.stories.put(("yo", "{number}"), Frozen.of(story))
 }
 
+fn add_child(edit state: State, adult: Str, number: Int) {
+  state.children.put((adult, "{number}"), Private(adult, Child { name: "Bisi", language: "yo" }))
+}
+
 // Returns whether the rules let `user_id` make this edit. Only "editor" is an editor.
 fn is_allowed(user_id: Str, make_edit: fn(edit State)) -> Bool {
   var before = State {}
   before.languages.put("yo", yoruba)
   add_story(edit before, 0)
+  add_child(edit before, "ann", 0)
 
   role = if user_id == "editor" { editor_role } else { 0 }
   var after = copy before, tx = saved_state.fake_tx(user_id, Moment.epoch(), role)
@@ -47,4 +52,26 @@ test "only editors publish and withdraw stories" {
 test "a language has at most 500 stories" {
   expect is_allowed("editor", state => for i in 1..500 { add_story(edit state, i) })
   expect not is_allowed("editor", state => for i in 1..501 { add_story(edit state, i) })
+}
+
+test "only her own adult changes a child's record" {
+  expect is_allowed("ann", state => state.children.remove(("ann", "0")))
+  other = each("bo", "editor", "")
+  expect not is_allowed(other, state => state.children.remove(("ann", "0")))
+  expect not is_allowed(other, state => add_child(edit state, "ann", 1))
+
+  for_ann = Private("ann", Child { name: "Bisi", language: "yo" })
+  expect not is_allowed(other, state => state.children.insert((other, "1"), for_ann))
+}
+
+test "an adult has at most 500 children" {
+  expect is_allowed("ann", state => for i in 1..500 { add_child(edit state, "ann", i) })
+  expect not is_allowed("ann", state => for i in 1..501 { add_child(edit state, "ann", i) })
+}
+
+test "a removed member's children are deleted, and nobody else's are" {
+  var state = State {}, tx = saved_state.fake_tx("ann", Moment.epoch())
+  for adult in ["ann", "bo"] { add_child(edit state, adult, 0) }
+  state.remove_member(edit tx, "ann")
+  expect state.children.size() == 1 and state.children.has(("bo", "0"))
 }
