@@ -4,20 +4,38 @@ import json { Json }
 import server/http { Created, Reply, Request, Response, SignedIn }
 import server/verbs { Verbs }
 import ./access
-import ./language { LanguageCode }
-import ./state { Child, database }
+import ./knowledge { Knowledge }
+import ./language { Language, LanguageCode }
+import ./refusals
+import ./state { Child, State, database }
 
 pub fn add_routes(edit router: http.Router<Text>) {
   router.write("POST /children", enrol)
   router.read("GET /children", list)
   router.read("GET /children/:id", show)
   router.write("DELETE /children/:id", remove)
+  router.write("POST /children/:id/lessons", teach)
+  router.write("POST /children/:id/corrections", correct)
 }
 
-data ChildReply is Json { id: Text, name: Text, language: Text }
+data ChildReply is Json {
+  id: Text,
+  name: Text,
+  language: Text,
+  sounds: List<Text>,
+  sight_words: List<Text>,
+}
 
-fn child_reply(id: Str, child: Child) -> ChildReply {
-  ChildReply { id, name: child.name, language: child.language }
+fn child_reply(state: State, id: Str, child: Child) -> ChildReply {
+  progress = child.progress
+  all_sounds = state.language_of(child).alphabet.sounds()
+  ChildReply {
+    id,
+    name: child.name,
+    language: child.language,
+    sounds: all_sounds.filter(sound => progress.knows.sounds.has(sound)),
+    sight_words: progress.knows.sight_words.keys(),
+  }
 }
 
 type ChildName = Text where 1 <= it.char_count() <= 100 and not it.is_blank()
@@ -31,7 +49,7 @@ fn enrol(caller: SignedIn<Text>, request: Request, form: ChildForm) -> Response 
 
     (id, child) = (tx.new_id(), Child { name: form.name, language: form.language })
     access.writer_for(tx).save(edit state, id, child)
-    Created(child_reply(id, child)).respond()
+    Created(child_reply(state, id, child)).respond()
   })
 }
 
@@ -52,7 +70,10 @@ fn list(caller: SignedIn<Text>, request: Request) -> ChildrenReply {
 }
 
 fn show(caller: SignedIn<Text>, request: Request, id: Str) -> ChildReply {
-  database.read(request, state => child_reply(id, access.reader_for(caller).child(state, id)))
+  database.read(
+    request,
+    state => child_reply(state, id, access.reader_for(caller).child(state, id)),
+  )
 }
 
 fn remove(caller: SignedIn<Text>, request: Request, id: Str) -> Response {
@@ -61,5 +82,46 @@ fn remove(caller: SignedIn<Text>, request: Request, id: Str) -> Response {
     _ = adult.child(state, id)  // This fails unless the adult has such a child.
     state.children.remove((adult.id(), id))
     http.empty(204)
+  })
+}
+
+data KnowledgeForm is Json { sounds: List<Text> = [], sight_words: List<Text> = [] }
+
+// `known` is what she knows already, which may have words that the editors no longer list.
+fn KnowledgeForm.read(self, language: Language, known: Knowledge) -> Knowledge {
+  var named = Knowledge {}
+  for typed in @sounds {
+    named.sounds.add(language.alphabet.sound_named(typed) else fail refusals.unknown_sound(typed))
+  }
+
+  for typed in @sight_words {
+    word = language.word(typed) catch e { fail refusals.not_one_word(e) }
+    if not language.sight_words.has(word) and not known.sight_words.has(word) {
+      fail refusals.unknown_sight_word(word)
+    }
+
+    named.sight_words.add(word)
+  }
+
+  named
+}
+
+fn teach(caller: SignedIn<Text>, request: Request, id: Str, form: KnowledgeForm) -> Response {
+  database.write(request, caller, (state, tx) => {
+    adult = access.writer_for(tx)
+    var child = adult.child(state, id)
+    child.progress.teach(form.read(state.language_of(child), child.progress.knows))
+    adult.save(edit state, id, child)
+    http.json_of(200, child_reply(state, id, child))
+  })
+}
+
+fn correct(caller: SignedIn<Text>, request: Request, id: Str, form: KnowledgeForm) -> Response {
+  database.write(request, caller, (state, tx) => {
+    adult = access.writer_for(tx)
+    var child = adult.child(state, id)
+    child.progress.correct(form.read(state.language_of(child), child.progress.knows))
+    adult.save(edit state, id, child)
+    http.json_of(200, child_reply(state, id, child))
   })
 }

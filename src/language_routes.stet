@@ -17,7 +17,7 @@ pub fn add_routes(edit router: http.Router<Text>) {
 }
 
 type LanguageName = Text where 1 <= it.char_count() <= 100 and not it.is_blank()
-pub type TypedSound = Text where it.size <= 32
+type TypedSound = Text where it.size <= 32
 type ListedWord = Text where it.size <= 100
 type Letters = List<TypedSound> where 1 <= it.size <= 200
 type ToneMarks = List<TypedSound> where it.size <= 20

@@ -4,6 +4,7 @@ import tasks
 import server/access_test { Customer }
 import server/request_search
 import server/scenarios { Reply, TestClient, anonymous, as_user, day, kill, start, wait }
+import ./samples { list }
 
 fn with_server(scene: fn()) {
   scenarios.run(main, settings: ["ADMIN_NAME=chief", "ADMIN_PASSWORD=chief password"], scene)
@@ -159,6 +160,42 @@ test "only the adult who enrolled a child sees her or removes her" with scenario
   })
 }
 
+fn lesson(sounds: Str, sight_words: Str = "") -> Text {
+  json.object().put("sounds", list(sounds)).put("sight_words", list(sight_words)).finish()
+}
+
+test "an adult records what was taught, and can take back a mistake" with scenarios {
+  with_server(() => {
+    _ = open_press([])
+    ann = sign_up("ann")
+    child = enrol(ann)
+    taught = ann.post("{child}/lessons", lesson("\u{301} GB o\u{323} a", "Àti ni"))
+    expect taught.json_at("sounds") == `["a","gb","ọ","◌́"]`
+
+    // Nothing of a lesson is saved if part of it is refused.
+    expect ann.post("{child}/lessons", lesson("b c")).text_at("error") == "unknown_sound"
+    expect ann.post("{child}/lessons", lesson("b", "ati")).text_at("error") == "unknown_sight_word"
+    expect ann.get(child).body == taught.body
+
+    corrected = ann.post("{child}/corrections", lesson("gb", "ni"))
+    expect corrected.json_at("sounds") == `["a","ọ","◌́"]`
+    expect corrected.json_at("sight_words") == `["àti"]`
+  })
+}
+
+test "lessons that are recorded at the same time are all kept" with scenarios {
+  with_server(() => {
+    _ = open_press([])
+    ann = sign_up("ann")
+    (child, sounds) = (enrol(ann), list("a b e"))
+    _ = simulate(
+      only: [],
+      () => tasks.map_index(3, i => ann.post("{child}/lessons", lesson(sounds[i]))),
+    )
+    expect ann.get(child).json_at("sounds") == `["a","b","e"]`
+  })
+}
+
 test "an old session needs the password to delete the account" with scenarios {
   with_server(() => {
     ann = sign_up("ann")
@@ -173,7 +210,9 @@ fn set_up_customer(name: Str) -> Customer {
   (editor, _) = open_press(["ọmọ"])
   _ = editor.put("/languages/yo", with_share(20))
   (adult, spare) = (sign_up(name), log_in(name))
-  _ = enrol(adult)
+  child = enrol(adult)
+  _ = adult.post("{child}/lessons", lesson("a b e m ọ", "àti ni"))
+  _ = adult.post("{child}/corrections", lesson("e", "ni"))
   _ = adult.get("/languages/yo/letters?word=baba")
   Customer {
     people: [adult],

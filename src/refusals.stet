@@ -24,6 +24,22 @@ pub fn not_one_word(problem: NotOneWord) -> error.Error {
   about(error.new(422, code: "not_one_word"), `“{text}” isn't one word.`, problem.typed)
 }
 
+pub fn unknown_sound(typed: Str) -> error.Error {
+  about(
+    error.new(422, code: "unknown_sound"),
+    `“{text}” isn't a letter or a tone mark of this language.`,
+    typed,
+  )
+}
+
+pub fn unknown_sight_word(word: Str) -> error.Error {
+  about(
+    error.new(422, code: "unknown_sight_word"),
+    `“{text}” isn't a sight word of this language.`,
+    word,
+  )
+}
+
 // The code points tell apart marks that look alike, and show what's invisible.
 pub fn not_in_alphabet(problem: NotInAlphabet) -> error.Error {
   code_points = problem.letter.char_list().map(c => "U+{Int(c).hex(4).upper_ascii()}").join(" ")

@@ -3,6 +3,7 @@ import server/private_rows { Private }
 import server/saved_state { Tx }
 import server/store
 import ./language { Language }
+import ./progress { Progress }
 import ./story { Book, Story }
 
 // Everyone who signs up has role 0, and can guide children.
@@ -13,7 +14,7 @@ pub const max_stories = 500   // in each language
 pub const max_children = 500  // for each adult
 
 // A child who learns in two languages has two records.
-pub data Child { name: Text, language: Text }
+pub data Child { name: Text, language: Text, progress: Progress = Progress() }
 
 pub type State {
   pub languages: store.Table<Text, Language> = store.Table(),               // by code
@@ -24,6 +25,10 @@ pub type State {
 pub State is store.Tables
 
 pub const database = saved_state.Database<State>.new()
+
+pub fn State.language_of(self, child: Child) -> Language {
+  @languages.get(child.language) else panic("a language is never removed")
+}
 
 // A language's stories, in the order that they were published.
 pub fn State.books(self, code: Str) -> List<Book> {
@@ -48,6 +53,9 @@ pub State is saved_state.Stored {
     by_editors = languages.all_changes(before.languages, (_, _, _) => is_editor)
       and stories.all_changes(before.stories, (_, _, _) => is_editor)
     tx.guard_rule("only editors change what the press supplies", by_editors)
+
+    none_removed = languages.all_changes(before.languages, (_, _, now) => now is not none)
+    tx.guard_rule("a language is never removed, since children's records name it", none_removed)
 
     tx.guard_rule(
       "the press has at most 1,000 languages",

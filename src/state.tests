@@ -38,6 +38,10 @@ test "only editors change a language" {
   expect not is_allowed("", state => state.languages.put("yo", Language { ..yoruba, name: "x" }))
 }
 
+test "a language is never removed" {
+  expect not is_allowed("editor", state => state.languages.remove("yo"))
+}
+
 test "the press has at most 1,000 languages" {
   expect is_allowed("editor", state => for i in 1..1_000 { state.languages.put("{i}", yoruba) })
   expect not is_allowed("editor", state => for i in 0..1_000 { state.languages.put("{i}", yoruba) })
