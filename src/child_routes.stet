@@ -24,6 +24,7 @@ data ChildReply is Json {
   language: Text,
   sounds: List<Text>,
   sight_words: List<Text>,
+  stumbles: List<Text>,
 }
 
 fn child_reply(state: State, id: Str, child: Child) -> ChildReply {
@@ -35,6 +36,7 @@ fn child_reply(state: State, id: Str, child: Child) -> ChildReply {
     language: child.language,
     sounds: all_sounds.filter(sound => progress.knows.sounds.has(sound)),
     sight_words: progress.knows.sight_words.keys(),
+    stumbles: progress.stumbles,
   }
 }
 

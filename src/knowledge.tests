@@ -1,8 +1,4 @@
-import ./samples { list, yoruba_language }
-
-fn knowing(sounds: Str, sight_words: Str = "") -> Knowledge {
-  Knowledge { sounds: Set.of(list(sounds)), sight_words: Set.of(list(sight_words)) }
-}
+import ./samples { knowing, yoruba_language }
 
 fn Knowledge.reads(self, text: Str) -> Bool { @can_read(Word(yoruba_language(), text)) }
 

@@ -14,6 +14,7 @@ import ./access
 import ./accounts
 import ./child_routes
 import ./language_routes
+import ./reading_routes
 import ./refusals
 import ./state { database }
 import ./story_routes
@@ -26,6 +27,7 @@ fn add_routes(edit router: http.Router<Text>) {
   language_routes.add_routes(edit router)
   story_routes.add_routes(edit router)
   child_routes.add_routes(edit router)
+  reading_routes.add_routes(edit router)
   router.health("/healthz", () => true)
 }
 

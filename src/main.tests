@@ -196,6 +196,44 @@ test "lessons that are recorded at the same time are all kept" with scenarios {
   })
 }
 
+fn reading(story: Str, missed: Str = "") -> Text {
+  json.object().put("story", story).put("missed", list(missed)).finish()
+}
+
+test "an adult marks the words that a child missed, with their dots and tones" with scenarios {
+  with_server(() => {
+    (_, ids) = open_press(["Ọmọ gbé ẹ̀bà."])
+    ann = sign_up("ann")
+    child = enrol(ann)
+    for typed in ["omo", "gbe", "ẹbà", "baba"] {
+      expect ann.post("{child}/readings", reading(ids[0], typed)).text_at("error") == "not_shown"
+    }
+
+    expect ann.post("{child}/readings", reading("nothing")).text_at("error") == "unknown_story"
+    marked = ann.post("{child}/readings", reading(ids[0], "E\u{300}\u{323}bà. gbé gbé"))
+    expect marked.json_at("is_finished") == "false"
+    expect ann.get(child).json_at("stumbles") == `["gbé","ẹ̀bà"]`
+  })
+}
+
+// This runs many times, each with a different fault: a crash, a power loss, a full disk or a failed
+// sync. A reading that was recorded twice would finish the story.
+test "whatever fails, an acknowledged reading is kept and a retry doesn't count twice"
+    with scenarios {
+  with_server(() => {
+    (_, ids) = open_press(["ọmọ"])
+    ann = sign_up("ann")
+    child = enrol(ann)
+    retrying = ann.with_header("idempotency-key", "monday")
+    first = simulate(() => retrying.post("{child}/readings", reading(ids[0], "ọmọ")))
+    if first.end is :status(200) { expect ann.get(child).json_at("stumbles") == `["ọmọ"]` }
+
+    retry = retrying.post("{child}/readings", reading(ids[0], "ọmọ"))
+    expect retry.json_at("is_finished") == "false"
+    expect ann.get(child).json_at("stumbles") == `["ọmọ"]`
+  })
+}
+
 test "an old session needs the password to delete the account" with scenarios {
   with_server(() => {
     ann = sign_up("ann")
@@ -207,12 +245,13 @@ test "an old session needs the password to delete the account" with scenarios {
 
 // A customer is one adult. The tests below find each route by themselves.
 fn set_up_customer(name: Str) -> Customer {
-  (editor, _) = open_press(["ọmọ"])
+  (editor, ids) = open_press(["ọmọ àti baba aba", "ọmọ mọ"])
   _ = editor.put("/languages/yo", with_share(20))
   (adult, spare) = (sign_up(name), log_in(name))
   child = enrol(adult)
   _ = adult.post("{child}/lessons", lesson("a b e m ọ", "àti ni"))
   _ = adult.post("{child}/corrections", lesson("e", "ni"))
+  _ = adult.post("{child}/readings", reading(ids[0], "baba aba"))
   _ = adult.get("/languages/yo/letters?word=baba")
   Customer {
     people: [adult],
@@ -224,7 +263,12 @@ fn set_up_customer(name: Str) -> Customer {
 
 test "each route keeps adults apart" with scenarios {
   set_time_limit(5m)
-  access_test.run(with_server, set_up_customer, [:shared("GET /languages/*")])
+
+  // The press's languages and stories are for everyone.
+  access_test.run(with_server, set_up_customer, [
+    :shared("GET /languages/*"),
+    :shared_input("POST /children/:id/readings", "story"),
+  ])
 }
 
 // This fails if a generated request breaks a rule in state.stet, causes a panic or gets a 500.

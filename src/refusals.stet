@@ -40,6 +40,14 @@ pub fn unknown_sight_word(word: Str) -> error.Error {
   )
 }
 
+pub fn not_shown(word: Str) -> error.Error {
+  about(
+    error.new(422, code: "not_shown"),
+    `“{text}” isn't among the words that she read. Check its dots and tone marks.`,
+    word,
+  )
+}
+
 // The code points tell apart marks that look alike, and show what's invisible.
 pub fn not_in_alphabet(problem: NotInAlphabet) -> error.Error {
   code_points = problem.letter.char_list().map(c => "U+{Int(c).hex(4).upper_ascii()}").join(" ")

@@ -1,6 +1,8 @@
-// Alphabets and languages that the tests share.
+// What the tests share.
 import ./alphabet { Alphabet }
+import ./knowledge { Knowledge }
 import ./language { Language, Percent }
+import ./story { Book, Story }
 
 pub fn list(spaced: Str) -> List<Text> { spaced.words().map(word => copy word) }
 
@@ -20,4 +22,13 @@ pub fn hausa() -> Alphabet {
 pub fn yoruba_language(max_unreadable_percent: Percent = 10) -> Language {
   sight_words = Set.of(list("àti ni victor"))
   Language { name: "Yorùbá", alphabet: yoruba(), sight_words, max_unreadable_percent }
+}
+
+pub fn knowing(sounds: Str, sight_words: Str = "") -> Knowledge {
+  Knowledge { sounds: Set.of(list(sounds)), sight_words: Set.of(list(sight_words)) }
+}
+
+// A Yoruba story, whose id is its text.
+pub fn book(text: Str) -> Book {
+  Book { id: text, story: Frozen.of(Story(yoruba_language(), "", text)) }
 }

@@ -22,6 +22,18 @@ pub fn Word.new(language: Language, text: Str) -> Word {
   Word { text, sounds: alphabet.sounds_in(pieces) }
 }
 
+// Leaves out the repeats of each word.
+pub fn distinct(words: [Word]) -> List<Word> {
+  var seen = Set<Text>(), firsts = List<Word>()
+  for word in words {
+    if seen.has(word.text) { continue }
+    seen.add(word.text)
+    firsts.push(word)
+  }
+
+  firsts
+}
+
 pub type Story {
   pub readonly title: Text,
   pub readonly text: Text,

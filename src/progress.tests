@@ -1,0 +1,48 @@
+import ./samples { book, knowing, list }
+
+fn taught(sounds: Str, sight_words: Str = "") -> Progress {
+  var progress = Progress()
+  progress.teach(knowing(sounds, sight_words))
+  progress
+}
+
+fn Progress.reads(edit self, text: Str, missed: Str = "") {
+  @record_reading(book(text), Set.of(list(missed)), 25)
+}
+
+test "a story that was too hard comes back once" {
+  var progress = taught("a b m")
+  (easy, hard) = ("baba baba baba mama", "baba mama mama aba")
+  progress.reads(easy, missed: "mama")
+  progress.reads(hard, missed: "mama")
+  expect progress.has_finished(easy) and progress.has_read(hard) and not progress.has_finished(hard)
+
+  progress.reads(hard, missed: "mama")
+  expect progress.has_finished(hard)
+  progress.reads(easy, missed: "baba")
+  expect progress.has_finished(easy)
+
+  progress.forget_withdrawn(Set.of([hard]))
+  expect progress.has_finished(hard) and not progress.has_read(easy)
+}
+
+test "a stumble is kept until she reads the word" {
+  var progress = taught("a b m")
+  progress.reads("baba mama baba aba", missed: "baba mama")
+  progress.reads("ama baba", missed: "baba")
+  expect progress.stumbles == ["mama", "baba"]
+  progress.reads("mama")
+  expect progress.stumbles == ["baba"]
+}
+
+test "only her latest 200 stumbles are kept" {
+  var progress = Progress()
+  for size in 1..=201 { progress.reads("a".repeat(size), missed: "a".repeat(size)) }
+  expect progress.stumbles.size == 200 and progress.stumbles[0] == "aa"
+}
+
+test "a missed sight word has to be taught again" {
+  var progress = taught("a", "àti ni")
+  progress.reads("àti ni", missed: "àti")
+  expect progress.knows == knowing("a", "ni")
+}

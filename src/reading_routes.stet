@@ -1,0 +1,54 @@
+// The routes by which an adult marks what a child read.
+import error
+import json { Json }
+import server/http { Request, Response, SignedIn }
+import server/verbs { Verbs }
+import ./access
+import ./language { Language }
+import ./refusals
+import ./state { database }
+import ./story { Book, Word }
+
+pub fn add_routes(edit router: http.Router<Text>) {
+  router.write("POST /children/:id/readings", record_reading)
+}
+
+// A missed word has to be one that she was shown, with all of its marks. Guessing that "oko" means
+// "ọkọ̀" could blame the wrong letters.
+fn missed_among(shown: [Word], language: Language, marked: [Text]) -> Set<Text> {
+  spellings = Set.of(shown.map(word => word.text))
+  var missed = Set<Text>()
+  for typed in marked {
+    word = language.word(typed) catch e { fail refusals.not_one_word(e) }
+    if not spellings.has(word) { fail refusals.not_shown(word) }
+    missed.add(word)
+  }
+
+  missed
+}
+
+// `missed` has no default, since leaving it out would say that she read every word.
+data ReadingForm is Json { story: Text, missed: List<Text> }
+data ReadingReply is Json { is_finished: Bool }
+
+fn record_reading(
+  caller: SignedIn<Text>,
+  request: Request,
+  id: Str,
+  form: ReadingForm,
+) -> Response {
+  database.write(request, caller, (state, tx) => {
+    adult = access.writer_for(tx)
+    var child = adult.child(state, id)
+    language = state.language_of(child)
+    story = state.stories.get((child.language, form.story))
+      else fail error.new(422, "Her language has no such story.", "unknown_story")
+
+    missed = missed_among(story.words, language, form.missed)
+    book = Book { id: form.story, story }
+    child.progress.record_reading(book, missed, language.max_unreadable_percent)
+    child.progress.forget_withdrawn(Set.of(state.books(child.language).map(each => each.id)))
+    adult.save(edit state, id, child)
+    http.json_of(200, ReadingReply { is_finished: child.progress.has_finished(book.id) })
+  })
+}
