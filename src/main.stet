@@ -13,6 +13,7 @@ import server/saved_state
 import ./access
 import ./accounts
 import ./child_routes
+import ./guide_routes
 import ./language_routes
 import ./reading_routes
 import ./refusals
@@ -28,6 +29,7 @@ fn add_routes(edit router: http.Router<Text>) {
   story_routes.add_routes(edit router)
   child_routes.add_routes(edit router)
   reading_routes.add_routes(edit router)
+  guide_routes.add_routes(edit router)
   router.health("/healthz", () => true)
 }
 

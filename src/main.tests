@@ -151,6 +151,7 @@ test "only the adult who enrolled a child sees her or removes her" with scenario
     child = enrol(ann)
     for other in [sign_up("bo"), editor] {
       expect other.get(child).status() == 404 and other.delete(child).status() == 404
+      expect other.get("{child}/next").status() == 404
       expect other.get("/children").int_at("children.size") == 0
     }
 
@@ -234,6 +235,26 @@ test "whatever fails, an acknowledged reading is kept and a retry doesn't count 
   })
 }
 
+test "the offered story follows the language's share and its alphabet" with scenarios {
+  with_server(() => {
+    (editor, ids) = open_press(["Mama, mama, mama, ọmọ.", "Baba, aba."])
+    ann = sign_up("ann")
+    child = enrol(ann)
+    _ = ann.post("{child}/lessons", lesson("a b m"))
+    expect ann.get("{child}/next").text_at("story") == ids[1]
+
+    // With "ba" as a letter, she no longer knows the second story's letters.
+    _ = editor.put("/languages/yo", with_share(25).replace(`"a", `, `"a", "ba", `))
+    offer = ann.get("{child}/next")
+    expect offer.text_at("step") == "story" and offer.text_at("text") == "Mama, mama, mama, ọmọ."
+    expect offer.int_at("word_count") == 4 and offer.json_at("unreadable") == `["ọmọ"]`
+
+    _ = editor.delete("/languages/yo/stories/{ids[1]}")
+    expect ann.post("{child}/readings", reading(ids[0], "ọmọ")).json_at("is_finished") == "true"
+    expect ann.get("{child}/next").body == `{"step":"out_of_stories"}`
+  })
+}
+
 test "an old session needs the password to delete the account" with scenarios {
   with_server(() => {
     ann = sign_up("ann")
@@ -243,15 +264,26 @@ test "an old session needs the password to delete the account" with scenarios {
   })
 }
 
+// The stories are published before any adult comes, since they belong to none of them.
+fn with_press(scene: fn()) {
+  with_server(() => {
+    _ = open_press(["ọmọ àti baba aba", "ọmọ mọ"])
+    scene()
+  })
+}
+
 // A customer is one adult. The tests below find each route by themselves.
 fn set_up_customer(name: Str) -> Customer {
-  (editor, ids) = open_press(["ọmọ àti baba aba", "ọmọ mọ"])
+  editor = log_in("chief")
   _ = editor.put("/languages/yo", with_share(20))
+  _ = publish(editor, "gbe")
+  story = editor.get("/languages/yo/stories").text_at("stories.0.id")
+
   (adult, spare) = (sign_up(name), log_in(name))
   child = enrol(adult)
   _ = adult.post("{child}/lessons", lesson("a b e m ọ", "àti ni"))
   _ = adult.post("{child}/corrections", lesson("e", "ni"))
-  _ = adult.post("{child}/readings", reading(ids[0], "baba aba"))
+  _ = adult.post("{child}/readings", reading(story, "baba aba"))
   _ = adult.get("/languages/yo/letters?word=baba")
   Customer {
     people: [adult],
@@ -265,13 +297,10 @@ test "each route keeps adults apart" with scenarios {
   set_time_limit(5m)
 
   // The press's languages and stories are for everyone.
-  access_test.run(with_server, set_up_customer, [
-    :shared("GET /languages/*"),
-    :shared_input("POST /children/:id/readings", "story"),
-  ])
+  access_test.run(with_press, set_up_customer, [:shared("GET /languages/*")])
 }
 
 // This fails if a generated request breaks a rule in state.stet, causes a panic or gets a 500.
 test "no sequence of requests breaks a rule" (seed: request_search.Seed) with scenarios {
-  request_search.run(with_server, seed, set_up_customer)
+  request_search.run(with_press, seed, set_up_customer)
 }

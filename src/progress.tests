@@ -1,10 +1,4 @@
-import ./samples { book, knowing, list }
-
-fn taught(sounds: Str, sight_words: Str = "") -> Progress {
-  var progress = Progress()
-  progress.teach(knowing(sounds, sight_words))
-  progress
-}
+import ./samples { book, knowing, list, taught }
 
 fn Progress.reads(edit self, text: Str, missed: Str = "") {
   @record_reading(book(text), Set.of(list(missed)), 25)

@@ -2,6 +2,7 @@
 import ./alphabet { Alphabet }
 import ./knowledge { Knowledge }
 import ./language { Language, Percent }
+import ./progress { Progress }
 import ./story { Book, Story }
 
 pub fn list(spaced: Str) -> List<Text> { spaced.words().map(word => copy word) }
@@ -26,6 +27,12 @@ pub fn yoruba_language(max_unreadable_percent: Percent = 10) -> Language {
 
 pub fn knowing(sounds: Str, sight_words: Str = "") -> Knowledge {
   Knowledge { sounds: Set.of(list(sounds)), sight_words: Set.of(list(sight_words)) }
+}
+
+pub fn taught(sounds: Str, sight_words: Str = "") -> Progress {
+  var progress = Progress()
+  progress.teach(knowing(sounds, sight_words))
+  progress
 }
 
 // A Yoruba story, whose id is its text.

@@ -20,9 +20,9 @@ type Title = Text where 1 <= it.char_count() <= 200 and not it.is_blank()
 type StoryText = Text where it.size <= 16_000
 data StoryForm is Json { title: Title, text: StoryText }
 
-pub data StoryReply is Json { id: Text, title: Text, text: Text, word_count: Int }
+data StoryReply is Json { id: Text, title: Text, text: Text, word_count: Int }
 
-pub fn story_reply(id: Str, story: Story) -> StoryReply {
+fn story_reply(id: Str, story: Story) -> StoryReply {
   StoryReply { id, title: story.title, text: story.text, word_count: story.words.size }
 }
 

@@ -1,0 +1,53 @@
+// The route that tells an adult what to do next with a child.
+import json { Json }
+import server/http { Request, SignedIn }
+import server/verbs { Verbs }
+import ./access
+import ./guide { Step }
+import ./offers
+import ./progress { Progress }
+import ./state { database }
+import ./story { Book }
+
+pub fn add_routes(edit router: http.Router<Text>) {
+  router.read("GET /children/:id/next", show_next)
+}
+
+type StepReply = story(StoryOffer) | out_of_stories
+StepReply is Json { tag = :member("step") }
+
+data StoryOffer {
+  story: Text,
+  title: Text,
+  text: Text,
+  word_count: Int,
+  unreadable: List<Text>,  // The adult helps with these. Each is listed as often as it's printed.
+  stumbles: List<Text>,
+}
+
+fn story_offer(book: Book, progress: Progress) -> StoryOffer {
+  words = book.story.words
+  StoryOffer {
+    story: book.id,
+    title: book.story.title,
+    text: book.story.text,
+    word_count: words.size,
+    unreadable: words.filter(word => not progress.knows.can_read(word)).map(word => word.text),
+    stumbles: offers.stumbles_in(book.story, Set.of(progress.stumbles)).keys(),
+  }
+}
+
+fn step_reply(step: Step, progress: Progress) -> StepReply {
+  match step {
+    :story(book) => :story(story_offer(book, progress))
+    :out_of_stories => :out_of_stories
+  }
+}
+
+fn show_next(caller: SignedIn<Text>, request: Request, id: Str) -> StepReply {
+  database.read(request, state => {
+    child = access.reader_for(caller).child(state, id)
+    step = guide.next_step(state.language_of(child), state.books(child.language), child.progress)
+    step_reply(step, child.progress)
+  })
+}

@@ -1,0 +1,45 @@
+// Chooses the story to offer a child.
+import ./knowledge { is_within_share }
+import ./language { Percent }
+import ./progress { Progress }
+import ./story { Book, Story }
+
+// Among the unfinished stories that she's ready for, a new one comes before a second reading. Then
+// comes the one with the most of her stumbles, then the one with the fewest unreadable words, and
+// then the earliest.
+pub fn choose(books: [Book], progress: Progress, share: Percent) -> Book? {
+  claim if result is some(book) {
+    books.has(book)
+      and not progress.has_finished(book.id)
+      and is_within_share(book.story, progress.knows, share)
+  }
+
+  // She isn't kept from a story that she could read.
+  claim if result is none {
+    every book in books {
+      progress.has_finished(book.id) or not is_within_share(book.story, progress.knows, share)
+    }
+  }
+
+  stumbles = Set.of(progress.stumbles)
+  ready = books.filter(book => {
+    not progress.has_finished(book.id) and progress.knows.is_ready_for(book.story, share)
+  })
+
+  ready.min_by(
+    book => (
+      progress.has_read(book.id),
+      -stumbles_in(book.story, stumbles).size,
+      book.story.words.count(word => not progress.knows.can_read(word)),
+    )
+  )
+}
+
+pub fn stumbles_in(story: Story, stumbles: Set<Text>) -> Set<Text> {
+  var found = Set<Text>()
+  for word in story.words {
+    if stumbles.has(word.text) { found.add(word.text) }
+  }
+
+  found
+}

@@ -1,0 +1,31 @@
+import ./samples { book, list, taught }
+
+fn offered(progress: Progress, texts: [Str]) -> Text? {
+  choose(texts.map(text => book(text)), progress, 25)?.id
+}
+
+test "the easiest story is offered, and the earliest of equals" {
+  progress = taught("a b m")
+  expect offered(progress, ["ọmọ", "aba aba aba ọmọ", "baba", "mama"]) == "baba"
+  expect offered(progress, ["ọmọ", "aba aba aba ọmọ"]) == "aba aba aba ọmọ"
+  expect offered(progress, ["ọmọ", "aba aba ọmọ"]) is none
+  expect offered(progress, []) is none
+}
+
+test "a story with more of her stumbles comes first, but only within the share" {
+  var progress = taught("a b m")
+  progress.record_reading(book("ama aba ọmọ"), Set.of(list("ama aba ọmọ")), 100)
+  expect offered(progress, ["baba", "ama ama ama", "ama aba"]) == "ama aba"
+  expect offered(progress, ["baba", "baba baba baba ọmọ"]) == "baba baba baba ọmọ"
+  expect offered(progress, ["baba", "ọmọ aba ama"]) == "baba"
+}
+
+test "a second reading waits for the new stories, and a finished story isn't offered" {
+  var progress = taught("a b m")
+  progress.record_reading(book("baba"), Set.of(list("baba")), 25)
+  expect offered(progress, ["baba", "mama"]) == "mama"
+  progress.record_reading(book("mama"), Set(), 25)
+  expect offered(progress, ["baba", "mama"]) == "baba"
+  progress.record_reading(book("baba"), Set(), 25)
+  expect offered(progress, ["baba", "mama"]) is none
+}
