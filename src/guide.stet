@@ -1,20 +1,31 @@
 // Decides what a child does next.
 import ./knowledge { is_within_share }
 import ./language { Language }
+import ./lessons { Lesson }
 import ./offers
 import ./progress { Progress }
 import ./story { Book }
 
-pub type Step = story(Book) | out_of_stories
+pub type Step = story(Book) | teach(Lesson) | out_of_stories
 
 pub fn next_step(language: Language, books: [Book], progress: Progress) -> Step {
   claim if result is :story(book) {
     books.has(book) and is_within_share(book.story, progress.knows, language.max_unreadable_percent)
   }
 
+  // The guide only gives up once she has finished every story.
+  claim if result is :out_of_stories {
+    every book in books { progress.has_finished(book.id) }
+  }
+
   if offers.choose(books, progress, language.max_unreadable_percent) is some(book) {
     return :story(book)
   }
 
-  :out_of_stories
+  waiting = books.filter(book => not progress.has_finished(book.id))
+  if waiting.is_empty() { return :out_of_stories }
+  :teach(
+    lessons.choose(language, waiting, progress.knows)
+      else panic("a story that's too hard needs a lesson")
+  )
 }

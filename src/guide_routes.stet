@@ -4,6 +4,7 @@ import server/http { Request, SignedIn }
 import server/verbs { Verbs }
 import ./access
 import ./guide { Step }
+import ./lessons
 import ./offers
 import ./progress { Progress }
 import ./state { database }
@@ -13,7 +14,12 @@ pub fn add_routes(edit router: http.Router<Text>) {
   router.read("GET /children/:id/next", show_next)
 }
 
-type StepReply = story(StoryOffer) | out_of_stories
+type StepReply =
+  | story(StoryOffer)
+  | teach_sound(SoundLesson)
+  | teach_sight_word(WordLesson)
+  | out_of_stories
+
 StepReply is Json { tag = :member("step") }
 
 data StoryOffer {
@@ -24,6 +30,9 @@ data StoryOffer {
   unreadable: List<Text>,  // The adult helps with these. Each is listed as often as it's printed.
   stumbles: List<Text>,
 }
+
+data SoundLesson { sound: Text, examples: List<Text> }
+data WordLesson { word: Text }
 
 fn story_offer(book: Book, progress: Progress) -> StoryOffer {
   words = book.story.words
@@ -37,9 +46,12 @@ fn story_offer(book: Book, progress: Progress) -> StoryOffer {
   }
 }
 
-fn step_reply(step: Step, progress: Progress) -> StepReply {
+fn step_reply(step: Step, books: [Book], progress: Progress) -> StepReply {
   match step {
     :story(book) => :story(story_offer(book, progress))
+    :teach(:sound(sound)) =>
+      :teach_sound(SoundLesson { sound, examples: lessons.examples(sound, books, progress.knows) })
+    :teach(:sight_word(word)) => :teach_sight_word(WordLesson { word })
     :out_of_stories => :out_of_stories
   }
 }
@@ -47,7 +59,8 @@ fn step_reply(step: Step, progress: Progress) -> StepReply {
 fn show_next(caller: SignedIn<Text>, request: Request, id: Str) -> StepReply {
   database.read(request, state => {
     child = access.reader_for(caller).child(state, id)
-    step = guide.next_step(state.language_of(child), state.books(child.language), child.progress)
-    step_reply(step, child.progress)
+    books = state.books(child.language)
+    step = guide.next_step(state.language_of(child), books, child.progress)
+    step_reply(step, books, child.progress)
   })
 }

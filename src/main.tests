@@ -255,6 +255,21 @@ test "the offered story follows the language's share and its alphabet" with scen
   })
 }
 
+test "a beginner is taught what the first story needs, and is then offered it" with scenarios {
+  with_server(() => {
+    (_, ids) = open_press(["Ọmọ àti ọmọ"])
+    ann = sign_up("ann")
+    child = enrol(ann)
+    expect ann.get("{child}/next").body == `{"step":"teach_sound","sound":"m","examples":[]}`
+    _ = ann.post("{child}/lessons", lesson("m"))
+    expect ann.get("{child}/next").body == `{"step":"teach_sound","sound":"ọ","examples":["ọmọ"]}`
+    _ = ann.post("{child}/lessons", lesson("ọ"))
+    expect ann.get("{child}/next").body == `{"step":"teach_sight_word","word":"àti"}`
+    _ = ann.post("{child}/lessons", lesson("", "àti"))
+    expect ann.get("{child}/next").text_at("story") == ids[0]
+  })
+}
+
 test "an old session needs the password to delete the account" with scenarios {
   with_server(() => {
     ann = sign_up("ann")

@@ -1,4 +1,5 @@
 // A story, with what each of its words asks of a reader.
+import unicode
 import server/store
 import ./alphabet
 import ./language { Language }
@@ -9,6 +10,9 @@ pub const max_words = 1_000
 pub data Word { text: Text, sounds: List<Text>? }
 
 pub fn Word.has_sound(self, sound: Str) -> Bool { @sounds is some(sounds) and sounds.has(sound) }
+
+// Marks add nothing to a word's length.
+pub fn Word.length(self) -> Int { unicode.grapheme_count(@text) }
 
 pub fn Word.new(language: Language, text: Str) -> Word {
   claim if succeeds { result.text == text }

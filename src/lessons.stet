@@ -1,0 +1,90 @@
+// Chooses what to teach a child who isn't ready for any of the stories that are left.
+import ./knowledge { Knowledge }
+import ./language { Language }
+import ./story { Book, Story, Word }
+
+const max_examples = 5
+
+pub type Lesson = sound(Text) | sight_word(Text)
+
+// The lessons that she needs for a story, each with the number of its words that need it. A sight
+// word only needs to be taught whole.
+fn needs(language: Language, story: Story, knows: Knowledge) -> Map<Lesson, Int> {
+  var uses = Map<Lesson, Int>()
+  for word in story.words {
+    if knows.can_read(word) { continue }
+    if word.sounds is some(sounds) and not language.sight_words.has(word.text) {
+      for sound in sounds {
+        if not knows.sounds.has(sound) { uses.increment(:sound(sound)) }
+      }
+    } else {
+      uses.increment(:sight_word(word.text))
+    }
+  }
+
+  uses
+}
+
+// The lessons that would each be enough to make her ready for a story.
+fn keys_to(language: Language, story: Story, knows: Knowledge) -> List<Lesson> {
+  var unreadable = 0, gains = Map<Lesson, Int>()
+  for word in story.words {
+    if knows.can_read(word) { continue }
+    unreadable += 1
+    if language.sight_words.has(word.text) { gains.increment(:sight_word(word.text)) }
+    if word.sounds is some(sounds)
+        and sounds.filter(sound => not knows.sounds.has(sound)) is [only] {
+      gains.increment(:sound(only))
+    }
+  }
+
+  allowed = knowledge.allowance(story, language.max_unreadable_percent)
+  gains.filter((_, gain) => unreadable - gain <= allowed).keys()
+}
+
+// The lesson that opens the most of the `waiting` stories. If no one lesson opens any, it's for the
+// story that needs the fewest: first its letters, commonest first, then its tone marks, and then
+// its sight words. Any other tie goes by the editors' order.
+pub fn choose(language: Language, waiting: [Book], knows: Knowledge) -> Lesson? {
+  nearest = try waiting.min_by(book => needs(language, book.story, knows).size)
+  uses = needs(language, nearest.story, knows)
+
+  var opens = Map<Lesson, Int>()
+  for book in waiting {
+    for lesson in keys_to(language, book.story, knows) { opens.increment(lesson) }
+  }
+
+  useful = syllabus(language).filter(((_, lesson)) => opens.has(lesson) or uses.has(lesson))
+  best = useful.min_by(
+    ((stage, lesson)) => (-(opens.get(lesson) else 0), stage, -(uses.get(lesson) else 0))
+  )
+  best?.1
+}
+
+// Every lesson of the language, with its stage: letters, then tone marks, then sight words.
+fn syllabus(language: Language) -> List<(Int, Lesson)> {
+  language.alphabet.letter_names().map(letter => (1, Lesson.sound(letter)))
+    + language.alphabet.tone_names().map(tone => (2, Lesson.sound(tone)))
+    + language.sight_words.map(word => (3, Lesson.sight_word(word)))
+}
+
+// The words in the stories that have `sound`, and no other sound that's new to her.
+pub fn words_for(sound: Str, books: [Book], knows: Knowledge) -> List<Word> {
+  var found = Map<Text, Word>()
+  for book in books {
+    for word in book.story.words {
+      sounds = word.sounds else continue
+      if not sounds.has(sound) or found.has(word.text) { continue }
+      if sounds.all(other => other == sound or knows.sounds.has(other)) { found[word.text] = word }
+    }
+  }
+
+  found.values()
+}
+
+// A few short words to teach `sound` with.
+pub fn examples(sound: Str, books: [Book], knows: Knowledge) -> List<Text> {
+  var words = words_for(sound, books, knows)
+  words.sort_by_int(word => word.length())
+  words.first_items(max_examples).map(word => word.text)
+}
