@@ -23,6 +23,7 @@ data ChildReply is Json {
   name: Text,
   language: Text,
   sounds: List<Text>,
+  suspected: List<Text>,
   sight_words: List<Text>,
   stumbles: List<Text>,
 }
@@ -35,6 +36,7 @@ fn child_reply(state: State, id: Str, child: Child) -> ChildReply {
     name: child.name,
     language: child.language,
     sounds: all_sounds.filter(sound => progress.knows.sounds.has(sound)),
+    suspected: all_sounds.filter(sound => progress.suspected.has(sound)),
     sight_words: progress.knows.sight_words.keys(),
     stumbles: progress.stumbles,
   }

@@ -213,7 +213,14 @@ test "an adult marks the words that a child missed, with their dots and tones" w
     expect ann.post("{child}/readings", reading("nothing")).text_at("error") == "unknown_story"
     marked = ann.post("{child}/readings", reading(ids[0], "E\u{300}\u{323}bà. gbé gbé"))
     expect marked.json_at("is_finished") == "false"
+    expect marked.json_at("missed.0") == `{"word":"gbé","sounds":["gb","e","◌́"]}`
     expect ann.get(child).json_at("stumbles") == `["gbé","ẹ̀bà"]`
+
+    // Now that she's meant to know the sounds of "gbé", missing it casts doubt on them.
+    _ = ann.post("{child}/lessons", lesson("gb e ◌́"))
+    again = ann.post("{child}/readings", reading(ids[0], "gbé"))
+    expect again.json_at("suspected") == `["e","gb","◌́"]`
+    expect ann.get(child).json_at("suspected") == ann.get(child).json_at("sounds")
   })
 }
 

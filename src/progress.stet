@@ -11,8 +11,10 @@ type Outcome = to_read_again | finished
 pub type Progress {
   pub readonly knows: Knowledge = Knowledge {},
   pub readonly stumbles: List<Text> = [],  // Missed words that she hasn't read since, oldest first.
+  pub readonly suspected: Set<Text> = Set(),  // These still count as known.
   stories: Map<Text, Outcome> = Map(),
 }
+  claim every sound in @suspected { @knows.sounds.has(sound) }
 
 pub Progress is store.Row, Equal
 
@@ -29,6 +31,7 @@ pub fn Progress.teach(edit self, lesson: Knowledge) {
 
 // Takes back what the adult recorded by mistake.
 pub fn Progress.correct(edit self, mistaken: Knowledge) {
+  @suspected.retain(sound => not mistaken.sounds.has(sound))
   @knows.sounds.retain(sound => not mistaken.sounds.has(sound))
   @knows.sight_words.retain(word => not mistaken.sight_words.has(word))
 }
@@ -54,7 +57,32 @@ pub fn Progress.record_reading(edit self, book: Book, missed: Set<Text>, share: 
   @stories[book.id] = if was_hard and not @has_read(book.id) { :to_read_again } else { :finished }
 
   @knows.sight_words.retain(word => not missed.has(word))
-  @note_words(story.distinct(book.story.words), missed)
+  shown = story.distinct(book.story.words)
+  @note_words(shown, missed)
+  for sound, balance in evidence(shown, missed, @knows) {
+    if balance < 0 and @knows.sounds.has(sound) { @suspected.add(sound) }
+    if balance > 0 { _ = @suspected.swap_remove(sound) }
+  }
+}
+
+// For each sound, the words in which she read it, less those in which she missed it. A word that
+// she read by sight says nothing about its sounds, and nor does one that she missed but hasn't been
+// taught to read.
+fn evidence(shown: [Word], missed: Set<Text>, knows: Knowledge) -> Map<Text, Int> {
+  var balances = Map<Text, Int>()
+  for word in shown {
+    sounds = word.sounds else continue
+    was_missed = missed.has(word.text)
+    if knows.sight_words.has(word.text) or (was_missed and not knows.can_sound_out(word)) {
+      continue
+    }
+
+    for sound in sounds {
+      balances.get_or_insert(sound, 0) += if was_missed { -1 } else { 1 }
+    }
+  }
+
+  balances
 }
 
 fn Progress.note_words(edit self, shown: [Word], missed: Set<Text>) {

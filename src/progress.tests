@@ -40,3 +40,43 @@ test "a missed sight word has to be taught again" {
   progress.reads("àti ni", missed: "àti")
   expect progress.knows == knowing("a", "ni")
 }
+
+fn Progress.suspects(self) -> Text { @suspected.keys().sorted().join(" ") }
+
+test "a missed word casts doubt only on the sounds that she didn't read elsewhere" {
+  var progress = taught("a b m o ọ ◌̀")
+  progress.reads("baba mama ọba ọba ọba", missed: "ọba")
+  expect progress.suspects() == "ọ"
+  progress.reads("bàba aba", missed: "bàba")
+  expect progress.suspects() == "ọ ◌̀" and progress.knows == knowing("a b m o ọ ◌̀")
+}
+
+test "a slip on sounds that she read elsewhere casts no doubt" {
+  var progress = taught("a b m")
+  progress.reads("baba mama bama", missed: "bama")
+  expect progress.suspects() == ""
+}
+
+test "a sound that she misses more often than she reads it is suspected" {
+  var progress = taught("a b m ọ")
+  progress.reads("baba mama mọ ọba ọmọ", missed: "ọba ọmọ")
+  expect progress.suspects() == "ọ"
+}
+
+test "a word with an untaught sound explains its own miss" {
+  var progress = taught("a b")
+  progress.reads("ọba", missed: "ọba")
+  expect progress.suspects() == ""
+}
+
+test "reading a word by sight doesn't clear its sounds, and sounding one out does" {
+  var progress = taught("a n i", "ni")
+  progress.reads("a ni ina", missed: "ina")
+  expect progress.suspects() == "i n"
+  progress.reads("nina ani", missed: "nina")
+  expect progress.suspects() == "i n"
+  progress.reads("na")
+  expect progress.suspects() == "i"
+  progress.correct(knowing("i"))
+  expect progress.suspects() == ""
+}

@@ -5,6 +5,7 @@ import server/http { Request, Response, SignedIn }
 import server/verbs { Verbs }
 import ./access
 import ./language { Language }
+import ./progress { Progress }
 import ./refusals
 import ./state { database }
 import ./story { Book, Word }
@@ -29,7 +30,24 @@ fn missed_among(shown: [Word], language: Language, marked: [Text]) -> Set<Text> 
 
 // `missed` has no default, since leaving it out would say that she read every word.
 data ReadingForm is Json { story: Text, missed: List<Text> }
-data ReadingReply is Json { is_finished: Bool }
+data ReadingReply is Json { is_finished: Bool, missed: List<MissedWord>, suspected: List<Text> }
+
+// `sounds` is left out for a sight word that the alphabet can't spell.
+data MissedWord { word: Text, sounds: List<Text>? }
+
+fn reading_reply(
+  language: Language,
+  book: Book,
+  missed: Set<Text>,
+  progress: Progress,
+) -> ReadingReply {
+  missed_words = story.distinct(book.story.words.filter(word => missed.has(word.text)))
+  ReadingReply {
+    is_finished: progress.has_finished(book.id),
+    missed: missed_words.map(word => MissedWord { word: word.text, sounds: word.sounds }),
+    suspected: language.alphabet.sounds().filter(sound => progress.suspected.has(sound)),
+  }
+}
 
 fn record_reading(
   caller: SignedIn<Text>,
@@ -49,6 +67,6 @@ fn record_reading(
     child.progress.record_reading(book, missed, language.max_unreadable_percent)
     child.progress.forget_withdrawn(Set.of(state.books(child.language).map(each => each.id)))
     adult.save(edit state, id, child)
-    http.json_of(200, ReadingReply { is_finished: child.progress.has_finished(book.id) })
+    http.json_of(200, reading_reply(language, book, missed, child.progress))
   })
 }
