@@ -1,4 +1,5 @@
 // Decides what a child does next.
+import ./checks { Check }
 import ./knowledge { is_within_share }
 import ./language { Language }
 import ./lessons { Lesson }
@@ -6,7 +7,7 @@ import ./offers
 import ./progress { Progress }
 import ./story { Book }
 
-pub type Step = story(Book) | teach(Lesson) | out_of_stories
+pub type Step = check(Check) | story(Book) | teach(Lesson) | out_of_stories
 
 pub fn next_step(language: Language, books: [Book], progress: Progress) -> Step {
   claim if result is :story(book) {
@@ -18,6 +19,7 @@ pub fn next_step(language: Language, books: [Book], progress: Progress) -> Step 
     every book in books { progress.has_finished(book.id) }
   }
 
+  if checks.next(language, books, progress) is some(check) { return :check(check) }
   if offers.choose(books, progress, language.max_unreadable_percent) is some(book) {
     return :story(book)
   }

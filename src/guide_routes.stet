@@ -15,12 +15,15 @@ pub fn add_routes(edit router: http.Router<Text>) {
 }
 
 type StepReply =
+  | check(WordList)
   | story(StoryOffer)
   | teach_sound(SoundLesson)
   | teach_sight_word(WordLesson)
   | out_of_stories
 
 StepReply is Json { tag = :member("step") }
+
+data WordList { sound: Text, words: List<Text> }
 
 data StoryOffer {
   story: Text,
@@ -48,6 +51,8 @@ fn story_offer(book: Book, progress: Progress) -> StoryOffer {
 
 fn step_reply(step: Step, books: [Book], progress: Progress) -> StepReply {
   match step {
+    :check(check) =>
+      :check(WordList { sound: check.sound, words: check.words.map(word => word.text) })
     :story(book) => :story(story_offer(book, progress))
     :teach(:sound(sound)) =>
       :teach_sound(SoundLesson { sound, examples: lessons.examples(sound, books, progress.knows) })

@@ -277,6 +277,24 @@ test "a beginner is taught what the first story needs, and is then offered it" w
   })
 }
 
+// Returns Ann and the path of her child, who has just missed the only word with "ọ" in a story.
+fn suspect_underdot() -> (TestClient, Text) {
+  (_, ids) = open_press(["Baba mama ọba mo", "Ọmọ bọ mọ", "Mama mo"])
+  ann = sign_up("ann")
+  child = enrol(ann)
+  _ = ann.post("{child}/lessons", lesson("a b m o ọ"))
+  _ = ann.post("{child}/readings", reading(ids[0], "ọba"))
+  (ann, child)
+}
+
+test "a suspected sound is checked before the next story" with scenarios {
+  with_server(() => {
+    (ann, child) = suspect_underdot()
+    expect ann.get("{child}/next").body
+      == `{"step":"check","sound":"ọ","words":["bọ","mọ","ọba","ọmọ"]}`
+  })
+}
+
 test "an old session needs the password to delete the account" with scenarios {
   with_server(() => {
     ann = sign_up("ann")

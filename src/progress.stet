@@ -12,6 +12,8 @@ pub type Progress {
   pub readonly knows: Knowledge = Knowledge {},
   pub readonly stumbles: List<Text> = [],  // Missed words that she hasn't read since, oldest first.
   pub readonly suspected: Set<Text> = Set(),  // These still count as known.
+  // For each sound, a word that she sounded out.
+  pub readonly last_read_in: Map<Text, Text> = Map(),
   stories: Map<Text, Outcome> = Map(),
 }
   claim every sound in @suspected { @knows.sounds.has(sound) }
@@ -89,7 +91,11 @@ fn Progress.note_words(edit self, shown: [Word], missed: Set<Text>) {
   spellings = Set.of(shown.map(word => word.text))
   @stumbles.retain(word => not spellings.has(word))
   for word in shown {
-    if missed.has(word.text) { @stumbles.push(word.text) }
+    if missed.has(word.text) {
+      @stumbles.push(word.text)
+    } else if word.sounds is some(sounds) and not @knows.sight_words.has(word.text) {
+      for sound in sounds { @last_read_in[sound] = word.text }
+    }
   }
 
   if @stumbles.size > max_stumbles { @stumbles.remove_range(0, @stumbles.size - max_stumbles) }

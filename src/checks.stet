@@ -1,0 +1,60 @@
+// The short word lists that check a suspected sound.
+import ./language { Language }
+import ./lessons
+import ./progress { Progress }
+import ./story { Book, Word }
+
+const max_words = 5
+
+pub type Check { pub readonly sound: Text, pub readonly words: List<Word> }
+  // One word is never enough to judge a sound by.
+  claim @words.size >= 2 and @words[0].text != @words[1].text
+  claim every word in @words { word.has_sound(@sound) }
+
+// The word in which she last read `sound`, unless a new alphabet has split it another way.
+fn last_read_word(language: Language, progress: Progress, sound: Str) -> Word? {
+  word = Word(language, try progress.last_read_in.get(sound)) catch _ { return none }
+  if word.has_sound(sound) { word } else { none }
+}
+
+// Returns none if the stories don't have two words that she could be checked on.
+pub fn for_sound(language: Language, books: [Book], progress: Progress, sound: Str) -> Check? {
+  claim if result is some(check) { check.sound == sound }
+
+  // If she can read the sound, and misses the others for some other reason, this word saves it.
+  claim if result is some(check) and last_read_word(language, progress, sound) is some(word) {
+    check.words[0] == word
+  }
+
+  var words = List<Word>()
+  if last_read_word(language, progress, sound) is some(word) { words.push(word) }
+  for word in candidates(books, progress, sound) {
+    if words.size >= max_words { break }
+    if word.has_sound(sound) and words.all(other => other.text != word.text) { words.push(word) }
+  }
+
+  if words.size < 2 { return none }
+  Check { sound, words }
+}
+
+// The words that she'd have to sound out. Those with the fewest other suspects come first, since a
+// miss on them points at `sound`, and then the shortest.
+fn candidates(books: [Book], progress: Progress, sound: Str) -> List<Word> {
+  var words = lessons.words_for(sound, books, progress.knows)
+  words.retain(word => not progress.knows.sight_words.has(word.text))
+  words.sort_by_int(word => word.length())
+  words.sort_by_int(word => progress.suspected.count(suspect => word.has_sound(suspect)))
+  words
+}
+
+// The check for the first of her suspected sounds that can have one.
+pub fn next(language: Language, books: [Book], progress: Progress) -> Check? {
+  claim if result is some(check) { progress.suspected.has(check.sound) }
+
+  for sound in language.alphabet.sounds() {
+    if not progress.suspected.has(sound) { continue }
+    if for_sound(language, books, progress, sound) is some(check) { return check }
+  }
+
+  none
+}

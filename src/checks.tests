@@ -1,0 +1,50 @@
+import ./alphabet { Alphabet }
+import ./samples { book, list, taught, yoruba_language }
+
+fn Progress.reads(edit self, text: Str, missed: Str = "") {
+  @record_reading(book(text), Set.of(list(missed)), 10)
+}
+
+fn next_list(progress: Progress, library: Str) -> Text? {
+  check = try next(yoruba_language(), [book(library)], progress)
+  "{check.sound}: {check.words.map(word => word.text).join(" ")}"
+}
+
+test "a check has up to five short words that she should be able to sound out" {
+  var progress = taught("a b m n i ọ", "ni")
+  expect next_list(progress, "nọ na") is none
+
+  progress.reads("mọ aba ni nọ", missed: "nọ")
+  expect next_list(progress, "nana ni nà nọ ina ina na ne") == "n: nọ na ina nana"
+  expect next_list(progress, "nana nini ani ina na nọ ana") == "n: na nọ ani ina ana"
+}
+
+test "words with another suspect come last" {
+  var progress = taught("a b m ọ")
+  progress.reads("mama bọ", missed: "bọ")
+  expect next_list(progress, "bọ baba abama") == "b: baba abama bọ"
+}
+
+test "a check starts with the word in which she last read the sound" {
+  var progress = taught("a b m")
+  progress.reads("abama")
+  progress.reads("mama ba", missed: "ba")
+  expect next_list(progress, "ba") == "b: abama ba"
+}
+
+test "a sound that's in just one word isn't checked, and doesn't hold up the others" {
+  var progress = taught("a b m ọ")
+  progress.reads("mama bọ", missed: "bọ")
+  expect next_list(progress, "bọ bọ") is none
+  expect next_list(progress, "bọ mọ") == "ọ: mọ bọ"
+}
+
+test "a word that a new alphabet splits another way no longer speaks for its old letters" {
+  var progress = taught("a b m")
+  progress.reads("aba")
+  progress.reads("mama ab", missed: "ab")
+
+  letters = each("a b m ba", "b m")
+  changed = Language { ..yoruba_language(), alphabet: Alphabet(list(letters), []) }
+  expect last_read_word(changed, progress, "b") is none
+}
