@@ -24,6 +24,7 @@ data ChildReply is Json {
   language: Text,
   sounds: List<Text>,
   suspected: List<Text>,
+  to_teach_again: List<Text>,
   sight_words: List<Text>,
   stumbles: List<Text>,
 }
@@ -37,6 +38,7 @@ fn child_reply(state: State, id: Str, child: Child) -> ChildReply {
     language: child.language,
     sounds: all_sounds.filter(sound => progress.knows.sounds.has(sound)),
     suspected: all_sounds.filter(sound => progress.suspected.has(sound)),
+    to_teach_again: all_sounds.filter(sound => progress.lost.has(sound)),
     sight_words: progress.knows.sight_words.keys(),
     stumbles: progress.stumbles,
   }

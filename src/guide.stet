@@ -9,6 +9,7 @@ import ./story { Book }
 
 pub type Step = check(Check) | story(Book) | teach(Lesson) | out_of_stories
 
+// A doubt is settled first, and a lost sound is taught again. After that she reads while she can.
 pub fn next_step(language: Language, books: [Book], progress: Progress) -> Step {
   claim if result is :story(book) {
     books.has(book) and is_within_share(book.story, progress.knows, language.max_unreadable_percent)
@@ -20,6 +21,10 @@ pub fn next_step(language: Language, books: [Book], progress: Progress) -> Step 
   }
 
   if checks.next(language, books, progress) is some(check) { return :check(check) }
+  if language.alphabet.sounds().first_where(sound => progress.lost.has(sound)) is some(sound) {
+    return :teach(:sound(sound))
+  }
+
   if offers.choose(books, progress, language.max_unreadable_percent) is some(book) {
     return :story(book)
   }

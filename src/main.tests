@@ -295,6 +295,64 @@ test "a suspected sound is checked before the next story" with scenarios {
   })
 }
 
+fn marked_check(sound: Str, words: Str, missed: Str = "") -> Text {
+  json.object().put("sound", sound).put("words", list(words)).put("missed", list(missed)).finish()
+}
+
+test "she keeps a sound that she reads in any word of its check" with scenarios {
+  (missed, verdict) = each(("", "known"), ("mọ", "revise"), ("bọ mọ ọba", "revise"))
+  with_server(() => {
+    (ann, child) = suspect_underdot()
+    marked = ann.post("{child}/checks", marked_check("Ọ", "ọmọ Ọba mọ bọ", missed))
+    expect marked.text_at("verdict") == verdict
+    expect ann.get(child).json_at("sounds") == `["a","b","m","o","ọ"]`
+    expect ann.get("{child}/next").text_at("step") == "story"
+  })
+}
+
+test "a sound that she misses in every word of its check is taught again" with scenarios {
+  with_server(() => {
+    (ann, child) = suspect_underdot()
+    marked = ann.post("{child}/checks", marked_check("ọ", "bọ mọ ọba ọmọ", "bọ mọ ọba ọmọ"))
+    expect marked.text_at("verdict") == "lost"
+    expect ann.get(child).json_at("sounds") == `["a","b","m","o"]`
+    expect ann.get(child).json_at("to_teach_again") == `["ọ"]`
+    expect ann.get("{child}/next").text_at("sound") == "ọ"
+
+    // The adult can teach it now, or put it off and go on without it.
+    (route, next_story) = each(("lessons", "Ọmọ bọ mọ"), ("corrections", "Mama mo"))
+    _ = ann.post("{child}/{route}", lesson("ọ"))
+    expect ann.get("{child}/next").text_at("text") == next_story
+  })
+}
+
+test "a check counts only for the list that she's due to read" with scenarios {
+  with_server(() => {
+    (ann, child) = suspect_underdot()
+    before = ann.get(child).body
+    expect ann.post("{child}/checks", marked_check("ọ", "ọba", "ọba")).status() == 409
+    expect ann.post("{child}/checks", marked_check("b", "bọ ọba baba")).status() == 409
+    expect ann.post("{child}/checks", marked_check("ọ", "bọ mọ ọba ọmọ", "mo")).status() == 422
+
+    _ = publish(log_in("chief"), "ọ")
+    expect ann.post("{child}/checks", marked_check("ọ", "bọ mọ ọba ọmọ")).status() == 409
+    expect ann.get(child).body == before
+  })
+}
+
+test "when a check is marked twice at once, only one counts" with scenarios {
+  with_server(() => {
+    (ann, child) = suspect_underdot()
+    words = "bọ mọ ọba ọmọ"
+    statuses = simulate(only: [], () => tasks.map_index(2, i => {
+      ann.post("{child}/checks", marked_check("ọ", words, if i == 0 { "" } else { words })).status()
+    }))
+
+    expect statuses.sorted() == [200, 409]
+    expect ann.get(child).int_at("sounds.size") == if statuses[0] == 200 { 5 } else { 4 }
+  })
+}
+
 test "an old session needs the password to delete the account" with scenarios {
   with_server(() => {
     ann = sign_up("ann")
@@ -323,7 +381,8 @@ fn set_up_customer(name: Str) -> Customer {
   child = enrol(adult)
   _ = adult.post("{child}/lessons", lesson("a b e m ọ", "àti ni"))
   _ = adult.post("{child}/corrections", lesson("e", "ni"))
-  _ = adult.post("{child}/readings", reading(story, "baba aba"))
+  _ = adult.post("{child}/readings", reading(story, "ọmọ baba aba"))
+  _ = adult.post("{child}/checks", marked_check("a", "aba baba", "aba baba"))
   _ = adult.get("/languages/yo/letters?word=baba")
   Customer {
     people: [adult],

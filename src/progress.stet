@@ -1,5 +1,6 @@
 // How far a child has come. Only this module changes it.
 import server/store
+import ./checks { Check }
 import ./knowledge { Knowledge }
 import ./language { Percent }
 import ./story { Book, Word }
@@ -13,10 +14,12 @@ pub type Progress {
   pub readonly stumbles: List<Text> = [],  // Missed words that she hasn't read since, oldest first.
   pub readonly suspected: Set<Text> = Set(),  // These still count as known.
   // For each sound, a word that she sounded out.
+  pub readonly lost: Set<Text> = Set(),  // Taken away by a check, and not yet taught again.
   pub readonly last_read_in: Map<Text, Text> = Map(),
   stories: Map<Text, Outcome> = Map(),
 }
   claim every sound in @suspected { @knows.sounds.has(sound) }
+  claim every sound in @lost { not @knows.sounds.has(sound) }
 
 pub Progress is store.Row, Equal
 
@@ -27,12 +30,14 @@ pub fn Progress.teach(edit self, lesson: Knowledge) {
     @knows.sounds.has(sound) == (old @knows.sounds.has(sound) or lesson.sounds.has(sound))
   }
 
+  @lost.retain(sound => not lesson.sounds.has(sound))
   @knows.sounds.add_all(lesson.sounds)
   @knows.sight_words.add_all(lesson.sight_words)
 }
 
-// Takes back what the adult recorded by mistake.
+// Takes back what the adult recorded by mistake, as if it had never been taught.
 pub fn Progress.correct(edit self, mistaken: Knowledge) {
+  @lost.retain(sound => not mistaken.sounds.has(sound))
   @suspected.retain(sound => not mistaken.sounds.has(sound))
   @knows.sounds.retain(sound => not mistaken.sounds.has(sound))
   @knows.sight_words.retain(word => not mistaken.sight_words.has(word))
@@ -85,6 +90,34 @@ fn evidence(shown: [Word], missed: Set<Text>, knows: Knowledge) -> Map<Text, Int
   }
 
   balances
+}
+
+pub type Verdict = known | revise | lost
+
+// Records that she read the check's words, and got each of them right apart from `missed`.
+pub fn Progress.record_check(edit self, check: Check, missed: Set<Text>) -> Verdict {
+  // A sound that she reads in any word of the list stays, and no other sound is at stake.
+  claim (result is :lost) == every word in check.words { missed.has(word.text) }
+  claim every sound: Text {
+    @knows.sounds.has(sound)
+      == (old @knows.sounds.has(sound) and not (sound == check.sound and result is :lost))
+  }
+
+  // A check settles its sound and casts no new doubt, so checks can't go round in a circle.
+  claim every sound: Text {
+    @suspected.has(sound) == (old @suspected.has(sound) and sound != check.sound)
+  }
+
+  @note_words(check.words, missed)
+  _ = @suspected.swap_remove(check.sound)
+  if check.words.any(word => not missed.has(word.text)) {
+    return if check.words.any(word => missed.has(word.text)) { :revise } else { :known }
+  }
+
+  _ = @knows.sounds.swap_remove(check.sound)
+  _ = @last_read_in.swap_remove(check.sound)
+  @lost.add(check.sound)
+  :lost
 }
 
 fn Progress.note_words(edit self, shown: [Word], missed: Set<Text>) {

@@ -4,14 +4,17 @@ import json { Json }
 import server/http { Request, Response, SignedIn }
 import server/verbs { Verbs }
 import ./access
+import ./checks
 import ./language { Language }
-import ./progress { Progress }
+import ./progress { Progress, Verdict }
 import ./refusals
 import ./state { database }
 import ./story { Book, Word }
+import ./words
 
 pub fn add_routes(edit router: http.Router<Text>) {
   router.write("POST /children/:id/readings", record_reading)
+  router.write("POST /children/:id/checks", record_check)
 }
 
 // A missed word has to be one that she was shown, with all of its marks. Guessing that "oko" means
@@ -68,5 +71,37 @@ fn record_reading(
     child.progress.forget_withdrawn(Set.of(state.books(child.language).map(each => each.id)))
     adult.save(edit state, id, child)
     http.json_of(200, reading_reply(language, book, missed, child.progress))
+  })
+}
+
+// `words` is the list that she was shown, in any order.
+data CheckForm is Json { sound: Text, words: List<Text>, missed: List<Text> }
+data CheckReply is Json { sound: Text, verdict: Verdict }
+
+// The list may have changed since it was fetched, as when a story is published. She'd then be
+// credited with words that she never saw.
+fn stale_check() -> error.Error {
+  error.conflict(
+    "That isn't her current list for this sound. Ask for her next step again.",
+    "stale_check",
+  )
+}
+
+fn record_check(caller: SignedIn<Text>, request: Request, id: Str, form: CheckForm) -> Response {
+  database.write(request, caller, (state, tx) => {
+    adult = access.writer_for(tx)
+    var child = adult.child(state, id)
+    language = state.language_of(child)
+    sound = language.alphabet.sound_named(form.sound) else fail refusals.unknown_sound(form.sound)
+    if not child.progress.suspected.has(sound) { fail stale_check() }
+    check = checks.for_sound(language, state.books(child.language), child.progress, sound)
+      else fail stale_check()
+
+    shown = Set.of(form.words.map(typed => words.spelling(typed)))
+    if shown != Set.of(check.words.map(word => word.text)) { fail stale_check() }
+
+    verdict = child.progress.record_check(check, missed_among(check.words, language, form.missed))
+    adult.save(edit state, id, child)
+    http.json_of(200, CheckReply { sound, verdict })
   })
 }
