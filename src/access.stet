@@ -3,6 +3,7 @@ import error
 import server/http
 import server/private_rows { Private, Reader }
 import server/saved_state { Tx }
+import ./progress { Progress }
 import ./state { Child, State }
 
 // The adult who is asking.
@@ -37,4 +38,10 @@ pub fn Adult.child(self, state: State, id: Str) -> Child {
 
 pub fn Adult.save(self, edit state: State, id: Str, take child: Child) {
   state.children.put((@id(), id), Private(@id(), child))
+}
+
+// Editors count children by their progress, and aren't given a name.
+pub fn progress_for_survey(_editor: http.Staff<Text>, stored: Private<Child>) -> Progress {
+  child = stored.read(private_rows.read_as(stored.owner)) else panic("a row opens for its owner")
+  child.progress
 }

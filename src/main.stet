@@ -13,6 +13,7 @@ import server/saved_state
 import ./access
 import ./accounts
 import ./child_routes
+import ./gap_routes
 import ./guide_routes
 import ./language_routes
 import ./reading_routes
@@ -21,7 +22,11 @@ import ./state { database }
 import ./story_routes
 
 // A child's record is only opened by these functions, whichever route asks for it.
-claim never uses private_rows.read_as except [access.reader_for, access.writer_for]
+claim never uses private_rows.read_as except [
+  access.reader_for,
+  access.writer_for,
+  access.progress_for_survey,
+]
 
 fn add_routes(edit router: http.Router<Text>) {
   accounts.add_routes(edit router)
@@ -30,6 +35,7 @@ fn add_routes(edit router: http.Router<Text>) {
   child_routes.add_routes(edit router)
   reading_routes.add_routes(edit router)
   guide_routes.add_routes(edit router)
+  gap_routes.add_routes(edit router)
   router.health("/healthz", () => true)
 }
 

@@ -353,6 +353,30 @@ test "when a check is marked twice at once, only one counts" with scenarios {
   })
 }
 
+test "editors see where children run out, until a new story fills the gap" with scenarios {
+  with_server(() => {
+    (editor, ids) = open_press(["baba", "mama"])
+    _ = editor.put("/languages/ha", `{"name":"Hausa","letters":["a"]}`)
+    for name in ["ann", "bo"] {
+      adult = sign_up(name)
+      expect adult.get("/gaps/yo").status() == 403
+      _ = adult.post("/children", `{"name":"Amina","language":"ha"}`)
+      child = enrol(adult)
+      _ = adult.post("{child}/lessons", lesson("b a"))
+      _ = adult.post("{child}/readings", reading(ids[0]))
+    }
+
+    gap = `{"children":2,"sounds":["a","b"],"sight_words":[],"next_sound":"m"}`
+    expect editor.get("/gaps/yo").body
+      == `{"children":2,"out_of_stories":2,"gap_count":1,"gaps":[` + gap + "]}"
+
+    _ = publish(editor, "aba")
+    expect editor.get("/gaps/yo").body
+      == `{"children":2,"out_of_stories":0,"gap_count":0,"gaps":[]}`
+    expect editor.get("/gaps/ig").status() == 404
+  })
+}
+
 test "an old session needs the password to delete the account" with scenarios {
   with_server(() => {
     ann = sign_up("ann")
@@ -388,7 +412,7 @@ fn set_up_customer(name: Str) -> Customer {
     people: [adult],
     leavers: [(spare, spare.new_request("POST", "/logout", ""))],
     staff: [editor],
-    staff_only: ["PUT POST DELETE /languages/*"],
+    staff_only: ["PUT POST DELETE /languages/*", "/gaps/*"],
   }
 }
 

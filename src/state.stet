@@ -16,10 +16,20 @@ pub const max_children = 500  // for each adult
 // A child who learns in two languages has two records.
 pub data Child { name: Text, language: Text, progress: Progress = Progress() }
 
+pub data ChildIndexes { language: store.Index<Text> }
+
+pub ChildIndexes is store.Indexes<(Text, Text), Private<Child>> {
+  fn add_keys(edit self, _key: (Text, Text), stored: Private<Child>) {
+    @language.add(stored.read_for_index(@language).language)
+  }
+}
+
 pub type State {
-  pub languages: store.Table<Text, Language> = store.Table(),               // by code
-  pub stories: store.Table<(Text, Text), Frozen<Story>> = store.Table(),    // by language and id
-  pub children: store.Table<(Text, Text), Private<Child>> = store.Table(),  // by adult and id
+  pub languages: store.Table<Text, Language> = store.Table(),             // by code
+  pub stories: store.Table<(Text, Text), Frozen<Story>> = store.Table(),  // by language and id
+  // by adult and id
+  pub children: store.Table<(Text, Text), Private<Child>, store.InMemory, ChildIndexes> =
+    store.Table(),
 }
 
 pub State is store.Tables
