@@ -44,7 +44,7 @@ fn sign_in(request: http.SignInRequest) -> auth.SignIn<Text> {
 }
 
 // HOSTS lists the names that the server answers to, and DATA is the folder for its data.
-// ADMIN_NAME and ADMIN_PASSWORD make the first editor's account.
+// ADMIN_NAME and ADMIN_PASSWORD make the chief editor's account.
 fn main() {
   system.private_file_modes()  // so that this machine's other users can't read what it saves
   host = settings.host("HOST") else "127.0.0.1"
@@ -53,13 +53,14 @@ fn main() {
   http_config = http.Config {
     max_body: 262_144,
     staff_role: state.editor_role,
-    logged_params: ["code", "id"],  // The log shows these for each write, so they aren't secrets.
+    // The log shows these for each write, so they aren't secrets.
+    logged_params: ["code", "id", "name"],
   }
 
   // Check the settings first, since opening the data may upgrade it, and that can't be undone.
   http_config.validate(host)
   with saved_state.Store = database.open() {
-    members.add_admin_from_env("ADMIN_NAME", "ADMIN_PASSWORD", database, role: state.editor_role)
+    members.add_admin_from_env("ADMIN_NAME", "ADMIN_PASSWORD", database, role: state.chief_role)
     cores.each(config.core_count(port), _ => {
       http.serve(
         host,

@@ -377,6 +377,35 @@ test "editors see where children run out, until a new story fills the gap" with 
   })
 }
 
+test "the chief appoints and dismisses editors, and nobody else does" with scenarios {
+  with_server(() => {
+    (chief, _) = open_press([])
+    (ann, bo) = (sign_up("ann"), sign_up("bo"))
+    expect ann.put("/editors/ann", "").status() == 403
+    expect chief.put("/editors/nobody", "").status() == 404
+    expect chief.put("/editors/ann", "").status() == 204
+    expect publish(ann, "baba").status() == 201
+
+    expect ann.put("/editors/bo", "").status() == 403 and publish(bo, "baba").status() == 403
+    expect ann.delete("/editors/chief").status() == 403
+    expect chief.delete("/editors/chief").status() == 403
+    expect chief.delete("/editors/ann").status() == 204
+    expect publish(ann, "baba").status() == 403
+  })
+}
+
+test "a new password ends the old sessions" with scenarios {
+  with_server(() => {
+    ann = sign_up("ann")
+    wrong = ann.put("/me/password", `{"old_password":"a guess","new_password":"something else"}`)
+    expect wrong.status() == 403
+    changed =
+      ann.put("/me/password", `{"old_password":"ann password","new_password":"something else"}`)
+    expect ann.get("/children").status() == 401
+    expect as_user("ann").with_login(changed).get("/children").status() == 200
+  })
+}
+
 test "an old session needs the password to delete the account" with scenarios {
   with_server(() => {
     ann = sign_up("ann")
@@ -401,7 +430,10 @@ fn set_up_customer(name: Str) -> Customer {
   _ = publish(editor, "gbe")
   story = editor.get("/languages/yo/stories").text_at("stories.0.id")
 
-  (adult, spare) = (sign_up(name), log_in(name))
+  password = "{name} password"
+  same_password = json.object().put("old_password", password).put("new_password", password).finish()
+  _ = sign_up(name).put("/me/password", same_password)
+  (adult, spare) = (log_in(name), log_in(name))
   child = enrol(adult)
   _ = adult.post("{child}/lessons", lesson("a b e m ọ", "àti ni"))
   _ = adult.post("{child}/corrections", lesson("e", "ni"))
@@ -412,7 +444,7 @@ fn set_up_customer(name: Str) -> Customer {
     people: [adult],
     leavers: [(spare, spare.new_request("POST", "/logout", ""))],
     staff: [editor],
-    staff_only: ["PUT POST DELETE /languages/*", "/gaps/*"],
+    staff_only: ["PUT POST DELETE /languages/*", "/gaps/*", "/editors/*"],
   }
 }
 

@@ -8,6 +8,7 @@ import ./story { Book, Story }
 
 // Everyone who signs up has role 0, and can guide children.
 pub const editor_role = 1
+pub const chief_role = 2  // An editor who appoints and dismisses the others.
 
 pub const max_languages = 1_000
 pub const max_stories = 500   // in each language
