@@ -4,7 +4,7 @@ import json { Json }
 import server/http { Request, Response, SignedIn, Staff }
 import server/verbs { Verbs }
 import ./alphabet { Alphabet, NotInAlphabet }
-import ./language { Language, LanguageCode, Percent }
+import ./language { BadBreak, Language, LanguageCode, Percent }
 import ./refusals
 import ./state { database }
 import ./story { Book, Story, WrongLength }
@@ -28,6 +28,7 @@ data LanguageForm is Json {
   letters: Letters,
   tone_marks: ToneMarks = [],
   sight_words: ListedWords = [],
+  breaks: ListedWords = [],
   max_unreadable_percent: Percent = 10,
 }
 
@@ -39,6 +40,15 @@ fn LanguageForm.language(self) -> Language {
     language.sight_words.add(word)
   }
 
+  for typed in @breaks {
+    language.add_break(typed) catch e {
+      match e {
+        BadBreak(problem) => fail refusals.bad_break(problem)
+        NotInAlphabet(problem) => fail refusals.not_in_alphabet(problem)
+      }
+    }
+  }
+
   language
 }
 
@@ -48,6 +58,7 @@ data LanguageReply is Json {
   letters: List<Text>,
   tone_marks: List<Text>,
   sight_words: List<Text>,
+  breaks: List<Text>,
   max_unreadable_percent: Int,
 }
 
@@ -57,6 +68,7 @@ fn language_reply(language: Language) -> LanguageReply {
     letters: language.alphabet.letter_names(),
     tone_marks: language.alphabet.tone_names(),
     sight_words: language.sight_words.keys(),
+    breaks: language.breaks.map((_, parts) => parts.join("|")),
     max_unreadable_percent: language.max_unreadable_percent,
   }
 }
@@ -113,7 +125,7 @@ data SplitReply is Json { word: Text, letters: List<Text>, sounds: List<Text> }
 fn split(_: SignedIn<Text>, code: LanguageCode, query: WordQuery) -> SplitReply {
   language = error.found(database.state().languages.get(code))
   word = language.word(query.word) catch e { fail refusals.not_one_word(e) }
-  pieces = language.alphabet.split(word) catch e { fail refusals.not_in_alphabet(e) }
+  pieces = language.split(word) catch e { fail refusals.not_in_alphabet(e) }
   SplitReply {
     word,
     letters: pieces.map(piece => piece.written()),

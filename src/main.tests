@@ -28,6 +28,10 @@ fn with_share(percent: Int) -> Text {
   yoruba.replace("}", ", \"max_unreadable_percent\": {percent}}")
 }
 
+fn with_breaks(words: Str) -> Text {
+  yoruba.replace("}", ", \"breaks\": {json.encode(list(words))}}")
+}
+
 test "an editor supplies a language, which survives a crash" with scenarios {
   with_server(() => {
     editor = log_in("chief")
@@ -406,6 +410,21 @@ test "a new password ends the old sessions" with scenarios {
   })
 }
 
+test "an editor can say that two letters of a word aren't a pair" with scenarios {
+  with_server(() => {
+    (editor, ids) = open_press(["Agba"])
+    ann = sign_up("ann")
+    child = enrol(ann)
+    _ = ann.post("{child}/lessons", lesson("a b g"))
+    expect ann.get("{child}/next").text_at("sound") == "gb"
+
+    expect editor.put("/languages/yo", with_breaks("agba")).text_at("error") == "bad_break"
+    expect editor.put("/languages/yo", with_breaks("Ag|ba")).json_at("breaks") == `["ag|ba"]`
+    expect ann.get("/languages/yo/letters?word=agba").json_at("letters") == `["a","g","b","a"]`
+    expect ann.get("{child}/next").text_at("story") == ids[0]
+  })
+}
+
 test "an old session needs the password to delete the account" with scenarios {
   with_server(() => {
     ann = sign_up("ann")
@@ -426,6 +445,7 @@ fn with_press(scene: fn()) {
 // A customer is one adult. The tests below find each route by themselves.
 fn set_up_customer(name: Str) -> Customer {
   editor = log_in("chief")
+  _ = editor.put("/languages/yo", with_breaks("ag|ba og|bo"))
   _ = editor.put("/languages/yo", with_share(20))
   _ = publish(editor, "gbe")
   story = editor.get("/languages/yo/stories").text_at("stories.0.id")

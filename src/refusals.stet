@@ -4,7 +4,7 @@ import error
 import json
 import server/http
 import ./alphabet { BadAlphabet, NotInAlphabet }
-import ./language { NotOneWord }
+import ./language { BadBreak, NotOneWord }
 
 fn about(take refusal: error.Error, sentence: Literal, text: Str) -> error.Error {
   error.with_sentence(refusal, sentence, [("text", text)])
@@ -16,6 +16,14 @@ pub fn bad_alphabet(problem: BadAlphabet) -> error.Error {
     :not_a_letter(text) => about(refusal, `“{text}” can't be a letter.`, text)
     :not_a_tone_mark(text) => about(refusal, `“{text}” isn't one combining mark.`, text)
     :has_tone(text) => about(refusal, `The letter “{text}” has a tone mark in it.`, text)
+    :repeated(text) => about(refusal, `“{text}” is listed twice.`, text)
+  }
+}
+
+pub fn bad_break(problem: BadBreak) -> error.Error {
+  refusal = error.new(422, code: "bad_break")
+  match problem {
+    :not_in_parts(text) => about(refusal, `“{text}” isn't one word with a bar inside it.`, text)
     :repeated(text) => about(refusal, `“{text}” is listed twice.`, text)
   }
 }

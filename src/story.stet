@@ -18,7 +18,7 @@ pub fn Word.new(language: Language, text: Str) -> Word {
   claim if succeeds { result.text == text }
   claim if succeeds and result.sounds is none { language.sight_words.has(text) }
 
-  pieces = language.alphabet.split(text) catch e {
+  pieces = language.split(text) catch e {
     if language.sight_words.has(text) { return Word { text, sounds: none } }
     fail e
   }
