@@ -4,8 +4,6 @@ import ./lessons
 import ./progress { Progress }
 import ./story { Book, Word }
 
-const max_words = 5
-
 pub type Check { pub readonly sound: Text, pub readonly words: List<Word> }
   // One word is never enough to judge a sound by.
   claim @words.size >= 2 and @words[0].text != @words[1].text
@@ -29,7 +27,7 @@ pub fn for_sound(language: Language, books: [Book], progress: Progress, sound: S
   var words = List<Word>()
   if last_read_word(language, progress, sound) is some(word) { words.push(word) }
   for word in candidates(books, progress, sound) {
-    if words.size >= max_words { break }
+    if words.size >= lessons.short_list_size { break }
     if word.has_sound(sound) and words.all(other => other.text != word.text) { words.push(word) }
   }
 
@@ -40,11 +38,10 @@ pub fn for_sound(language: Language, books: [Book], progress: Progress, sound: S
 // The words that she'd have to sound out. Those with the fewest other suspects come first, since a
 // miss on them points at `sound`, and then the shortest.
 fn candidates(books: [Book], progress: Progress, sound: Str) -> List<Word> {
-  var words = lessons.words_for(sound, books, progress.knows)
-  words.retain(word => not progress.knows.sight_words.has(word.text))
-  words.sort_by_int(word => word.length())
-  words.sort_by_int(word => progress.suspected.count(suspect => word.has_sound(suspect)))
-  words
+  lessons.words_for(sound, books, progress.knows, word => {
+    if progress.knows.sight_words.has(word.text) { return none }
+    (try word.sounds).count(other => progress.suspected.has(other))
+  })
 }
 
 // The check for the first of her suspected sounds that can have one.

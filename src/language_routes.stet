@@ -73,13 +73,15 @@ fn language_reply(language: Language) -> LanguageReply {
   }
 }
 
-fn split_again(language: Language, book: Book) -> Story {
-  Story(language, book.story.title, book.story.text) catch e {
+fn split_again(language: Language, book: Book) -> Frozen<Story> {
+  story = Story(language, book.story.title, book.story.text) catch e {
     match e {
       NotInAlphabet(problem) => fail refusals.needed_by_story(book.id, problem)
       WrongLength(_) => panic("the number of words doesn't depend on the alphabet")
     }
   }
+
+  Frozen.of(story)
 }
 
 // Adds the language, or replaces it and splits its stories by the new alphabet.
@@ -90,11 +92,19 @@ fn supply(
   form: LanguageForm,
 ) -> Response {
   language = form.language()
+
+  // Splitting a large library takes a second, and other writers would wait for it inside the
+  // change. A story's text never changes, so this work can't go out of date.
+  prepared = database.read(request, state => {
+    Map.of(state.books(code), book => (book.id, split_again(language, book)))
+  })
+
   database.write(request, editor, (state, _) => {
     status: u16 = if state.languages.has(code) { 200 } else { 201 }
     state.languages.put(code, language)
     for book in state.books(code) {
-      state.stories.put((code, book.id), Frozen.of(split_again(language, book)))
+      story = prepared.get(book.id) else split_again(language, book)
+      if story != book.story { state.stories.put((code, book.id), story) }
     }
 
     http.json_of(status, language_reply(language))

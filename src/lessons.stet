@@ -3,7 +3,7 @@ import ./knowledge { Knowledge }
 import ./language { Language }
 import ./story { Book, Story, Word }
 
-const max_examples = 5
+pub const short_list_size = 5
 
 pub type Lesson = sound(Text) | sight_word(Text)
 
@@ -68,23 +68,36 @@ fn syllabus(language: Language) -> List<(Int, Lesson)> {
     + language.sight_words.map(word => (3, Lesson.sight_word(word)))
 }
 
-// The words in the stories that have `sound`, and no other sound that's new to her.
-pub fn words_for(sound: Str, books: [Book], knows: Knowledge) -> List<Word> {
-  var found = Map<Text, Word>()
+// Up to five words from the stories that have `sound`, and no other sound that's new to her. Those
+// with the lowest `penalty` come first, and then the shortest. A word without one is left out.
+pub fn words_for(
+  sound: Str,
+  books: [Book],
+  knows: Knowledge,
+  penalty: fn(Word) -> Int?,
+) -> List<Word> {
+  var best = List<((Int, Int), Word)>()
   for book in books {
     for word in book.story.words {
       sounds = word.sounds else continue
-      if not sounds.has(sound) or found.has(word.text) { continue }
-      if sounds.all(other => other == sound or knows.sounds.has(other)) { found[word.text] = word }
+      if not sounds.has(sound)
+          or sounds.any(other => other != sound and not knows.sounds.has(other)) {
+        continue
+      }
+
+      rank = (penalty(word) else continue, word.length())
+      place = best.count(((other_rank, _)) => other_rank <= rank)
+      if place < short_list_size and best.all(((_, other)) => other.text != word.text) {
+        best.insert(place, (rank, word))
+        best.truncate(short_list_size)
+      }
     }
   }
 
-  found.values()
+  best.map(((_, word)) => word)
 }
 
 // A few short words to teach `sound` with.
 pub fn examples(sound: Str, books: [Book], knows: Knowledge) -> List<Text> {
-  var words = words_for(sound, books, knows)
-  words.sort_by_int(word => word.length())
-  words.first_items(max_examples).map(word => word.text)
+  words_for(sound, books, knows, _ => 0).map(word => word.text)
 }
