@@ -2,12 +2,13 @@
 """Runs the built server, for what a simulation can't show: real sockets, files and sizes."""
 import json
 import os
+import random
 import subprocess
+import time
 import urllib.error
 import urllib.request
 
 CHIEF = {"name": "chief", "password": "a long password"}
-YORUBA = {"name": "Yorùbá", "letters": ["a", "b"]}
 
 
 def start():
@@ -24,7 +25,7 @@ def call(token, method, path, body=None, status=200):
     data = None if body is None else json.dumps(body, ensure_ascii=False).encode()
     request = urllib.request.Request(os.environ["URL"] + path, data, headers, method=method)
     try:
-        reply = urllib.request.urlopen(request, timeout=60)
+        reply = urllib.request.urlopen(request, timeout=300)
     except urllib.error.HTTPError as refusal:
         reply = refusal
     text = reply.read().decode()
@@ -32,16 +33,79 @@ def call(token, method, path, body=None, status=200):
     return json.loads(text) if text else None
 
 
+def timed(label, *request):
+    began = time.monotonic()
+    reply = call(*request)
+    print(f"{label}: {time.monotonic() - began:.3f} s")
+    return reply
+
+
+# The largest language and library that the limits allow. Hardly a word is used twice.
+rng = random.Random(1)
+singles = list("abdeẹfghijklmnoọprsṣtuwy")
+letters = singles + [a + b for a in "bdfgklmnpst" for b in singles][: 200 - len(singles)]
+
+
+def make_word(letter_count):
+    return "".join(rng.choices(singles, k=letter_count)) + rng.choice("\u0300\u0301")
+
+
+language = {
+    "name": "Largest",
+    "letters": letters,
+    "tone_marks": [chr(0x300 + i) for i in range(20)],
+    "sight_words": [make_word(30) for _ in range(1000)],
+    "breaks": [f"{make_word(15)}|{make_word(15)}" for _ in range(1000)],
+}
+texts = [" ".join(make_word(10) for _ in range(1000)) for _ in range(500)]
+
 server = start()
 try:
     editor = call(None, "POST", "/login", CHIEF)["token"]
-    call(editor, "PUT", "/languages/yo", YORUBA, 201)
+    adult = call(None, "POST", "/join", {"name": "ann", "password": "a long password"})["token"]
+    supplied = timed("supply a language", editor, "PUT", "/languages/big", language, 201)
+    for text in texts:
+        call(editor, "POST", "/languages/big/stories", {"title": "A story", "text": text}, 201)
+    call(editor, "POST", "/languages/big/stories", {"title": "One too many", "text": "a"}, 409)
+    assert len(timed("list stories", adult, "GET", "/languages/big/stories")["stories"]) == 500
 
-    # It's really on the disk.
+    language["letters"] = singles + letters[len(singles) :: 2]
+    timed("drop half of the pairs", editor, "PUT", "/languages/big", language)
+    language["letters"] = letters
+    supplied = timed("put them back", editor, "PUT", "/languages/big", language)
+    sounds = supplied["letters"] + supplied["tone_marks"]
+
+    def enrol(known):
+        child = call(adult, "POST", "/children", {"name": "Bisi", "language": "big"}, 201)
+        call(adult, "POST", f"/children/{child['id']}/lessons", {"sounds": known})
+        return f"/children/{child['id']}"
+
+    beginner = enrol([])
+    assert timed("a first lesson", adult, "GET", f"{beginner}/next")["step"] == "teach_sound"
+
+    # She's said to know everything, and misses every word.
+    child = enrol(sounds)
+    offer = timed("offer a story", adult, "GET", f"{child}/next")
+    assert offer["word_count"] == 1000 and offer["unreadable"] == []
+    reading = {"story": offer["story"], "missed": offer["text"].split()}
+    timed("mark a reading", adult, "POST", f"{child}/readings", reading)
+    check = timed("make a check", adult, "GET", f"{child}/next")
+    marked = {"sound": check["sound"], "words": check["words"], "missed": check["words"]}
+    assert timed("mark a check", adult, "POST", f"{child}/checks", marked)["verdict"] == "lost"
+
+    for _ in range(498):
+        enrol(rng.sample(sounds, 190))
+    call(adult, "POST", "/children", {"name": "One too many", "language": "big"}, 409)
+    gaps = timed("find the gaps", editor, "GET", "/gaps/big?limit=100")
+    assert gaps["children"] == 500 and len(gaps["gaps"]) == 100
+
+    # It's all really on the disk.
+    record = call(adult, "GET", child)
     server.kill()
     server.wait()
     server = start()
-    call(editor, "PUT", "/languages/yo", YORUBA, 200)
+    assert call(adult, "GET", child) == record and record["to_teach_again"] == [check["sound"]]
+    assert call(editor, "GET", "/gaps/big?limit=1")["gaps"] == gaps["gaps"][:1]
 
     server.terminate()
     assert server.wait(20) == 0, "the server didn't stop cleanly"
