@@ -10,7 +10,12 @@ import ./state { database }
 import ./story { Book, Story, WrongLength }
 
 pub fn add_routes(edit router: http.Router<Text>) {
-  router.write("PUT /languages/:code", supply)
+  // The longest lists fit, even from a client that escapes every character in its JSON.
+  router.with(
+    http.Options { max_body: 2_000_000 },
+    group => group.write("PUT /languages/:code", supply),
+  )
+
   router.read("GET /languages", list)
   router.read("GET /languages/:code", show)
   router.read("GET /languages/:code/letters", split)

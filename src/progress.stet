@@ -13,8 +13,8 @@ pub type Progress {
   pub readonly knows: Knowledge = Knowledge {},
   pub readonly stumbles: List<Text> = [],  // Missed words that she hasn't read since, oldest first.
   pub readonly suspected: Set<Text> = Set(),  // These still count as known.
-  // For each sound, a word that she sounded out.
   pub readonly lost: Set<Text> = Set(),  // Taken away by a check, and not yet taught again.
+  // For each sound, the latest word with it that she sounded out.
   pub readonly last_read_in: Map<Text, Text> = Map(),
   stories: Map<Text, Outcome> = Map(),
 }

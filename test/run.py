@@ -22,7 +22,7 @@ def call(token, method, path, body=None, status=200):
     headers = {"content-type": "application/json"}
     if token:
         headers["authorization"] = f"Bearer {token}"
-    data = None if body is None else json.dumps(body, ensure_ascii=False).encode()
+    data = None if body is None else json.dumps(body).encode()
     request = urllib.request.Request(os.environ["URL"] + path, data, headers, method=method)
     try:
         reply = urllib.request.urlopen(request, timeout=300)
@@ -50,12 +50,17 @@ def make_word(letter_count):
     return "".join(rng.choices(singles, k=letter_count)) + rng.choice("\u0300\u0301")
 
 
+def dotted(letter_count):
+    """Each of these letters takes three bytes, and six once JSON has escaped it."""
+    return "".join(rng.choices("ẹọṣ", k=letter_count))
+
+
 language = {
     "name": "Largest",
     "letters": letters,
     "tone_marks": [chr(0x300 + i) for i in range(20)],
-    "sight_words": [make_word(30) for _ in range(1000)],
-    "breaks": [f"{make_word(15)}|{make_word(15)}" for _ in range(1000)],
+    "sight_words": [dotted(33) for _ in range(1000)],
+    "breaks": [f"{dotted(16)}|{dotted(17)}" for _ in range(1000)],
 }
 texts = [" ".join(make_word(10) for _ in range(1000)) for _ in range(500)]
 
