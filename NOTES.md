@@ -10,6 +10,9 @@ SPEC.md is a brief, so these were decided without the press. Each is worth a tea
   least two. A child who guesses one right keeps the sound, and the adult is told to revise it.
 - **Is a word that she stumbled over unreadable?** Not if she knows its sounds. Stories that have it
   come first, so that she meets it again.
+- **May anyone sign up?** Here they may, as an adult, and can then fetch any story. A child has one
+  adult, so a parent and a teacher can't share her record.
+- **May editors see a group of one?** Here they may. A gap shows sounds and sight words, and no name.
 
 ## Rules that must always hold
 1. No letter pair, underdot or tone mark is silently dropped. A word is split as its language's
@@ -20,3 +23,46 @@ SPEC.md is a brief, so these were decided without the press. Each is worth a tea
 5. Only the adult who enrolled a child can see her name or change her record.
 6. Only editors change alphabets, sight words and stories.
 7. What the service has acknowledged is still there after a crash.
+
+## Other rules that a user would notice
+**Words**
+- Capitals, the order in which marks were typed, and the kind of apostrophe or hyphen don't matter.
+  Marks that only look alike do: an alphabet with an underdot refuses a line below.
+- A hyphen or an apostrophe inside a word joins it into one, and has no sound. If the alphabet uses
+  the apostrophe, as Hausa's does, every one that touches a word is read as a letter, so such
+  stories should put speech in double quotes.
+- A story with a digit, a symbol or any letter outside the alphabet is refused, unless that word is a
+  sight word. A title is for the adult to read out, and isn't checked or counted.
+- She can read a word if she was taught it by sight, or knows all of its sounds. A letter pair has to
+  be taught even if she knows both halves.
+
+**The library**
+- A story can't be edited. One that's withdrawn and published again is new to every child.
+- A new alphabet is refused if it couldn't spell a published story. A language is never removed.
+- A child keeps a sight word that the editors no longer list.
+
+**Marking**
+- A missed word has to be written with its dots and tone marks, and counts wherever it's printed. An
+  adult may mark any story of her language, offered or not.
+- A sound is suspected when she misses it in more different words of a story than she reads it in,
+  and cleared when it's the other way round. Words that she read by sight don't count, nor do missed
+  words with a sound that she hasn't been taught. A suspected sound still counts as known.
+- A sight word that she misses in a story has to be taught again.
+- If she misses more than the allowed share of a story, it's offered once more.
+- Her latest 200 stumbles are kept, each until she reads it.
+
+**The next step**
+- Checks come first, then a sound that a check took away, then a story, and then a new lesson. To put
+  off teaching a lost sound, send it as a correction.
+- A check has two to five words from the stories. A suspect without two such words stays suspected,
+  and she goes on reading. Marks for a list that has changed since it was fetched get 409.
+- Among stories, unread ones come first, then the most stumbles, the fewest unreadable words, and
+  the earliest published.
+- A lesson is the sound or sight word that opens the most stories. If none opens any, it's for the
+  story that needs the fewest lessons. A new sound that no story needs is never suggested.
+- A child who hasn't been taught enough for any story counts as having run out.
+
+**Limits**
+- The press has up to 1,000 languages. Each has up to 200 letters, 20 tone marks, 1,000 sight words,
+  1,000 breaks and 500 stories. A story has up to 1,000 words and 16,000 bytes.
+- An adult has up to 500 children, whose records are deleted with the adult's account.
