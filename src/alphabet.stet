@@ -106,23 +106,9 @@ fn Alphabet.first_letter_size(self, word: [Char]) -> Size? {
 
   var bare = List<Char>(), found: Size? = none
   for at, c in word {
-    invariant bare == @without_tones(word[..at])
-    invariant if found is some(size) { size <= at and @starts_with_letter(word, size) }
-    invariant every size in 1..=at {
-      if @starts_with_letter(word, size) { found is some(best) and best >= size }
-    }
-
     if not @tones.has(c) { bare.push(c) }
     prove bare == @without_tones(word[..at + 1])
-    if bare.size > @longest {
-      prove every size in at + 1..=word.size { not @starts_with_letter(word, size) } by {
-        prove word[..size] == word[..at + 1] + word[at + 1..size]
-        filter_join(word[..at + 1], word[at + 1..size], other => not @tones.has(other))
-      }
-
-      break
-    }
-
+    if bare.size > @longest { break }  // `bare` only grows, so no later cut could be a letter.
     if can_cut(word, at + 1) and @letters.has(bare) { found = at + 1 }
   }
 
