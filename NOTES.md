@@ -32,13 +32,16 @@ SPEC.md is a brief, so these were decided without the press. Each is worth a tea
   the apostrophe, as Hausa's does, every one that touches a word is read as a letter, so such
   stories should put speech in double quotes.
 - A story with a digit, a symbol or any letter outside the alphabet is refused, unless that word is a
-  sight word. A title is for the adult to read out, and isn't checked or counted.
+  sight word. Only stops, commas, colons, dashes, brackets and quotation marks are passed over, so
+  "&", "/", "*" and "_" are symbols. A title is for the adult to read out, and isn't checked or counted.
 - She can read a word if she was taught it by sight, or knows all of its sounds. A letter pair has to
   be taught even if she knows both halves.
 
 **The library**
 - A story can't be edited. One that's withdrawn and published again is new to every child.
 - A new alphabet is refused if it couldn't spell a published story. A language is never removed.
+- A story that an earlier version accepted with a sign such as "&" stays, with the sign uncounted.
+  Sending its language again gets a 409 that names it, until it's withdrawn or the sign is a sight word.
 - A child keeps a sight word that the editors no longer list.
 
 **Marking**

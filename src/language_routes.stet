@@ -82,7 +82,8 @@ fn split_again(language: Language, book: Book) -> Frozen<Story> {
   story = Story(language, book.story.title, book.story.text) catch e {
     match e {
       NotInAlphabet(problem) => fail refusals.needed_by_story(book.id, problem)
-      WrongLength(_) => panic("the number of words doesn't depend on the alphabet")
+      // It may have been published when signs such as "&" weren't counted as words.
+      WrongLength(_) => fail refusals.story_too_long(book.id)
     }
   }
 

@@ -110,6 +110,7 @@ test "a story with a mark that the alphabet lacks is refused" with scenarios {
     (editor, _) = open_press([])
     refused = publish(editor, "Ọmọ bǎbá")
     expect refused.status() == 422 and refused.text_at("word") == "bǎbá"
+    expect publish(editor, "Bàbá & màmá @ ilé # % * /").text_at("letter") == "&"
     expect publish(editor, "?").text_at("error") == "wrong_length"
     expect editor.get("/languages/yo/stories").int_at("stories.size") == 0
   })

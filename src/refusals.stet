@@ -74,6 +74,14 @@ pub fn needed_by_story(story_id: Str, problem: NotInAlphabet) -> error.Error {
   )
 }
 
+pub fn story_too_long(story_id: Str) -> error.Error {
+  error.with_sentence(
+    error.conflict(code: "story_too_long"),
+    `Story {story} has over 1,000 words and signs, so it has to be withdrawn first.`,
+    [("story", story_id)],
+  )
+}
+
 // Makes the response for every failure. Each quoted value is also a field of its own.
 pub fn respond(request: http.Request, failure: error.Error) -> http.Response {
   (sentence, values) = failure.sentence() else return http.coded_errors(request, failure)

@@ -1,5 +1,5 @@
 import ./alphabet { NotInAlphabet }
-import ./samples { yoruba_language }
+import ./samples { list, yoruba_language }
 
 test "a story keeps each running word, with its sounds" {
   story = Story(yoruba_language(), "The title isn't read", "Bàbá gbe, bàbá!")
@@ -11,6 +11,17 @@ test "only a sight word may go outside the alphabet" {
   expect Story(yoruba_language(), "", "Victor").words == [Word { text: "victor", sounds: none }]
   expect Story(yoruba_language(), "", "Víctor") fails NotInAlphabet { letter: "v", .. }
   expect Story(yoruba_language(), "", "ọmọ 2") fails NotInAlphabet { letter: "2", .. }
+}
+
+test "a sign that has to be read out is refused, alone or in a word" {
+  sign = each("&", "@", "#", "%", "*", "/", "\\", "_", "§", "†", "‰", "′", "＆", "₦", "+")
+  text = each("Bàbá {sign} màmá", "Bàbá{sign}màmá", "Bàbá{sign}.")
+  expect Story(yoruba_language(), "", text) fails NotInAlphabet { .. }
+}
+
+test "a sign that's a sight word is counted" {
+  language = Language { ..yoruba_language(), sight_words: Set.of(list("&")) }
+  expect Story(language, "", "a & a").words[1] == Word { text: "&", sounds: none }
 }
 
 test "a story has 1 to 1,000 words" {

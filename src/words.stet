@@ -25,9 +25,19 @@ pub fn is_mark(c: Char) -> Bool {
 // can refuse them, since "ba´" may be someone's way of typing "bá".
 fn is_gap(c: Char) -> Bool {
   match unicode.category(c) {
-    :connector_punctuation | :dash_punctuation | :open_punctuation | :close_punctuation
-      | :initial_punctuation | :final_punctuation | :other_punctuation => c is not '-' | '\''
+    :dash_punctuation => c != '-'
+    :open_punctuation | :close_punctuation | :initial_punctuation | :final_punctuation => true
+    :other_punctuation => is_silent(c)
     else => c.is_space()
+  }
+}
+
+// Unicode puts full stops in one category with signs that have to be read out, such as "&" and "%".
+fn is_silent(c: Char) -> Bool {
+  match c {
+    '.' | ',' | ';' | ':' | '!' | '?' | '…' | '"' | '¡' | '¿' => true
+    '\u{60c}' | '\u{61b}' | '\u{61f}' | '\u{6d4}' => true  // Ajami's comma and stops
+    else => false
   }
 }
 

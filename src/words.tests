@@ -13,6 +13,15 @@ expect find("’Ya’ya, ' sa'a", true) == ["'ya'ya", "sa'a"]
 expect find("ba´ 3 a\u{200b}b \u{301}a", false) == ["ba´", "3", "a\u{200b}b", "\u{301}a"]
 expect find("a\u{a0}b\r\nd\te", false) == ["a", "b", "d", "e"]
 expect find(" ... -- ", false).is_empty()
+expect find("a & b, 5% a/b a_b", false) == ["a", "&", "b", "5%", "a/b", "a_b"]
+expect find("«a»; [b]: \"d\"? e\u{60c} f\u{61f}", false) == ["a", "b", "d", "e", "f"]
+
+test "of a keyboard's characters, only stops, brackets, dashes and quotation marks go uncounted" {
+  for byte in u8('!')..=u8('~') {
+    typed = "{Char(byte)}"
+    expect find(typed, false).is_empty() == `.,;:!?()[]{}-"'`.contains(typed)
+  }
+}
 
 fn letters_and_marks(text: Str) -> List<Char> {
   unicode.nfd(text).char_list().filter(c => unicode.is_letter(c) or is_mark(c))
