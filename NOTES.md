@@ -7,7 +7,12 @@ SPEC.md is a brief, so these were decided without the press. Each is worth a tea
 - **Is a tone mark a sound of its own?** Here it is: she learns "◌́" once, and can then read it on
   any letter that she knows. A language that teaches "á" whole can list that as a letter instead.
 - **How much evidence takes a sound away?** She has to miss every word of a check, which has at
-  least two. A child who guesses one right keeps the sound, and the adult is told to revise it.
+  least two, all of them words that she can sound out. A child who guesses one right keeps the sound,
+  and the adult is told to revise it.
+- **Did she read a word that she wasn't taught to read, if it isn't marked?** The service can't tell
+  reading from help, so it takes her side. Such a word is in no check. But if it's the word on record
+  for a sound, missing a whole check gives `revise` and not `lost`, until she can be asked it again or
+  sounds out another. The same goes for a word that a correction or a new alphabet put out of reach.
 - **Is a word that she stumbled over unreadable?** Not if she knows its sounds. Stories that have it
   come first, so that she meets it again.
 - **May anyone sign up?** Here they may, as an adult, and can then fetch any story. A child has one
@@ -18,7 +23,8 @@ SPEC.md is a brief, so these were decided without the press. Each is worth a tea
 1. No letter pair, underdot or tone mark is silently dropped. A word is split as its language's
    alphabet says, or it's refused.
 2. A child is never offered a story with more than the allowed share of words that she can't read.
-3. A missed word alone never takes away a letter that she reads correctly elsewhere.
+3. A missed word alone never takes away a letter that she reads correctly elsewhere. A check has
+   only words whose sounds she has been taught.
 4. She's never stuck: checks come to an end, and while a story is left, there's a step toward it.
 5. Only the adult who enrolled a child can see her name or change her record.
 6. Only editors change alphabets, sight words and stories.

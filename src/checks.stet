@@ -1,4 +1,5 @@
 // The short word lists that check a suspected sound.
+import ./knowledge { Knowledge }
 import ./language { Language }
 import ./lessons
 import ./progress { Progress }
@@ -9,15 +10,22 @@ pub type Check { pub readonly sound: Text, pub readonly words: List<Word> }
   claim @words.size >= 2 and @words[0].text != @words[1].text
   claim every word in @words { word.has_sound(@sound) }
 
-// The word in which she last read `sound`, unless a new alphabet has split it another way.
+// She has been taught every sound of every word.
+pub spec fn Check.is_fair_to(self, knows: Knowledge) -> Bool {
+  every word in @words { knows.has_sounds_of(word) }
+}
+
+// The word in which she last read `sound`, unless a new alphabet has split it another way, or it
+// has a sound that she doesn't know.
 fn last_read_word(language: Language, progress: Progress, sound: Str) -> Word? {
   word = Word(language, try progress.last_read_in.get(sound)) catch _ { return none }
-  if word.has_sound(sound) { word } else { none }
+  if word.has_sound(sound) and progress.knows.can_sound_out(word) { word } else { none }
 }
 
 // Returns none if the stories don't have two words that she could be checked on.
 pub fn for_sound(language: Language, books: [Book], progress: Progress, sound: Str) -> Check? {
-  claim if result is some(check) { check.sound == sound }
+  proved require progress.suspected.has(sound)
+  claim if result is some(check) { check.sound == sound and check.is_fair_to(progress.knows) }
 
   // If she can read the sound, and misses the others for some other reason, this word saves it.
   claim if result is some(check) and last_read_word(language, progress, sound) is some(word) {
@@ -46,7 +54,9 @@ fn candidates(books: [Book], progress: Progress, sound: Str) -> List<Word> {
 
 // The check for the first of her suspected sounds that can have one.
 pub fn next(language: Language, books: [Book], progress: Progress) -> Check? {
-  claim if result is some(check) { progress.suspected.has(check.sound) }
+  claim if result is some(check) {
+    progress.suspected.has(check.sound) and check.is_fair_to(progress.knows)
+  }
 
   for sound in language.alphabet.sounds() {
     if not progress.suspected.has(sound) { continue }

@@ -1,5 +1,5 @@
 import ./alphabet { Alphabet }
-import ./samples { book, list, taught, yoruba_language }
+import ./samples { book, knowing, list, taught, yoruba_language }
 
 fn Progress.reads(edit self, text: Str, missed: Str = "") {
   @record_reading(book(text), Set.of(list(missed)), 10)
@@ -39,7 +39,7 @@ test "a sound that's in just one word isn't checked, and doesn't hold up the oth
   expect next_list(progress, "bọ mọ") == "ọ: mọ bọ"
 }
 
-test "a word that a new alphabet splits another way no longer speaks for its old letters" {
+test "a word that a new alphabet splits another way is left off the checks of its old letters" {
   var progress = taught("a b m")
   progress.reads("aba")
   progress.reads("mama ab", missed: "ab")
@@ -47,4 +47,30 @@ test "a word that a new alphabet splits another way no longer speaks for its old
   letters = each("a b m ba", "b m")
   changed = Language { ..yoruba_language(), alphabet: Alphabet(list(letters), []) }
   expect last_read_word(changed, progress, "b") is none
+}
+
+test "a word with an untaught sound isn't in a check, though she got past it" {
+  var progress = taught("a t b")
+  progress.reads("ata ata ata ata ata ata ata ata ata ọba")
+  progress.reads("ata baba", missed: "baba")
+  expect next_list(progress, "ọba baba") is none
+  expect next_list(progress, "ọba baba bata") == "b: baba bata"
+
+  progress.teach(knowing("ọ"))
+  expect next_list(progress, "baba") == "b: ọba baba"
+}
+
+test "a word leaves a check when one of its other sounds is taken back" {
+  var progress = taught("a t b ọ")
+  progress.reads("ọba")
+  progress.reads("ata baba", missed: "baba")
+  progress.correct(knowing("ọ"))
+  expect next_list(progress, "ọba baba") is none
+}
+
+test "a word that she was helped with doesn't take the place of one that she sounded out" {
+  var progress = taught("a t b")
+  progress.reads("abata ọba")
+  progress.reads("ata baba", missed: "baba")
+  expect next_list(progress, "baba") == "b: abata baba"
 }

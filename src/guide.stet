@@ -15,6 +15,10 @@ pub fn next_step(language: Language, books: [Book], progress: Progress) -> Step 
     books.has(book) and is_within_share(book.story, progress.knows, language.max_unreadable_percent)
   }
 
+  claim if result is :check(check) {
+    progress.suspected.has(check.sound) and check.is_fair_to(progress.knows)
+  }
+
   // The guide only gives up once she has finished every story.
   claim if result is :out_of_stories {
     every book in books { progress.has_finished(book.id) }

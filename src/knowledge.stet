@@ -4,7 +4,13 @@ import ./story { Story, Word }
 
 pub data Knowledge { sounds: Set<Text> = Set(), sight_words: Set<Text> = Set() }
 
+pub spec fn Knowledge.has_sounds_of(self, word: Word) -> Bool {
+  word.sounds is some(sounds) and every sound in sounds { @sounds.has(sound) }
+}
+
 pub fn Knowledge.can_sound_out(self, word: Word) -> Bool {
+  claim result == @has_sounds_of(word)
+
   word.sounds is some(sounds) and sounds.all(sound => @sounds.has(sound))
 }
 

@@ -68,6 +68,13 @@ fn syllabus(language: Language) -> List<(Int, Lesson)> {
     + language.sight_words.map(word => (3, Lesson.sight_word(word)))
 }
 
+// The word has `sound`, and she knows all of its others.
+spec fn hinges_on(word: Word, sound: Str, knows: Knowledge) -> Bool {
+  word.sounds is some(sounds)
+    and sounds.has(sound)
+    and every other in sounds { other == sound or knows.sounds.has(other) }
+}
+
 // Up to five words from the stories that have `sound`, and no other sound that's new to her. Those
 // with the lowest `penalty` come first, and then the shortest. A word without one is left out.
 pub fn words_for(
@@ -76,9 +83,15 @@ pub fn words_for(
   knows: Knowledge,
   penalty: fn(Word) -> Int?,
 ) -> List<Word> {
+  claim every word in result { hinges_on(word, sound, knows) }
+
   var best = List<((Int, Int), Word)>()
   for book in books {
+    invariant every (_, chosen) in best { hinges_on(chosen, sound, knows) }
+
     for word in book.story.words {
+      invariant every (_, chosen) in best { hinges_on(chosen, sound, knows) }
+
       sounds = word.sounds else continue
       if not sounds.has(sound)
           or sounds.any(other => other != sound and not knows.sounds.has(other)) {

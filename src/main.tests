@@ -331,6 +331,27 @@ test "a sound that she misses in every word of its check is taught again" with s
   })
 }
 
+test "a word that she wasn't taught to read is in no check, and isn't held against her"
+    with scenarios {
+  with_server(() => {
+    (editor, ids) = open_press(["ama ".repeat(9) + "ọba", "ama baba"])
+    ann = sign_up("ann")
+    child = enrol(ann)
+    _ = ann.post("{child}/lessons", lesson("a m b"))
+    _ = ann.post("{child}/readings", reading(ids[0]))
+    expect ann.post("{child}/readings", reading(ids[1], "baba")).json_at("suspected") == `["b"]`
+    expect ann.get("{child}/next").text_at("step") == "story"
+    expect ann.post("{child}/checks", marked_check("b", "ọba baba", "ọba baba")).status() == 409
+
+    // Now there are two fair words. She misses both, but has yet to miss "ọba".
+    _ = publish(editor, "aba")
+    expect ann.get("{child}/next").json_at("words") == `["aba","baba"]`
+    marked = ann.post("{child}/checks", marked_check("b", "aba baba", "aba baba"))
+    expect marked.text_at("verdict") == "revise"
+    expect ann.get(child).json_at("sounds") == `["a","b","m"]`
+  })
+}
+
 test "a check counts only for the list that she's due to read" with scenarios {
   with_server(() => {
     (ann, child) = suspect_underdot()

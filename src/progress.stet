@@ -14,12 +14,17 @@ pub type Progress {
   pub readonly stumbles: List<Text> = [],  // Missed words that she hasn't read since, oldest first.
   pub readonly suspected: Set<Text> = Set(),  // These still count as known.
   pub readonly lost: Set<Text> = Set(),  // Taken away by a check, and not yet taught again.
-  // For each sound, the latest word with it that she sounded out.
+  // For each sound, the latest word with it that she sounded out. Until there is one, it's the
+  // first that she got right without having been taught all of its sounds.
   pub readonly last_read_in: Map<Text, Text> = Map(),
   stories: Map<Text, Outcome> = Map(),
 }
   claim every sound in @suspected { @knows.sounds.has(sound) }
   claim every sound in @lost { not @knows.sounds.has(sound) }
+  // Only a check or her adult's correction takes a sound away.
+  claim every method except [record_check, correct] {
+    every sound in old @knows.sounds { @knows.sounds.has(sound) }
+  }
 
 pub Progress is store.Row, Equal
 
@@ -96,8 +101,16 @@ pub type Verdict = known | revise | lost
 
 // Records that she read the check's words, and got each of them right apart from `missed`.
 pub fn Progress.record_check(edit self, check: Check, missed: Set<Text>) -> Verdict {
-  // A sound that she reads in any word of the list stays, and no other sound is at stake.
-  claim (result is :lost) == every word in check.words { missed.has(word.text) }
+  proved require check.is_fair_to(@knows)
+  proved require every text in missed {
+    any word in check.words { word.text == text }
+  }
+
+  // The sound goes just when she misses the whole list, and the word in which she last read it. No
+  // other sound is at stake.
+  claim (result is :lost)
+    == ((every word in check.words { missed.has(word.text) })
+      and if (old @last_read_in).get(check.sound) is some(word) { missed.has(word) })
   claim every sound: Text {
     @knows.sounds.has(sound)
       == (old @knows.sounds.has(sound) and not (sound == check.sound and result is :lost))
@@ -108,11 +121,15 @@ pub fn Progress.record_check(edit self, check: Check, missed: Set<Text>) -> Verd
     @suspected.has(sound) == (old @suspected.has(sound) and sound != check.sound)
   }
 
+  is_read_elsewhere = @last_read_in.get(check.sound) is some(word) and not missed.has(word)
   @note_words(check.words, missed)
   _ = @suspected.swap_remove(check.sound)
   if check.words.any(word => not missed.has(word.text)) {
     return if check.words.any(word => missed.has(word.text)) { :revise } else { :known }
   }
+
+  // The word in which she last read it is left off the list if she couldn't be asked to read it.
+  if is_read_elsewhere { return :revise }
 
   _ = @knows.sounds.swap_remove(check.sound)
   _ = @last_read_in.swap_remove(check.sound)
@@ -127,7 +144,11 @@ fn Progress.note_words(edit self, shown: [Word], missed: Set<Text>) {
     if missed.has(word.text) {
       @stumbles.push(word.text)
     } else if word.sounds is some(sounds) and not @knows.sight_words.has(word.text) {
-      for sound in sounds { @last_read_in[sound] = word.text }
+      // Her adult may have helped with a word that she can't sound out.
+      was_taught = @knows.can_sound_out(word)
+      for sound in sounds {
+        if was_taught or not @last_read_in.has(sound) { @last_read_in[sound] = word.text }
+      }
     }
   }
 
