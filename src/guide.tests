@@ -1,5 +1,7 @@
 // A made-up child follows the guide through a made-up library. Her words are built from syllables
 // whose sounds are written out here, so nothing of the alphabet's code says what she can read.
+import ./alphabet { Alphabet }
+import ./knowledge { Knowledge }
 import ./language { Percent }
 import ./samples { knowing, list, yoruba_language }
 import ./story { Story }
@@ -19,7 +21,17 @@ data MadeUpWord { first: Syllable, second: Syllable? }
 
 fn MadeUpWord.written(self) -> Text { "{@first.written}{@second?.written else ""}" }
 
-fn MadeUpWord.sounds(self) -> List<Text> { list("{@first.sounds} {@second?.sounds else ""}") }
+const vocabulary = Map.of(every_word(), word => (word.written(), word))
+
+fn every_word() -> List<MadeUpWord> {
+  var words = List<MadeUpWord>()
+  for first in Syllable.all {
+    words.push(MadeUpWord { first, second: none })
+    for second in Syllable.all { words.push(MadeUpWord { first, second }) }
+  }
+
+  words
+}
 
 type MadeUpStory = List<MadeUpWord> where 1 <= it.size <= 12
 type Library = List<MadeUpStory> where it.size <= 8
@@ -27,33 +39,165 @@ type Library = List<MadeUpStory> where it.size <= 8
 fn sounds_of(syllables: [Syllable]) -> Text { syllables.map(syllable => syllable.sounds).join(" ") }
 
 data Pupil {
-  can_sound: Set<Text>,     // What she really knows.
-  credited: Set<Text>,      // What she's been said to know, and hasn't lost.
-  slips: List<MadeUpWord>,  // She always misses these, whatever she knows.
+  can_sound: Set<Text>,  // What she really knows.
+  credited: Set<Text>,  // What she's been said to know, and hasn't lost.
+  slips: List<MadeUpWord>,  // She can never read these, whatever she knows.
+  guesses: List<Syllable> = [],  // A story's pictures give away the words that start with these.
+  is_helped: Bool = false,  // Whether her adult tells her the words that she wasn't taught to read.
+  is_shy: Bool = false,  // In a check, a shy child only manages words that she has read before.
   by_sight: Set<Text> = Set(),
-  has_shown: Set<Text> = Set(),  // The sounds of the words that she has sounded out.
+  sounded_out: List<MadeUpWord> = [],
+  has_shown: Set<Text> = Set(),   // The sounds of those words, which she mustn't lose.
+  has_fluked: Set<Text> = Set(),  // The sounds of the words that she guessed or was told.
 }
 
-// Returns the words that she misses.
-fn Pupil.read_aloud(edit self, words: [MadeUpWord]) -> Set<Text> {
-  var missed = Set<Text>()
+// The child and the press as they really are, beside the service's record of her.
+data School {
+  pupil: Pupil,
+  share: Percent,
+  has_gb: Bool = true,  // Whether "gb" is one letter.
+  library: Map<Text, MadeUpStory> = Map(),
+  published: Int = 0,
+  times_read: Map<Text, Int> = Map(),
+  progress: Progress = Progress(),
+}
+
+fn School.new(take pupil: Pupil, library: Library, share: Percent) -> School {
+  var school = School { pupil, share }
+  school.progress.teach(Knowledge { sounds: school.pupil.credited })
+  for words in library { school.publish(words) }
+  school
+}
+
+fn School.publish(edit self, words: MadeUpStory) {
+  @library["{@published}"] = words
+  @published += 1
+}
+
+fn School.press(self) -> (Language, List<Book>) {
+  letters = list("a b g i m n o ọ") + list(if @has_gb { "gb" } else { "" })
+  language = Language { ..yoruba_language(@share), alphabet: Alphabet(letters, list("◌̀ ◌́")) }
+  books = @library.map((id, words) => {
+    text = words.map(word => word.written()).join(" ")
+    Book { id, story: Frozen.of(Story(language, "", text)) }
+  })
+
+  (language, books)
+}
+
+fn School.sounds(self, word: MadeUpWord) -> List<Text> {
+  spaced = "{word.first.sounds} {word.second?.sounds else ""}"
+  list(if @has_gb { spaced } else { spaced.replace("gb", "g b") })
+}
+
+fn School.was_taught(self, word: MadeUpWord) -> Bool {
+  @sounds(word).all(sound => @pupil.credited.has(sound))
+}
+
+fn School.should_manage(self, word: MadeUpWord) -> Bool {
+  @pupil.by_sight.has(word.written()) or @was_taught(word)
+}
+
+// Returns the words that her adult marks as missed.
+fn School.read_aloud(edit self, words: [MadeUpWord], is_check: Bool) -> Set<Text> {
+  var missed = Set<Text>(), sounded = List<MadeUpWord>(), flukes = List<MadeUpWord>()
   for word in words {
-    if @slips.has(word) {
+    is_slip = @pupil.slips.has(word)
+    if @pupil.by_sight.has(word.written()) and not is_slip { continue }
+
+    can_work_out =
+      @sounds(word).all(sound => @pupil.can_sound.has(sound)) and not (is_check and @pupil.is_shy)
+    is_given = @pupil.guesses.has(word.first) or (@pupil.is_helped and not @should_manage(word))
+    if not is_slip and (can_work_out or @pupil.sounded_out.has(word)) {
+      sounded.push(word)
+    } else if is_given and not is_check {
+      flukes.push(word)
+    } else {
       missed.add(word.written())
-    } else if not @by_sight.has(word.written()) {
-      if word.sounds().all(sound => @can_sound.has(sound)) {
-        @has_shown.extend(word.sounds())
-      } else {
-        missed.add(word.written())
-      }
     }
   }
 
+  @note_shown(sounded, flukes)
   missed
 }
 
-fn Pupil.should_manage(self, word: MadeUpWord) -> Bool {
-  @by_sight.has(word.written()) or word.sounds().all(sound => @credited.has(sound))
+// The marks don't tell a fluke from reading, so a fluke may become the word that speaks for a
+// sound. But help with an untaught word must never undo what she showed in a taught one.
+fn School.note_shown(edit self, sounded: [MadeUpWord], flukes: [MadeUpWord]) {
+  for word in flukes { @pupil.has_fluked.extend(@sounds(word)) }
+  for word in sounded {
+    @pupil.sounded_out.push_unique(word)
+    shown = @sounds(word).filter(sound => @was_taught(word) or not @pupil.has_fluked.has(sound))
+    @pupil.has_shown.extend(shown)
+  }
+
+  for word in flukes {
+    sounds = @sounds(word)
+    if @was_taught(word) { @pupil.has_shown.retain(sound => not sounds.has(sound)) }
+  }
+}
+
+fn School.read_story(edit self, book: Book) {
+  words = @library[book.id]
+  expect 100 * words.count(word => not @should_manage(word)) <= @share * words.size
+  missed = @read_aloud(words, is_check: false)
+  @progress.record_reading(book, missed, @share)
+  @pupil.by_sight.retain(word => not missed.has(word))
+  @times_read.increment(book.id)
+}
+
+fn School.sit_check(edit self, check: Check) {
+  words = check.words.map(word => vocabulary[word.text])
+  expect 2 <= words.size <= 5 and Set.of(check.words.map(word => word.text)).size == words.size
+  expect words.all(word => @sounds(word).has(check.sound) and @was_taught(word))
+
+  missed = @read_aloud(words, is_check: true)
+  if @progress.record_check(check, missed) is :lost {
+    expect missed.size == words.size and not @pupil.has_shown.has(check.sound)
+    _ = @pupil.credited.swap_remove(check.sound)
+  }
+}
+
+// Does as the guide says for up to `steps` steps, and returns whether she finished every story.
+fn School.follow_guide(edit self, steps: Int) -> Bool {
+  (language, books) = @press()
+  for _ in 0..steps {
+    match next_step(language, books, @progress) {
+      :out_of_stories => {
+        expect @library.all((id, _) => @times_read.has(id))
+        expect @times_read.all((_, times) => times <= 2)
+        return true
+      }
+      :story(book) => @read_story(book)
+      :check(check) => @sit_check(check)
+      :teach(:sound(sound)) => {
+        expect not @pupil.credited.has(sound) and language.alphabet.sound_named(sound) == sound
+        @progress.teach(knowing(sound))
+        @pupil.can_sound.add(sound)
+        @pupil.credited.add(sound)
+      }
+      :teach(:sight_word(word)) => {
+        expect not @pupil.by_sight.has(word)
+        @progress.teach(knowing("", word))
+        @pupil.by_sight.add(word)
+      }
+    }
+
+    expect @progress.knows.sounds == @pupil.credited
+  }
+
+  false
+}
+
+// A story is read twice at most. Each time may lead to a check and a lesson for each of 11 sounds.
+fn School.finishes(edit self) -> Bool { @follow_guide(32 + 46 * @library.size) }
+
+fn Pupil.new(really_knows: [Syllable], said_to_know: [Syllable], slips: [MadeUpWord]) -> Pupil {
+  Pupil {
+    can_sound: Set.of(list(sounds_of(really_knows))),
+    credited: Set.of(list(sounds_of(said_to_know))),
+    slips,
+  }
 }
 
 test "a child who follows the guide finishes every story, and keeps each sound that she has read" (
@@ -63,61 +207,49 @@ test "a child who follows the guide finishes every story, and keeps each sound t
   slips: List<MadeUpWord>,
   share: Percent,
 ) {
-  language = yoruba_language(share)
-  books = List.filled_by(library.size, i => i).map(i => {
-    text = library[i].map(word => word.written()).join(" ")
-    Book { id: "{i}", story: Frozen.of(Story(language, "", text)) }
-  })
+  var school = School(Pupil(really_knows, said_to_know, slips), library, share)
+  expect school.finishes()
+}
 
-  vocabulary = Map.of(library.flat_map(words => words), word => (word.written(), word))
-  placed = knowing(sounds_of(said_to_know))
-  var pupil = Pupil {
-    can_sound: Set.of(list(sounds_of(really_knows))),
-    credited: placed.sounds,
-    slips,
-  }
+type Few = List<Syllable> where it.size <= 4
+type StepCount = Int where 1 <= it <= 6
+type Change = publish(MadeUpStory) | withdraw_oldest | add_or_drop_gb | share(Percent) | correct(u8)
+type Term = List<(StepCount, Change)> where it.size <= 12
 
-  var progress = Progress(), times_read = Map<Text, Int>()
-  progress.teach(placed)
-
-  // There are at most 16 readings. Each may lead to a check and a lesson for each of 11 sounds.
-  for _ in 0..400 {
-    match next_step(language, books, progress) {
-      :out_of_stories => {
-        expect times_read.size == library.size and times_read.all((_, times) => times <= 2)
-        return
-      }
-      :story(book) => {
-        words = library[book.id.to_int() else panic("an id is a position")]
-        expect 100 * words.count(word => not pupil.should_manage(word)) <= share * words.size
-        missed = pupil.read_aloud(words)
-        progress.record_reading(book, missed, share)
-        pupil.by_sight.retain(word => not missed.has(word))
-        times_read.increment(book.id)
-      }
-      :check(check) => {
-        words = check.words.map(word => vocabulary[word.text])
-        expect 2 <= words.size <= 5 and words.all(word => word.sounds().has(check.sound))
-        if progress.record_check(check, pupil.read_aloud(words)) is :lost {
-          expect not pupil.has_shown.has(check.sound)
-          _ = pupil.credited.swap_remove(check.sound)
-        }
-      }
-      :teach(:sound(sound)) => {
-        expect not pupil.credited.has(sound)
-        progress.teach(knowing(sound))
-        pupil.can_sound.add(sound)
-        pupil.credited.add(sound)
-      }
-      :teach(:sight_word(word)) => {
-        expect not pupil.by_sight.has(word)
-        progress.teach(knowing("", word))
-        pupil.by_sight.add(word)
-      }
+fn School.apply(edit self, change: Change) {
+  match change {
+    :publish(words) => @publish(words)
+    :withdraw_oldest => if @library.keys().first() is some(oldest) {
+      @library.retain((id, _) => id != oldest)
     }
-
-    expect progress.knows.sounds == pupil.credited
+    :add_or_drop_gb => @has_gb = not @has_gb
+    :share(share) => @share = share
+    :correct(pick) => if not @pupil.credited.is_empty() {
+      sound = @pupil.credited.keys()[pick % @pupil.credited.size]
+      @progress.correct(knowing(sound))
+      _ = @pupil.credited.swap_remove(sound)
+    }
   }
+}
 
-  panic("the guide went round in a circle")
+test "the same holds if she guesses or is helped, while her library and alphabet change" (
+  library: Library,
+  really_knows: Few,
+  said_to_know: Few,
+  slips: List<MadeUpWord>,
+  guesses: Few,
+  term: Term,
+) {
+  for is_shy in [false, true] {
+    for share in [10, 50, 100] {
+      pupil = Pupil { ..Pupil(really_knows, said_to_know, slips), guesses, is_helped: true, is_shy }
+      var school = School(pupil, library, share)
+      for (steps, change) in term {
+        _ = school.follow_guide(steps)
+        school.apply(change)
+      }
+
+      expect school.finishes()
+    }
+  }
 }
