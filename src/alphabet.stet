@@ -21,7 +21,7 @@ pub type BadAlphabet = not_a_letter(Text) | not_a_tone_mark(Text) | has_tone(Tex
 // Shows a tone mark by itself.
 const mark_holder = "◌"
 
-fn decomposed(typed: Str) -> List<Char> { unicode.nfd(words.spelling(typed)).char_list() }
+pub fn decomposed(typed: Str) -> List<Char> { unicode.nfd(words.spelling(typed)).char_list() }
 
 fn composed(chars: [Char]) -> Text { unicode.nfc(Text.from_chars(chars)) }
 
@@ -116,7 +116,7 @@ fn Alphabet.first_letter_size(self, word: [Char]) -> Size? {
 }
 
 // Whether the piece's sounds are just what its characters spell.
-spec fn Alphabet.explains(self, piece: Piece) -> Bool {
+pub spec fn Alphabet.explains(self, piece: Piece) -> Bool {
   if piece.letter is some(name) {
     @letters.get(@without_tones(piece.chars)) == some(name)
       and piece.tones == piece.chars.filter_map(c => @tones.get(c))
@@ -149,16 +149,37 @@ fn Alphabet.first_piece(self, word: [Char]) -> Piece? {
   Piece { chars, letter, tones: chars.filter_map(c => @tones.get(c)) }
 }
 
-fn Alphabet.split_chars(self, word: [Char]) -> List<Piece> {
-  // Nothing is dropped, added or moved, and each piece is a letter with all of its marks.
-  claim if succeeds { result.flat_map(piece => piece.chars) == word }
-  claim if succeeds {
-    every piece in result { @explains(piece) }
+// Nothing is dropped, added or moved, and each piece is a letter with all of its marks.
+pub spec fn Alphabet.spells(self, word: [Char], pieces: [Piece]) -> Bool {
+  pieces.flat_map(piece => piece.chars) == word and every piece in pieces { @explains(piece) }
+}
+
+// No letter that starts at `at` is longer than `piece`.
+spec fn Alphabet.is_longest_at(self, word: [Char], at: Int, piece: Piece) -> Bool {
+  0 <= at < word.size
+    and (piece.letter is none or every size in 1..=word.size - at {
+      if @starts_with_letter(word[at..], size) { size <= piece.chars.size }
+    })
+}
+
+// So a letter pair is never read as its two halves.
+spec fn Alphabet.takes_longest_letters(self, word: [Char], pieces: [Piece]) -> Bool {
+  every index, piece in pieces {
+    @is_longest_at(word, pieces[..index].sum(earlier => earlier.chars.size), piece)
   }
+}
+
+fn Alphabet.split_chars(self, word: [Char]) -> List<Piece> {
+  claim if succeeds { @spells(word, result) }
+  claim if succeeds { @takes_longest_letters(word, result) }
 
   var pieces = List<Piece>(), at: Size = 0
   while at < word.size {
+    invariant at == pieces.sum(piece => piece.chars.size)
+    invariant @takes_longest_letters(word, pieces)
+
     piece = @first_piece(word[at..]) else fail not_in_alphabet(word, at)
+    prove @is_longest_at(word, at, piece)
     at += piece.chars.size
     pieces.push(piece)
   }
@@ -168,17 +189,29 @@ fn Alphabet.split_chars(self, word: [Char]) -> List<Piece> {
 
 // Splits a word from left to right, taking the longest letter each time, so "gb" is never "g" and
 // "b".
-pub fn Alphabet.split(self, word: Str) -> List<Piece> { @split_chars(decomposed(word)) }
+pub fn Alphabet.split(self, word: Str) -> List<Piece> {
+  claim if succeeds { @spells(decomposed(word), result) }
+  claim if succeeds { @takes_longest_letters(decomposed(word), result) }
+
+  @split_chars(decomposed(word))
+}
+
+// `sounds` has each letter and tone mark of the pieces, and nothing else.
+pub spec fn are_sounds_of(pieces: [Piece], sounds: [Text]) -> Bool {
+  (every piece in pieces {
+    if piece.letter is some(letter) { sounds.has(letter) }
+  })
+    and (every piece in pieces {
+      every tone in piece.tones { sounds.has(tone) }
+    })
+    and every sound in sounds {
+      any piece in pieces { piece.letter == some(sound) or piece.tones.has(sound) }
+    }
+}
 
 // The sounds that a child needs to read these pieces, each listed once.
 pub fn sounds_in(pieces: [Piece]) -> List<Text> {
-  claim every piece in pieces {
-    if piece.letter is some(letter) { result.has(letter) }
-  }
-
-  claim every piece in pieces {
-    every tone in piece.tones { result.has(tone) }
-  }
+  claim are_sounds_of(pieces, result)
 
   var sounds = List<Text>()
   for piece in pieces {

@@ -1,5 +1,5 @@
 // What the editors supply for each language.
-import ./alphabet { Alphabet, Piece }
+import ./alphabet { Alphabet, Piece, decomposed }
 import ./words
 
 // A short name for paths, such as "yo" or "ha".
@@ -33,9 +33,20 @@ pub fn Language.word(self, typed: Str) -> Text {
 
 pub type BadBreak = not_in_parts(Text) | repeated(Text)
 
+spec fn are_parts_of(word: Str, parts: [Text]) -> Bool {
+  parts.flat_map(part => decomposed(part)) == decomposed(word)
+}
+
+// Each break has all the characters of its word, in order.
+pub spec fn Language.has_whole_breaks(self) -> Bool {
+  every word, parts in @breaks { are_parts_of(word, parts) }
+}
+
 // Two letters may meet without being a pair. Where "ọn" is a letter, "ọ̀|nà" says that this word
 // doesn't have it.
 pub fn Language.add_break(edit self, typed: Str) {
+  claim if old @has_whole_breaks() { @has_whole_breaks() }
+
   parts = typed.split('|').map(part => words.spelling(part))
   word = words.spelling(parts.join(""))
   if parts.size < 2 or parts.has("") or @words_in(word) != [word] {
@@ -46,10 +57,32 @@ pub fn Language.add_break(edit self, typed: Str) {
 
   // This fails if the bar cuts a letter's mark off.
   for part in parts { _ = @alphabet.split(part) }
+  if parts.flat_map(part => decomposed(part)) != decomposed(word) {
+    fail BadBreak.not_in_parts(typed)
+  }
+
   @breaks[word] = parts
 }
 
 pub fn Language.split(self, word: Str) -> List<Piece> {
+  claim if succeeds and @has_whole_breaks() { @alphabet.spells(decomposed(word), result) }
+
+  // No letter reaches across a break.
+  claim if succeeds and @breaks.get(word) is some(parts) {
+    result == parts.flat_map(part => @alphabet.split(part))
+  }
+
   parts = @breaks.get(word) else return @alphabet.split(word)
-  parts.flat_map(part => @alphabet.split(part))
+  var pieces = List<Piece>()
+  for at, part in parts {
+    invariant pieces.flat_map(piece => piece.chars)
+      == parts[..at].flat_map(done => decomposed(done))
+    invariant every piece in pieces { @alphabet.explains(piece) }
+    invariant every done in parts[..at] { @alphabet.split(done) succeeds }
+    invariant pieces == parts[..at].flat_map(done => @alphabet.split(done))
+
+    pieces.append(@alphabet.split(part))
+  }
+
+  pieces
 }

@@ -14,9 +14,17 @@ pub fn Word.has_sound(self, sound: Str) -> Bool { @sounds is some(sounds) and so
 // Marks add nothing to a word's length.
 pub fn Word.length(self) -> Int { unicode.grapheme_count(@text) }
 
+// Its sounds are just those of its split. Only a sight word that can't be split goes without.
+pub spec fn Word.follows(self, language: Language) -> Bool {
+  match @sounds {
+    some(sounds) => language.split(@text) returns pieces and alphabet.are_sounds_of(pieces, sounds)
+    none => language.sight_words.has(@text) and language.split(@text) fails _
+  }
+}
+
 pub fn Word.new(language: Language, text: Str) -> Word {
-  claim if succeeds { result.text == text }
-  claim if succeeds and result.sounds is none { language.sight_words.has(text) }
+  claim if succeeds { result.text == text and result.follows(language) }
+  claim succeeds == (language.split(text) succeeds or language.sight_words.has(text))
 
   pieces = language.split(text) catch e {
     if language.sight_words.has(text) { return Word { text, sounds: none } }
@@ -48,12 +56,14 @@ pub Story is store.Row, Equal
 
 pub data WrongLength {}
 
+// Every word that's found in the text is counted, with the sounds that this language gives it.
+pub spec fn Story.follows(self, language: Language) -> Bool {
+  @words.map(word => word.text) == language.words_in(@text)
+    and every word in @words { word.follows(language) }
+}
+
 pub fn Story.new(language: Language, title: Str, text: Str) -> Story {
-  // Every word that's found in the text is counted.
-  claim if succeeds { result.text == text }
-  claim if succeeds {
-    result.words.map(word => word.text) == language.words_in(text)
-  }
+  claim if succeeds { result.text == text and result.follows(language) }
 
   found = language.words_in(text)
   if found.is_empty() or found.size > max_words { fail WrongLength {} }
