@@ -33,13 +33,16 @@ pub fn Language.word(self, typed: Str) -> Text {
 
 pub type BadBreak = not_in_parts(Text) | repeated(Text)
 
-spec fn are_parts_of(word: Str, parts: [Text]) -> Bool {
+fn are_parts_of(word: Str, parts: [Text]) -> Bool {
   parts.flat_map(part => decomposed(part)) == decomposed(word)
 }
 
 // Each break has all the characters of its word, in order.
 pub spec fn Language.has_whole_breaks(self) -> Bool {
-  every word, parts in @breaks { are_parts_of(word, parts) }
+  every word, parts in @breaks {
+    are_parts_of(word, parts) returns _
+      and if are_parts_of(word, parts) returns is_whole { is_whole }
+  }
 }
 
 // Two letters may meet without being a pair. Where "ọn" is a letter, "ọ̀|nà" says that this word
@@ -57,10 +60,7 @@ pub fn Language.add_break(edit self, typed: Str) {
 
   // This fails if the bar cuts a letter's mark off.
   for part in parts { _ = @alphabet.split(part) }
-  if parts.flat_map(part => decomposed(part)) != decomposed(word) {
-    fail BadBreak.not_in_parts(typed)
-  }
-
+  if not are_parts_of(word, parts) { fail BadBreak.not_in_parts(typed) }
   @breaks[word] = parts
 }
 

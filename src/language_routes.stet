@@ -4,10 +4,10 @@ import json { Json }
 import server/http { Request, Response, SignedIn, Staff }
 import server/verbs { Verbs }
 import ./alphabet { Alphabet, NotInAlphabet }
+import ./editions { Edition }
 import ./language { BadBreak, Language, LanguageCode, Percent }
 import ./refusals
 import ./state { database }
-import ./story { Book, Story, WrongLength }
 
 pub fn add_routes(edit router: http.Router<Text>) {
   // The longest lists fit, even from a client that escapes every character in its JSON.
@@ -38,6 +38,8 @@ data LanguageForm is Json {
 }
 
 fn LanguageForm.language(self) -> Language {
+  claim if succeeds { result.has_whole_breaks() }
+
   alphabet = Alphabet(@letters, @tone_marks) catch e { fail refusals.bad_alphabet(e) }
   var language = Language { name: @name, alphabet, max_unreadable_percent: @max_unreadable_percent }
   for typed in @sight_words {
@@ -78,18 +80,6 @@ fn language_reply(language: Language) -> LanguageReply {
   }
 }
 
-fn split_again(language: Language, book: Book) -> Frozen<Story> {
-  story = Story(language, book.story.title, book.story.text) catch e {
-    match e {
-      NotInAlphabet(problem) => fail refusals.needed_by_story(book.id, problem)
-      // It may have been published when signs such as "&" weren't counted as words.
-      WrongLength(_) => fail refusals.story_too_long(book.id)
-    }
-  }
-
-  Frozen.of(story)
-}
-
 // Adds the language, or replaces it and splits its stories by the new alphabet.
 fn supply(
   editor: Staff<Text>,
@@ -98,21 +88,15 @@ fn supply(
   form: LanguageForm,
 ) -> Response {
   language = form.language()
+  bare = Edition(language)
 
   // Splitting a large library takes a second, and other writers would wait for it inside the
-  // change. A story's text never changes, so this work can't go out of date.
-  prepared = database.read(request, state => {
-    Map.of(state.books(code), book => (book.id, split_again(language, book)))
-  })
+  // change.
+  edition = database.read(request, state => bare.with_stories(state.books(code)))
 
   database.write(request, editor, (state, _) => {
     status: u16 = if state.languages.has(code) { 200 } else { 201 }
-    state.languages.put(code, language)
-    for book in state.books(code) {
-      story = prepared.get(book.id) else split_again(language, book)
-      if story != book.story { state.stories.put((code, book.id), story) }
-    }
-
+    edition.save(edit state, code)
     http.json_of(status, language_reply(language))
   })
 }

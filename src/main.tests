@@ -267,6 +267,39 @@ test "the offered story follows the language's share and its alphabet" with scen
   })
 }
 
+test "a story that's published while the alphabet changes is split by the new one" with scenarios {
+  with_server(() => {
+    (editor, _) = open_press([])
+    ann = sign_up("ann")
+    child = enrol(ann)
+    _ = ann.post("{child}/lessons", lesson("a b"))
+    statuses = simulate(only: [], () => tasks.map_index(2, i => {
+      with_pair = yoruba.replace(`"a", `, `"a", "ba", `)
+      (if i == 0 {
+        publish(editor, "baba")
+      } else {
+        editor.put("/languages/yo", with_pair)
+      }).status()
+    }))
+
+    expect statuses == [201, 200] and ann.get("{child}/next").text_at("sound") == "ba"
+  })
+}
+
+test "whatever fails, an alphabet and its stories change together" with scenarios {
+  with_server(() => {
+    (editor, _) = open_press(["baba", "aba"])
+    ann = sign_up("ann")
+    child = enrol(ann)
+    _ = ann.post("{child}/lessons", lesson("a b"))
+    put = simulate(() => editor.put("/languages/yo", yoruba.replace(`"a", `, `"a", "ba", `)))
+
+    has_pair = editor.get("/languages/yo").text_at("letters.1") == "ba"
+    if put.end is :status(200) { expect has_pair }
+    expect ann.get("{child}/next").text_at("step") == if has_pair { "teach_sound" } else { "story" }
+  })
+}
+
 test "a beginner is taught what the first story needs, and is then offered it" with scenarios {
   with_server(() => {
     (_, ids) = open_press(["Ọmọ àti ọmọ"])

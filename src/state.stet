@@ -37,12 +37,34 @@ pub State is store.Tables
 
 pub const database = saved_state.Database<State>.new()
 
+// Every story is split as its language's present alphabet, breaks and sight words say.
+// `State.rules` can't assume that the code which this names returns, so each part says `returns _`.
+pub spec fn State.is_valid(self) -> Bool {
+  (every code: Text {
+    if @languages.row(code) is some(language) { language.has_whole_breaks() }
+  })
+    and every key: (Text, Text) {
+      if @stories.row(key) is some(story) {
+        @languages.row(key.0) is some(language) and story.follows(language)
+      }
+    }
+}
+
+pub proof fn new_state_is_valid() { claim State {}.is_valid() }
+
 pub fn State.language_of(self, child: Child) -> Language {
   @languages.get(child.language) else panic("a language is never removed")
 }
 
 // A language's stories, in the order that they were published.
 pub fn State.books(self, code: Str) -> List<Book> {
+  claim every book in result { @stories.row((code, book.id)) == some(book.story) }
+  claim every id: Text {
+    if @stories.row((code, id)) is not none {
+      any book in result { book.id == id }
+    }
+  }
+
   @stories.all().under(code).to_list().map((((_, id), story)) => Book { id, story })
 }
 
@@ -92,5 +114,10 @@ pub State is saved_state.Stored {
       children.count_under(tx.user_id) <= max_children,
       message: "You have too many children enrolled.",
     )
+
+    // This is proved and never run, since splitting a library again would hold up other writers.
+    if not tx.skips_proof {
+      proved require if before.is_valid() { after.is_valid() }
+    }
   }
 }

@@ -17,8 +17,9 @@ pub fn Word.length(self) -> Int { unicode.grapheme_count(@text) }
 // Its sounds are just those of its split. Only a sight word that can't be split goes without.
 pub spec fn Word.follows(self, language: Language) -> Bool {
   match @sounds {
-    some(sounds) => language.split(@text) returns pieces and alphabet.are_sounds_of(pieces, sounds)
-    none => language.sight_words.has(@text) and language.split(@text) fails _
+    some(sounds) => language.split(@text) returns _
+      and if language.split(@text) returns pieces { alphabet.are_sounds_of(pieces, sounds) }
+    none => language.sight_words.has(@text) and not (language.split(@text) returns _)
   }
 }
 
@@ -58,7 +59,9 @@ pub data WrongLength {}
 
 // Every word that's found in the text is counted, with the sounds that this language gives it.
 pub spec fn Story.follows(self, language: Language) -> Bool {
-  @words.map(word => word.text) == language.words_in(@text)
+  opaque
+  language.words_in(@text) returns _
+    and (if language.words_in(@text) returns found { @words.map(word => word.text) == found })
     and every word in @words { word.follows(language) }
 }
 
