@@ -115,13 +115,17 @@ fn Alphabet.first_letter_size(self, word: [Char]) -> Size? {
   found
 }
 
+spec fn Alphabet.has_no_sound(self, c: Char) -> Bool {
+  c == '-' or (c == '\'' and every chars, _ in @letters { not chars.has(c) })
+}
+
 // Whether the piece's sounds are just what its characters spell.
 pub spec fn Alphabet.explains(self, piece: Piece) -> Bool {
   if piece.letter is some(name) {
     @letters.get(@without_tones(piece.chars)) == some(name)
       and piece.tones == piece.chars.filter_map(c => @tones.get(c))
   } else {
-    piece.chars.size == 1 and piece.chars[0] is '-' | '\'' and piece.tones.is_empty()
+    piece.chars.size == 1 and @has_no_sound(piece.chars[0]) and piece.tones.is_empty()
   }
 }
 
