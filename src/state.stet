@@ -88,7 +88,16 @@ pub State is saved_state.Stored {
     tx.guard_rule("only editors change what the press supplies", by_editors)
 
     none_removed = languages.all_changes(before.languages, (_, _, now) => now is not none)
-    tx.guard_rule("a language is never removed, since children's records name it", none_removed)
+    kept_languages =
+      tx.keeps_rule("a language is never removed, since children's records name it", none_removed)
+    proved require kept_languages
+
+    // Children's records say that they've read it, and an Edition splits it before the change.
+    none_edited = stories.all_changes(before.stories, (_, was, now) => {
+      was is none or now is none or (was?.title == now?.title and was?.text == now?.text)
+    })
+
+    tx.guard_rule("a story's title and text never change", none_edited)
 
     tx.guard_rule(
       "the press has at most 1,000 languages",
@@ -107,7 +116,8 @@ pub State is saved_state.Stored {
 
     by_her_adult = children.all_changes(before.children, ((adult, _), _, _) => adult == tx.user_id)
       and children.all_new_values(before.children, row => row.owner, owner => owner == tx.user_id)
-    tx.guard_rule("only her own adult changes a child's record", by_her_adult)
+    kept_owners = tx.keeps_rule("only her own adult changes a child's record", by_her_adult)
+    proved require kept_owners
 
     tx.guard_rule(
       "an adult has at most 500 children",

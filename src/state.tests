@@ -2,6 +2,7 @@
 // would notice if a rule were weakened or removed.
 
 import ./alphabet { Alphabet }
+import ./samples { list }
 
 const yoruba = Language {
   name: "Yorùbá",
@@ -51,6 +52,14 @@ test "only editors publish and withdraw stories" {
   expect is_allowed("editor", state => state.stories.remove(("yo", "0")))
   expect not is_allowed("ann", state => state.stories.remove(("yo", "0")))
   expect not is_allowed("ann", state => add_story(edit state, 1))
+}
+
+test "a story may be split again, but its title and text never change" {
+  changed = Language { ..yoruba, alphabet: Alphabet(["b"], []), sight_words: Set.of(list("a")) }
+  (title, text) = (each("A", "B"), each("a", "a a"))
+  story = Frozen.of(Story(changed, title, text))
+  expect is_allowed("editor", state => state.stories.put(("yo", "0"), story))
+    == (title == "A" and text == "a")
 }
 
 test "a language has at most 500 stories" {
