@@ -51,6 +51,10 @@ fn Alphabet.add_letter(edit self, typed: Str) {
   @letters[chars] = composed(chars)
 }
 
+pub spec fn Alphabet.has_sound(self, sound: Str) -> Bool {
+  (any _, name in @letters { name == sound }) or any _, name in @tones { name == sound }
+}
+
 pub fn Alphabet.letter_names(self) -> List<Text> { @letters.values() }
 
 pub fn Alphabet.tone_names(self) -> List<Text> { @tones.values() }

@@ -12,11 +12,23 @@ pub type Step = check(Check) | story(Book) | teach(Lesson) | out_of_stories
 // A doubt is settled first, and a lost sound is taught again. After that she reads while she can.
 pub fn next_step(language: Language, books: [Book], progress: Progress) -> Step {
   claim if result is :story(book) {
-    books.has(book) and is_within_share(book.story, progress.knows, language.max_unreadable_percent)
+    books.has(book)
+      and not progress.has_finished(book.id)
+      and is_within_share(book.story, progress.knows, language.max_unreadable_percent)
   }
 
   claim if result is :check(check) {
     progress.suspected.has(check.sound) and check.is_fair_to(progress.knows)
+  }
+
+  // A lesson is one that she lacks, and it's for a lost sound or for a story that she has yet to
+  // finish.
+  claim if result is :teach(lesson) { lesson.is_in(language) and lesson.is_new_to(progress.knows) }
+
+  claim if result is :teach(lesson) and not (lesson is :sound(sound) and progress.lost.has(sound)) {
+    any book in books {
+      not progress.has_finished(book.id) and lesson.leads_to(book.story, progress.knows)
+    }
   }
 
   // The guide only gives up once she has finished every story.
@@ -35,8 +47,13 @@ pub fn next_step(language: Language, books: [Book], progress: Progress) -> Step 
 
   waiting = books.filter(book => not progress.has_finished(book.id))
   if waiting.is_empty() { return :out_of_stories }
-  :teach(
-    lessons.choose(language, waiting, progress.knows)
-      else panic("a story that's too hard needs a lesson")
-  )
+  :teach(lessons.choose(language, waiting, progress.knows) else no_lesson(language, books))
+}
+
+// It's proved that this is only reached if a story isn't split by the language, which
+// `State.is_valid` rules out.
+fn no_lesson(language: Language, books: [Book]) -> never {
+  proved require any book in books { not book.story.follows(language) }
+
+  panic("a story's words disagree with its language")
 }

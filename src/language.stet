@@ -66,6 +66,9 @@ pub fn Language.add_break(edit self, typed: Str) {
 
 pub fn Language.split(self, word: Str) -> List<Piece> {
   claim if succeeds and @has_whole_breaks() { @alphabet.spells(decomposed(word), result) }
+  claim if succeeds {
+    every piece in result { @alphabet.explains(piece) }
+  }
 
   // No letter reaches across a break.
   claim if succeeds and @breaks.get(word) is some(parts) {

@@ -1,5 +1,5 @@
 // Chooses what to teach a child who isn't ready for any of the stories that are left.
-import ./knowledge { Knowledge }
+import ./knowledge { Knowledge, is_unreadable, is_within_share }
 import ./language { Language }
 import ./story { Book, Story, Word }
 
@@ -7,9 +7,44 @@ pub const short_list_size = 5
 
 pub type Lesson = sound(Text) | sight_word(Text)
 
+pub spec fn Lesson.is_in(self, language: Language) -> Bool {
+  match self {
+    :sound(sound) => language.alphabet.has_sound(sound)
+    :sight_word(word) => language.sight_words.has(word)
+  }
+}
+
+pub spec fn Lesson.is_new_to(self, knows: Knowledge) -> Bool {
+  match self {
+    :sound(sound) => not knows.sounds.has(sound)
+    :sight_word(word) => not knows.sight_words.has(word)
+  }
+}
+
+// It's new to her, and teaches all or part of one of the story's words that she can't read.
+pub spec fn Lesson.leads_to(self, story: Story, knows: Knowledge) -> Bool {
+  @is_new_to(knows) and any word in story.words { is_unreadable(word, knows) and @is_about(word) }
+}
+
+spec fn Lesson.is_about(self, word: Word) -> Bool {
+  match self {
+    :sound(sound) => word.sounds is some(sounds) and sounds.has(sound)
+    :sight_word(text) => text == word.text
+  }
+}
+
 // The lessons that she needs for a story, each with the number of its words that need it. A sight
 // word only needs to be taught whole.
 fn needs(language: Language, story: Story, knows: Knowledge) -> Map<Lesson, Int> {
+  claim every lesson, _ in result { lesson.leads_to(story, knows) }
+  claim if story.can_be_taught_in(language) {
+    every lesson, _ in result { lesson.is_in(language) }
+  }
+
+  claim if result.is_empty() {
+    every word in story.words { not is_unreadable(word, knows) }
+  }
+
   var uses = Map<Lesson, Int>()
   for word in story.words {
     if knows.can_read(word) { continue }
@@ -27,13 +62,19 @@ fn needs(language: Language, story: Story, knows: Knowledge) -> Map<Lesson, Int>
 
 // The lessons that would each be enough to make her ready for a story.
 fn keys_to(language: Language, story: Story, knows: Knowledge) -> List<Lesson> {
+  claim every lesson in result { lesson.leads_to(story, knows) }
+
   var unreadable = 0, gains = Map<Lesson, Int>()
   for word in story.words {
+    invariant every lesson, _ in gains { lesson.leads_to(story, knows) }
+
     if knows.can_read(word) { continue }
     unreadable += 1
     if language.sight_words.has(word.text) { gains.increment(:sight_word(word.text)) }
     if word.sounds is some(sounds)
         and sounds.filter(sound => not knows.sounds.has(sound)) is [only] {
+      prove sounds.has(only) and not knows.sounds.has(only)
+      prove Lesson.sound(only).leads_to(story, knows)
       gains.increment(:sound(only))
     }
   }
@@ -46,15 +87,50 @@ fn keys_to(language: Language, story: Story, knows: Knowledge) -> List<Lesson> {
 // story that needs the fewest: first its letters, commonest first, then its tone marks, and then
 // its sight words. Any other tie goes by the editors' order.
 pub fn choose(language: Language, waiting: [Book], knows: Knowledge) -> Lesson? {
+  claim if result is some(lesson) {
+    lesson.is_in(language) and any book in waiting { lesson.leads_to(book.story, knows) }
+  }
+
+  // There's always a lesson for stories that are too hard.
+  claim if not waiting.is_empty() and every book in waiting {
+    book.story.follows(language)
+      and not is_within_share(book.story, knows, language.max_unreadable_percent)
+  } {
+    result is not none
+  }
+
   nearest = try waiting.min_by(book => needs(language, book.story, knows).size)
   uses = needs(language, nearest.story, knows)
+  proof story.saved_story_can_be_taught(nearest.story, language)
+  prove if uses.is_empty() {
+    nearest.story.words.count(word => is_unreadable(word, knows)) == 0
+  }
+
+  prove if uses.is_empty() {
+    is_within_share(nearest.story, knows, language.max_unreadable_percent)
+  }
 
   var opens = Map<Lesson, Int>()
   for book in waiting {
-    for lesson in keys_to(language, book.story, knows) { opens.increment(lesson) }
+    invariant every key, _ in opens {
+      any other in waiting { key.leads_to(other.story, knows) }
+    }
+
+    for lesson in keys_to(language, book.story, knows) {
+      invariant every key, _ in opens {
+        any other in waiting { key.leads_to(other.story, knows) }
+      }
+
+      opens.increment(lesson)
+    }
   }
 
   useful = syllabus(language).filter(((_, lesson)) => opens.has(lesson) or uses.has(lesson))
+  prove every lesson, _ in uses {
+    if lesson.is_in(language) { not useful.is_empty() }
+  }
+
+  prove if nearest.story.follows(language) and not uses.is_empty() { not useful.is_empty() }
   best = useful.min_by(
     ((stage, lesson)) => (-(opens.get(lesson) else 0), stage, -(uses.get(lesson) else 0))
   )
@@ -63,6 +139,13 @@ pub fn choose(language: Language, waiting: [Book], knows: Knowledge) -> Lesson? 
 
 // Every lesson of the language, with its stage: letters, then tone marks, then sight words.
 fn syllabus(language: Language) -> List<(Int, Lesson)> {
+  claim every (_, lesson) in result { lesson.is_in(language) }
+  claim every lesson: Lesson {
+    if lesson.is_in(language) {
+      any (_, listed) in result { listed == lesson }
+    }
+  }
+
   language.alphabet.letter_names().map(letter => (1, Lesson.sound(letter)))
     + language.alphabet.tone_names().map(tone => (2, Lesson.sound(tone)))
     + language.sight_words.map(word => (3, Lesson.sight_word(word)))

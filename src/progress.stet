@@ -35,6 +35,11 @@ pub fn Progress.teach(edit self, lesson: Knowledge) {
     @knows.sounds.has(sound) == (old @knows.sounds.has(sound) or lesson.sounds.has(sound))
   }
 
+  claim every word: Text {
+    @knows.sight_words.has(word)
+      == (old @knows.sight_words.has(word) or lesson.sight_words.has(word))
+  }
+
   @lost.retain(sound => not lesson.sounds.has(sound))
   @knows.sounds.add_all(lesson.sounds)
   @knows.sight_words.add_all(lesson.sight_words)
@@ -63,6 +68,9 @@ pub fn Progress.forget_withdrawn(edit self, published: Set<Text>) {
 pub fn Progress.record_reading(edit self, book: Book, missed: Set<Text>, share: Percent) {
   // However many words she misses, a reading takes no sound away.
   claim @knows.sounds == old @knows.sounds
+
+  // A second reading always finishes a story.
+  claim @has_read(book.id) and if old @has_read(book.id) { @has_finished(book.id) }
 
   misses = book.story.words.count(word => missed.has(word.text))
   was_hard = misses > knowledge.allowance(book.story, share)

@@ -65,6 +65,19 @@ pub spec fn Story.follows(self, language: Language) -> Bool {
     and every word in @words { word.follows(language) }
 }
 
+// Each word is a sight word of the language, or has only sounds of its alphabet.
+pub spec fn Story.can_be_taught_in(self, language: Language) -> Bool {
+  every word in @words {
+    language.sight_words.has(word.text)
+      or (word.sounds is some(sounds)
+        and every sound in sounds { language.alphabet.has_sound(sound) })
+  }
+}
+
+pub proof fn saved_story_can_be_taught(story: Story, language: Language) {
+  claim if story.follows(language) { story.can_be_taught_in(language) }
+}
+
 pub fn Story.new(language: Language, title: Str, text: Str) -> Story {
   claim if succeeds { result.text == text and result.follows(language) }
 
