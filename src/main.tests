@@ -4,6 +4,7 @@ import tasks
 import server/access_test { Customer }
 import server/request_search
 import server/scenarios { Reply, TestClient, anonymous, as_user, day, kill, start, wait }
+import server/two_worlds
 import ./samples { list }
 
 fn with_server(scene: fn()) {
@@ -494,6 +495,49 @@ fn with_press(scene: fn()) {
   with_server(() => {
     _ = open_press(["ọmọ àti baba aba", "ọmọ mọ"])
     scene()
+  })
+}
+
+fn enrol_as(adult: TestClient, name: Str) -> Reply {
+  adult.post("/children", json.object().put("name", name).put("language", "yo").finish())
+}
+
+test "nobody else can tell what a child is called, not even from the gap that she's in"
+    with scenarios {
+  set_time_limit(5m)
+
+  two_worlds.run(with_press, worlds => {
+    (ann, bo, editor) = (sign_up("ann"), sign_up("bo"), log_in("chief"))
+    _ = bo.post("/children/{enrol_as(bo, "Bisi").text_at("id")}/lessons", lesson("a"))
+
+    // In one world she has the same name as Bo's child, and in the other a shorter and earlier one.
+    child = worlds.secretly_either(
+      owner: ann,
+      outsiders: [bo, editor, anonymous()],
+      () => enrol_as(ann, "Bisi"),
+      () => enrol_as(ann, "Ada"),
+    )
+    expect editor.get("/gaps/yo").int_at("gap_count") == 2
+    for other in [bo, editor, anonymous()] {
+      _ = other.post("/children/{child.text_at("id")}/checks", marked_check("a", "aba baba"))
+    }
+
+    worlds.also_get(["/gaps/yo?limit=1"])
+  })
+}
+
+test "another adult can't tell that a child exists" with scenarios {
+  set_time_limit(5m)
+
+  two_worlds.run(with_press, worlds => {
+    (ann, bo) = (sign_up("ann"), sign_up("bo"))
+    story = bo.get("/languages/yo/stories").text_at("stories.0.id")
+    child = worlds.secretly(owner: ann, outsiders: [bo, anonymous()], () => enrol_as(ann, "Bisi"))
+    path = "/children/{child.text_at("id")}"
+    expect bo.post("{path}/lessons", lesson("a")).status() == 404
+    expect bo.post("{path}/corrections", lesson("a")).status() == 404
+    expect bo.post("{path}/readings", reading(story)).status() == 404
+    expect bo.post("{path}/checks", marked_check("a", "aba baba")).status() == 404
   })
 }
 
