@@ -3,23 +3,28 @@ import error
 import json { Json }
 import server/http { Request, Staff }
 import server/verbs { Verbs }
-import ./access
 import ./gaps { Gap, Survey }
 import ./language { Language, LanguageCode }
-import ./state { database }
+import ./state { State, database }
 import ./story { Book }
+import ./surveys { survey_of }
 
 pub fn add_routes(edit router: http.Router<Text>) {
   // This looks at every child of the language, so it may take longer than other requests.
   router.with(http.Options { time_limit: 5m }, group => group.read("GET /gaps/:code", report))
 }
 
-type GapCount = Int where 1 <= it <= 100
+pub type GapCount = Int where 1 <= it <= 100
 data Wanted is http.Query { limit: GapCount = 20 }
 
-data GapsReply is Json { children: Int, out_of_stories: Int, gap_count: Int, gaps: List<GapReply> }
+pub data GapsReply is Json {
+  children: Int,
+  out_of_stories: Int,
+  gap_count: Int,
+  gaps: List<GapReply>,
+}
 
-data GapReply {
+pub data GapReply {
   children: Int,
   sounds: List<Text>,
   sight_words: List<Text>,
@@ -43,20 +48,23 @@ fn gap_reply(gap: Gap, language: Language, books: [Book]) -> GapReply {
   reply
 }
 
-fn report(editor: Staff<Text>, request: Request, code: LanguageCode, wanted: Wanted) -> GapsReply {
-  database.read(request, state => {
-    (language, books) = (error.found(state.languages.get(code)), state.books(code))
-    var survey = Survey()
-    for row in state.children.all_with_key(it => it.language, code) {
-      survey.add(language, books, access.progress_for_survey(editor, row.value()))
-    }
+fn survey_reply(survey: Survey, language: Language, books: [Book], limit: GapCount) -> GapsReply {
+  found = survey.largest_first()
+  GapsReply {
+    children: survey.children,
+    out_of_stories: survey.run_out,
+    gap_count: found.size,
+    gaps: found.first_items(limit).map(gap => gap_reply(gap, language, books)),
+  }
+}
 
-    found = survey.largest_first()
-    GapsReply {
-      children: survey.children,
-      out_of_stories: survey.run_out,
-      gap_count: found.size,
-      gaps: found.first_items(wanted.limit).map(gap => gap_reply(gap, language, books)),
-    }
-  })
+// privacy.stet proves that this doesn't depend on any child's name, so keep all the work here.
+pub fn gaps_reply(state: State, editor: Staff<Text>, code: Str, limit: GapCount) -> GapsReply {
+  (language, books) = (error.found(state.languages.get(code)), state.books(code))
+  keys = state.children.all_with_key(it => it.language, code).keys()
+  survey_reply(survey_of(state.children, keys, editor, language, books), language, books, limit)
+}
+
+fn report(editor: Staff<Text>, request: Request, code: LanguageCode, wanted: Wanted) -> GapsReply {
+  database.read(request, state => gaps_reply(state, editor, code, wanted.limit))
 }

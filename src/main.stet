@@ -16,6 +16,7 @@ import ./child_routes
 import ./gap_routes
 import ./guide_routes
 import ./language_routes
+import ./privacy
 import ./reading_routes
 import ./refusals
 import ./state { database }

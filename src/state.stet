@@ -25,6 +25,8 @@ pub ChildIndexes is store.Indexes<(Text, Text), Private<Child>> {
   }
 }
 
+pub type Children = store.Table<(Text, Text), Private<Child>, store.InMemory, ChildIndexes>
+
 pub type State {
   pub languages: store.Table<Text, Language> = store.Table(),             // by code
   pub stories: store.Table<(Text, Text), Frozen<Story>> = store.Table(),  // by language and id
