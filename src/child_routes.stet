@@ -1,9 +1,11 @@
-// The routes by which an adult keeps the records of the children whom they guide.
+// The routes by which an adult keeps the records of the children whom they guide. Each handler
+// only calls a function that privacy.stet makes its proof about, so put any new logic there.
 import error
 import json { Json }
 import server/http { Created, Reply, Request, Response, SignedIn }
+import server/private_rows { Private }
 import server/verbs { Verbs }
-import ./access
+import ./access { Adult }
 import ./knowledge { Knowledge }
 import ./language { Language, LanguageCode }
 import ./refusals
@@ -18,7 +20,7 @@ pub fn add_routes(edit router: http.Router<Text>) {
   router.write("POST /children/:id/corrections", correct)
 }
 
-data ChildReply is Json {
+pub data ChildReply is Json {
   id: Text,
   name: Text,
   language: Text,
@@ -44,54 +46,67 @@ fn child_reply(state: State, id: Str, child: Child) -> ChildReply {
   }
 }
 
-type ChildName = Text where 1 <= it.char_count() <= 100 and not it.is_blank()
-data ChildForm is Json { name: ChildName, language: LanguageCode }
+pub type ChildName = Text where 1 <= it.char_count() <= 100 and not it.is_blank()
+pub data ChildForm is Json { name: ChildName, language: LanguageCode }
 
 fn enrol(caller: SignedIn<Text>, request: Request, form: ChildForm) -> Response {
   database.write(request, caller, (state, tx) => {
-    if not state.languages.has(form.language) {
-      fail error.new(422, "The press doesn't have that language.", "unknown_language")
-    }
-
-    (id, child) = (tx.new_id(), Child { name: form.name, language: form.language })
-    access.writer_for(tx).save(edit state, id, child)
-    Created(child_reply(state, id, child)).respond()
+    adult = access.writer_for(tx)
+    Created(add_child(edit state, adult, tx.new_id(), form)).respond()
   })
 }
 
-data ListedChild is Json { id: Text, name: Text, language: Text }
-data ChildrenReply is Json { children: List<ListedChild> }
+pub fn add_child(edit state: State, adult: Adult, id: Str, form: ChildForm) -> ChildReply {
+  if not state.languages.has(form.language) {
+    fail error.new(422, "The press doesn't have that language.", "unknown_language")
+  }
+
+  child = Child { name: form.name, language: form.language }
+  adult.save(edit state, id, child)
+  child_reply(state, id, child)
+}
+
+pub data ListedChild is Json { id: Text, name: Text, language: Text }
+pub data ChildrenReply is Json { children: List<ListedChild> }
 
 fn list(caller: SignedIn<Text>, request: Request) -> ChildrenReply {
-  database.read(request, state => {
-    adult = access.reader_for(caller)
-    var children = List<ListedChild>()
-    for row in state.children.all().under(adult.id()) {
-      child = adult.open(row.value()) else panic("a child is kept under her adult's id")
-      children.push(ListedChild { id: row.key().1, name: child.name, language: child.language })
-    }
+  database.read(request, state => children_of(state, access.reader_for(caller)))
+}
 
-    ChildrenReply { children }
-  })
+pub fn children_of(state: State, adult: Adult) -> ChildrenReply {
+  keys = state.children.keys_in(:under(adult.id()))
+  ChildrenReply { children: keys.map(key => listed_child(adult, key.1, state.children.get(key))) }
+}
+
+fn listed_child(adult: Adult, id: Str, found: Private<Child>?) -> ListedChild {
+  stored = found else panic("the key came from this table")
+  child = adult.open(stored) else panic("a child is kept under her adult's id")
+  ListedChild { id, name: child.name, language: child.language }
 }
 
 fn show(caller: SignedIn<Text>, request: Request, id: Str) -> ChildReply {
-  database.read(
-    request,
-    state => child_reply(state, id, access.reader_for(caller).child(state, id)),
-  )
+  database.read(request, state => record_of(state, access.reader_for(caller), id))
+}
+
+pub fn record_of(state: State, adult: Adult, id: Str) -> ChildReply {
+  child_reply(state, id, adult.child(state, id))
 }
 
 fn remove(caller: SignedIn<Text>, request: Request, id: Str) -> Response {
-  database.write(request, caller, (state, tx) => {
-    adult = access.writer_for(tx)
-    _ = adult.child(state, id)  // This fails unless the adult has such a child.
-    state.children.remove((adult.id(), id))
-    http.empty(204)
-  })
+  database.write(
+    request,
+    caller,
+    (state, tx) => remove_child(edit state, access.writer_for(tx), id),
+  )
 }
 
-data KnowledgeForm is Json { sounds: List<Text> = [], sight_words: List<Text> = [] }
+pub fn remove_child(edit state: State, adult: Adult, id: Str) -> Response {
+  _ = adult.child(state, id)  // This fails unless the adult has such a child.
+  state.children.remove((adult.id(), id))
+  http.empty(204)
+}
+
+pub data KnowledgeForm is Json { sounds: List<Text> = [], sight_words: List<Text> = [] }
 
 // `known` is what she knows already, which may have words that the editors no longer list.
 fn KnowledgeForm.read(self, language: Language, known: Knowledge) -> Knowledge {
@@ -114,20 +129,26 @@ fn KnowledgeForm.read(self, language: Language, known: Knowledge) -> Knowledge {
 
 fn teach(caller: SignedIn<Text>, request: Request, id: Str, form: KnowledgeForm) -> Response {
   database.write(request, caller, (state, tx) => {
-    adult = access.writer_for(tx)
-    var child = adult.child(state, id)
-    child.progress.teach(form.read(state.language_of(child), child.progress.knows))
-    adult.save(edit state, id, child)
-    http.json_of(200, child_reply(state, id, child))
+    http.json_of(200, teach_child(edit state, access.writer_for(tx), id, form))
   })
+}
+
+pub fn teach_child(edit state: State, adult: Adult, id: Str, form: KnowledgeForm) -> ChildReply {
+  var child = adult.child(state, id)
+  child.progress.teach(form.read(state.language_of(child), child.progress.knows))
+  adult.save(edit state, id, child)
+  child_reply(state, id, child)
 }
 
 fn correct(caller: SignedIn<Text>, request: Request, id: Str, form: KnowledgeForm) -> Response {
   database.write(request, caller, (state, tx) => {
-    adult = access.writer_for(tx)
-    var child = adult.child(state, id)
-    child.progress.correct(form.read(state.language_of(child), child.progress.knows))
-    adult.save(edit state, id, child)
-    http.json_of(200, child_reply(state, id, child))
+    http.json_of(200, correct_child(edit state, access.writer_for(tx), id, form))
   })
+}
+
+pub fn correct_child(edit state: State, adult: Adult, id: Str, form: KnowledgeForm) -> ChildReply {
+  var child = adult.child(state, id)
+  child.progress.correct(form.read(state.language_of(child), child.progress.knows))
+  adult.save(edit state, id, child)
+  child_reply(state, id, child)
 }

@@ -2,30 +2,30 @@
 import json { Json }
 import server/http { Request, SignedIn }
 import server/verbs { Verbs }
-import ./access
+import ./access { Adult }
 import ./guide { Step }
 import ./lessons
 import ./offers
 import ./progress { Progress }
-import ./state { database }
+import ./state { State, database }
 import ./story { Book }
 
 pub fn add_routes(edit router: http.Router<Text>) {
   router.read("GET /children/:id/next", show_next)
 }
 
-type StepReply =
+pub type StepReply =
   | check(WordList)
   | story(StoryOffer)
   | teach_sound(SoundLesson)
   | teach_sight_word(WordLesson)
   | out_of_stories
 
-StepReply is Json { tag = :member("step") }
+pub StepReply is Json { tag = :member("step") }
 
-data WordList { sound: Text, words: List<Text> }
+pub data WordList { sound: Text, words: List<Text> }
 
-data StoryOffer {
+pub data StoryOffer {
   story: Text,
   title: Text,
   text: Text,
@@ -34,8 +34,8 @@ data StoryOffer {
   stumbles: List<Text>,
 }
 
-data SoundLesson { sound: Text, examples: List<Text> }
-data WordLesson { word: Text }
+pub data SoundLesson { sound: Text, examples: List<Text> }
+pub data WordLesson { word: Text }
 
 fn story_offer(book: Book, progress: Progress) -> StoryOffer {
   words = book.story.words
@@ -62,10 +62,12 @@ fn step_reply(step: Step, books: [Book], progress: Progress) -> StepReply {
 }
 
 fn show_next(caller: SignedIn<Text>, request: Request, id: Str) -> StepReply {
-  database.read(request, state => {
-    child = access.reader_for(caller).child(state, id)
-    books = state.books(child.language)
-    step = guide.next_step(state.language_of(child), books, child.progress)
-    step_reply(step, books, child.progress)
-  })
+  database.read(request, state => next_for(state, access.reader_for(caller), id))
+}
+
+pub fn next_for(state: State, adult: Adult, id: Str) -> StepReply {
+  child = adult.child(state, id)
+  books = state.books(child.language)
+  step = guide.next_step(state.language_of(child), books, child.progress)
+  step_reply(step, books, child.progress)
 }

@@ -3,12 +3,12 @@ import error
 import json { Json }
 import server/http { Request, Response, SignedIn }
 import server/verbs { Verbs }
-import ./access
+import ./access { Adult }
 import ./checks
 import ./language { Language }
 import ./progress { Progress, Verdict }
 import ./refusals
-import ./state { database }
+import ./state { State, database }
 import ./story { Book, Word }
 import ./words
 
@@ -32,11 +32,11 @@ fn missed_among(shown: [Word], language: Language, marked: [Text]) -> Set<Text> 
 }
 
 // `missed` has no default, since leaving it out would say that she read every word.
-data ReadingForm is Json { story: Text, missed: List<Text> }
-data ReadingReply is Json { is_finished: Bool, missed: List<MissedWord>, suspected: List<Text> }
+pub data ReadingForm is Json { story: Text, missed: List<Text> }
+pub data ReadingReply is Json { is_finished: Bool, missed: List<MissedWord>, suspected: List<Text> }
 
 // `sounds` is left out for a sight word that the alphabet can't spell.
-data MissedWord { word: Text, sounds: List<Text>? }
+pub data MissedWord { word: Text, sounds: List<Text>? }
 
 fn reading_reply(
   language: Language,
@@ -59,24 +59,27 @@ fn record_reading(
   form: ReadingForm,
 ) -> Response {
   database.write(request, caller, (state, tx) => {
-    adult = access.writer_for(tx)
-    var child = adult.child(state, id)
-    language = state.language_of(child)
-    story = state.stories.get((child.language, form.story))
-      else fail error.new(422, "Her language has no such story.", "unknown_story")
-
-    missed = missed_among(story.words, language, form.missed)
-    book = Book { id: form.story, story }
-    child.progress.record_reading(book, missed, language.max_unreadable_percent)
-    child.progress.forget_withdrawn(Set.of(state.books(child.language).map(each => each.id)))
-    adult.save(edit state, id, child)
-    http.json_of(200, reading_reply(language, book, missed, child.progress))
+    http.json_of(200, mark_reading(edit state, access.writer_for(tx), id, form))
   })
 }
 
+pub fn mark_reading(edit state: State, adult: Adult, id: Str, form: ReadingForm) -> ReadingReply {
+  var child = adult.child(state, id)
+  language = state.language_of(child)
+  story = state.stories.get((child.language, form.story))
+    else fail error.new(422, "Her language has no such story.", "unknown_story")
+
+  missed = missed_among(story.words, language, form.missed)
+  book = Book { id: form.story, story }
+  child.progress.record_reading(book, missed, language.max_unreadable_percent)
+  child.progress.forget_withdrawn(Set.of(state.books(child.language).map(each => each.id)))
+  adult.save(edit state, id, child)
+  reading_reply(language, book, missed, child.progress)
+}
+
 // `words` is the list that she was shown, in any order.
-data CheckForm is Json { sound: Text, words: List<Text>, missed: List<Text> }
-data CheckReply is Json { sound: Text, verdict: Verdict }
+pub data CheckForm is Json { sound: Text, words: List<Text>, missed: List<Text> }
+pub data CheckReply is Json { sound: Text, verdict: Verdict }
 
 // The list may have changed since it was fetched, as when a story is published. She'd then be
 // credited with words that she never saw.
@@ -89,19 +92,22 @@ fn stale_check() -> error.Error {
 
 fn record_check(caller: SignedIn<Text>, request: Request, id: Str, form: CheckForm) -> Response {
   database.write(request, caller, (state, tx) => {
-    adult = access.writer_for(tx)
-    var child = adult.child(state, id)
-    language = state.language_of(child)
-    sound = language.alphabet.sound_named(form.sound) else fail refusals.unknown_sound(form.sound)
-    if not child.progress.suspected.has(sound) { fail stale_check() }
-    check = checks.for_sound(language, state.books(child.language), child.progress, sound)
-      else fail stale_check()
-
-    shown = Set.of(form.words.map(typed => words.spelling(typed)))
-    if shown != Set.of(check.words.map(word => word.text)) { fail stale_check() }
-
-    verdict = child.progress.record_check(check, missed_among(check.words, language, form.missed))
-    adult.save(edit state, id, child)
-    http.json_of(200, CheckReply { sound, verdict })
+    http.json_of(200, mark_check(edit state, access.writer_for(tx), id, form))
   })
+}
+
+pub fn mark_check(edit state: State, adult: Adult, id: Str, form: CheckForm) -> CheckReply {
+  var child = adult.child(state, id)
+  language = state.language_of(child)
+  sound = language.alphabet.sound_named(form.sound) else fail refusals.unknown_sound(form.sound)
+  if not child.progress.suspected.has(sound) { fail stale_check() }
+  check = checks.for_sound(language, state.books(child.language), child.progress, sound)
+    else fail stale_check()
+
+  shown = Set.of(form.words.map(typed => words.spelling(typed)))
+  if shown != Set.of(check.words.map(word => word.text)) { fail stale_check() }
+
+  verdict = child.progress.record_check(check, missed_among(check.words, language, form.missed))
+  adult.save(edit state, id, child)
+  CheckReply { sound, verdict }
 }
