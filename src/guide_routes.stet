@@ -4,6 +4,7 @@ import server/http { Request, SignedIn }
 import server/verbs { Verbs }
 import ./access { Adult }
 import ./guide { Step }
+import ./knowledge { is_within_share }
 import ./lessons
 import ./offers
 import ./progress { Progress }
@@ -66,6 +67,15 @@ fn show_next(caller: SignedIn<Text>, request: Request, id: Str) -> StepReply {
 }
 
 pub fn next_for(state: State, adult: Adult, id: Str) -> StepReply {
+  // The text that's sent is that of a story in her language, and is within its share for her.
+  claim if succeeds and result is :story(offer) {
+    adult.child(state, id) returns reader
+      and state.languages.row(reader.language) is some(language)
+      and state.stories.row((reader.language, offer.story)) is some(story)
+      and offer.text == story.text
+      and is_within_share(story, reader.progress.knows, language.max_unreadable_percent)
+  }
+
   child = adult.child(state, id)
   books = state.books(child.language)
   step = guide.next_step(state.language_of(child), books, child.progress)

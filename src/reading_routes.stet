@@ -64,6 +64,11 @@ fn record_reading(
 }
 
 pub fn mark_reading(edit state: State, adult: Adult, id: Str, form: ReadingForm) -> ReadingReply {
+  // The record that's saved has all the sounds that it had.
+  claim if succeeds {
+    adult.child(state, id).progress.knows.sounds == adult.child(old state, id).progress.knows.sounds
+  }
+
   var child = adult.child(state, id)
   language = state.language_of(child)
   story = state.stories.get((child.language, form.story))

@@ -67,6 +67,10 @@ pub fn State.books(self, code: Str) -> List<Book> {
     }
   }
 
+  claim if @is_valid() and @languages.row(code) is some(language) {
+    every book in result { book.story.follows(language) }
+  }
+
   @stories.all().under(code).to_list().map((((_, id), story)) => Book { id, story })
 }
 
