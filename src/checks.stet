@@ -19,6 +19,7 @@ pub spec fn Check.is_fair_to(self, knows: Knowledge) -> Bool {
 // has a sound that she doesn't know.
 fn last_read_word(language: Language, progress: Progress, sound: Str) -> Word? {
   word = Word(language, try progress.last_read_in.get(sound)) catch _ { return none }
+  if language.words_in(word.text) != [word.text] { return none }
   if word.has_sound(sound) and progress.knows.can_sound_out(word) { word } else { none }
 }
 

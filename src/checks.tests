@@ -1,5 +1,6 @@
 import ./alphabet { Alphabet }
 import ./samples { book, knowing, list, taught, yoruba_language }
+import ./story { Story }
 
 fn Progress.reads(edit self, text: Str, missed: Str = "") {
   @record_reading(book(text), Set.of(list(missed)), 10)
@@ -73,4 +74,15 @@ test "a word that she was helped with doesn't take the place of one that she sou
   progress.reads("abata ọba")
   progress.reads("ata baba", missed: "baba")
   expect next_list(progress, "baba") == "b: abata baba"
+}
+
+test "a word that could no longer be marked as missed is left off a check" {
+  with_apostrophe = Language { ..yoruba_language(), alphabet: Alphabet(list("a b '"), []) }
+  var progress = taught("a b '")
+  story = Frozen.of(Story(with_apostrophe, "", "'ba"))
+  progress.record_reading(Book { id: "1", story }, Set(), 10)
+  expect last_read_word(with_apostrophe, progress, "b")?.text == "'ba"
+
+  // Without that letter, an adult who types "'ba" is taken to mean "ba".
+  expect last_read_word(yoruba_language(), progress, "b") is none
 }
