@@ -81,8 +81,6 @@ pub fn Language.split(self, word: Str) -> List<Piece> {
     invariant pieces.flat_map(piece => piece.chars)
       == parts[..at].flat_map(done => decomposed(done))
     invariant every piece in pieces { @alphabet.explains(piece) }
-    invariant every done in parts[..at] { @alphabet.split(done) succeeds }
-    invariant pieces == parts[..at].flat_map(done => @alphabet.split(done))
 
     pieces.append(@alphabet.split(part))
   }

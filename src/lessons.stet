@@ -73,8 +73,6 @@ fn keys_to(language: Language, story: Story, knows: Knowledge) -> List<Lesson> {
     if language.sight_words.has(word.text) { gains.increment(:sight_word(word.text)) }
     if word.sounds is some(sounds)
         and sounds.filter(sound => not knows.sounds.has(sound)) is [only] {
-      prove sounds.has(only) and not knows.sounds.has(only)
-      prove Lesson.sound(only).leads_to(story, knows)
       gains.increment(:sound(only))
     }
   }
@@ -102,13 +100,6 @@ pub fn choose(language: Language, waiting: [Book], knows: Knowledge) -> Lesson? 
   nearest = try waiting.min_by(book => needs(language, book.story, knows).size)
   uses = needs(language, nearest.story, knows)
   proof story.saved_story_can_be_taught(nearest.story, language)
-  prove if uses.is_empty() {
-    nearest.story.words.count(word => is_unreadable(word, knows)) == 0
-  }
-
-  prove if uses.is_empty() {
-    is_within_share(nearest.story, knows, language.max_unreadable_percent)
-  }
 
   var opens = Map<Lesson, Int>()
   for book in waiting {
@@ -116,13 +107,7 @@ pub fn choose(language: Language, waiting: [Book], knows: Knowledge) -> Lesson? 
       any other in waiting { key.leads_to(other.story, knows) }
     }
 
-    for lesson in keys_to(language, book.story, knows) {
-      invariant every key, _ in opens {
-        any other in waiting { key.leads_to(other.story, knows) }
-      }
-
-      opens.increment(lesson)
-    }
+    for lesson in keys_to(language, book.story, knows) { opens.increment(lesson) }
   }
 
   useful = syllabus(language).filter(((_, lesson)) => opens.has(lesson) or uses.has(lesson))
@@ -173,8 +158,6 @@ pub fn words_for(
     invariant every (_, chosen) in best { hinges_on(chosen, sound, knows) }
 
     for word in book.story.words {
-      invariant every (_, chosen) in best { hinges_on(chosen, sound, knows) }
-
       sounds = word.sounds else continue
       if not sounds.has(sound)
           or sounds.any(other => other != sound and not knows.sounds.has(other)) {

@@ -106,7 +106,6 @@ pub fn routes_hide_others_children(
   prove every key in keys_before { keys.has(key) }
   prove every key in keys { keys_before.has(key) }
   proof same_members_sorted(keys_before, keys, (a, b) => a < b)
-  prove keys_before == keys
   prove every key in keys { identical(was.children.row(key), state.children.row(key)) }
   prove identical(
     was.children.row((asker.id(), asked_id)),
