@@ -21,12 +21,14 @@ SPEC.md is a brief, so these were decided without the press. Each is worth a tea
 
 ## Rules that must always hold
 1. No letter pair, underdot or tone mark is silently dropped. A word is split as its language's
-   alphabet says, or it's refused.
+   alphabet says, or it's refused. The saved stories are always split by the present alphabet.
 2. A child is never offered a story with more than the allowed share of words that she can't read.
 3. A missed word alone never takes away a letter that she reads correctly elsewhere. A check has
    only words whose sounds she has been taught.
-4. She's never stuck: checks come to an end, and while a story is left, there's a step toward it.
-5. Only the adult who enrolled a child can see her name or change her record.
+4. She's never stuck: checks come to an end, and while a story is left, there's a step toward it. A
+   lesson is never something that she already knows.
+5. Only the adult who enrolled a child can see her name or change her record. No reply to anyone else
+   depends on her name.
 6. Only editors change alphabets, sight words and stories.
 7. What the service has acknowledged is still there after a crash.
 
