@@ -80,6 +80,9 @@ test "only her own adult changes a child's record" {
 test "an adult has at most 500 children" {
   expect is_allowed("ann", state => for i in 1..500 { add_child(edit state, "ann", i) })
   expect not is_allowed("ann", state => for i in 1..501 { add_child(edit state, "ann", i) })
+
+  // If Ann's child counted against Bo, the refusal would give her away.
+  expect is_allowed("bo", state => for i in 0..500 { add_child(edit state, "bo", i) })
 }
 
 test "a removed member's children are deleted, and nobody else's are" {
