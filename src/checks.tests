@@ -86,3 +86,22 @@ test "a word that could no longer be marked as missed is left off a check" {
   // Without that letter, an adult who types "'ba" is taken to mean "ba".
   expect last_read_word(yoruba_language(), progress, "b") is none
 }
+
+test "a child who has forgotten one letter isn't failed on another that she still reads" {
+  var progress = taught("a b m o")
+  progress.reads("bamama bo")
+  progress.reads("bomba", missed: "bomba")
+
+  // She misses each word with "o", and no other.
+  library = [book("bamama bo ob obo bob bobo")]
+  check = try next(yoruba_language(), library, progress)
+  missed = Set.of(check.words.filter(word => word.has_sound("o")).map(word => word.text))
+  expect check.sound == "b" and progress.record_check(check, missed) == :revise
+}
+
+test "a lucky guess doesn't keep the word that she really read off a check" {
+  var progress = taught("a b m o")
+  progress.reads("mamaba bo")
+  progress.reads("o mo om omo bo ob obo bob", missed: "bo ob obo bob")
+  expect next_list(progress, "mamaba bo ob obo bob bobo") == "b: bo ob obo bob mamaba"
+}
