@@ -23,6 +23,18 @@ fn last_read_word(language: Language, progress: Progress, sound: Str) -> Word? {
   if word.has_sound(sound) and progress.knows.can_sound_out(word) { word } else { none }
 }
 
+// It has `sound`, and she'd have to sound it out.
+spec fn could_test(word: Word, sound: Str, knows: Knowledge) -> Bool {
+  word.has_sound(sound) and knows.has_sounds_of(word) and not knows.sight_words.has(word.text)
+}
+
+// Each sound that's in all of `listed` is in `word` too.
+spec fn has_shared_sounds(word: Word, listed: [Word]) -> Bool {
+  every sound: Text {
+    word.has_sound(sound) or any other in listed { not other.has_sound(sound) }
+  }
+}
+
 // Returns none if the stories don't have two words that she could be checked on.
 pub fn for_sound(language: Language, books: [Book], progress: Progress, sound: Str) -> Check? {
   proved require progress.suspected.has(sound)
@@ -31,6 +43,15 @@ pub fn for_sound(language: Language, books: [Book], progress: Progress, sound: S
   // If she can read the sound, and misses the others for some other reason, this word saves it.
   claim if result is some(check) and last_read_word(language, progress, sound) is some(word) {
     check.words[0] == word
+  }
+
+  // Trouble with another sound can't make her miss the whole list, if the stories have a way round.
+  claim if result is some(check) {
+    every book in books {
+      every word in book.story.words {
+        if could_test(word, sound, progress.knows) { has_shared_sounds(word, check.words) }
+      }
+    }
   }
 
   var words = List<Word>()

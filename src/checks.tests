@@ -105,3 +105,29 @@ test "a lucky guess doesn't keep the word that she really read off a check" {
   progress.reads("o mo om omo bo ob obo bob", missed: "bo ob obo bob")
   expect next_list(progress, "mamaba bo ob obo bob bobo") == "b: bo ob obo bob mamaba"
 }
+
+type Letter = a | b | d | e | k | m | o
+type Spelling = List<Letter> where it.size <= 7
+type Page = List<Spelling> where 1 <= it.size <= 20
+
+fn written(letters: [Letter]) -> Text { letters.map(letter => letter.name).join("") }
+
+test "trouble with one letter costs her no other that even one word has without it" (
+  kept: Letter,
+  forgotten: Letter,
+  stems: Page,
+  last_stem: Spelling,
+) {
+  if kept == forgotten { return }
+  hard = stems.map(stem => written([kept, forgotten]) + written(stem))
+  way_round = kept.name + written(last_stem.filter(letter => letter != forgotten))
+  text = "{way_round} {hard.join(" ")}"
+
+  // She reads it all once, and then has a bad day.
+  var progress = taught("a b d e k m o")
+  progress.reads(text)
+  progress.reads(text, missed: text)
+  check = try for_sound(yoruba_language(), [book(text)], progress, kept.name)
+  missed = check.words.map(word => word.text).filter(word => hard.has(word))
+  expect progress.record_check(check, Set.of(missed)) == :revise
+}
