@@ -24,7 +24,8 @@ SPEC.md is a brief, so these were decided without the press. Each is worth a tea
    alphabet says, or it's refused. The saved stories are always split by the present alphabet.
 2. A child is never offered a story with more than the allowed share of words that she can't read.
 3. A missed word alone never takes away a letter that she reads correctly elsewhere. A check has
-   only words whose sounds she has been taught.
+   only words whose sounds she has been taught. No other sound is in all of them, if the stories have
+   a word without it that she could be checked on.
 4. She's never stuck: checks come to an end, and while a story is left, there's a step toward it. A
    lesson is never something that she already knows.
 5. Only the adult who enrolled a child can see her name or change her record. No reply to anyone else
@@ -65,8 +66,9 @@ SPEC.md is a brief, so these were decided without the press. Each is worth a tea
 **The next step**
 - Checks come first, then a sound that a check took away, then a story, and then a new lesson. To put
   off teaching a lost sound, send it as a correction.
-- A check has two to five words from the stories. A suspect without two such words stays suspected,
-  and she goes on reading. Marks for a list that has changed since it was fetched get 409.
+- A check has two to five words from the stories, and more only if rule 3 needs them. A suspect
+  without two such words stays suspected, and she goes on reading. Marks for a list that has changed
+  since it was fetched get 409.
 - Among stories, unread ones come first, then the most stumbles, the fewest unreadable words, and
   the earliest published.
 - A lesson is the sound or sight word that opens the most stories. If none opens any, it's for the

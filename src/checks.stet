@@ -35,6 +35,10 @@ spec fn has_shared_sounds(word: Word, listed: [Word]) -> Bool {
   }
 }
 
+spec fn adds_nothing(word: Word, listed: [Word]) -> Bool {
+  has_shared_sounds(word, listed) or any other in listed { other.text == word.text }
+}
+
 // Returns none if the stories don't have two words that she could be checked on.
 pub fn for_sound(language: Language, books: [Book], progress: Progress, sound: Str) -> Check? {
   proved require progress.suspected.has(sound)
@@ -45,20 +49,35 @@ pub fn for_sound(language: Language, books: [Book], progress: Progress, sound: S
     check.words[0] == word
   }
 
-  // Trouble with another sound can't make her miss the whole list, if the stories have a way round.
+  // Trouble with another sound mustn't make her miss the whole list. So a sound is only in all of
+  // its words if it's in all those that were left off too.
   claim if result is some(check) {
     every book in books {
       every word in book.story.words {
-        if could_test(word, sound, progress.knows) { has_shared_sounds(word, check.words) }
+        if could_test(word, sound, progress.knows) { adds_nothing(word, check.words) }
       }
     }
   }
 
   var words = List<Word>()
   if last_read_word(language, progress, sound) is some(word) { words.push(word) }
-  for word in candidates(books, progress, sound) {
+  ranked = candidates(books, progress, sound)
+  var shared = shared_sounds(words)
+  for at, word in ranked {
+    invariant words.is_empty() or are_shared_by(words, shared)
+    invariant every seen in ranked[..at] { adds_nothing(seen, words) }
+
+    is_needed = words.is_empty() or shared.any(other => not word.has_sound(other))
+    if not is_needed or is_listed(word, words) { continue }
+    words.push(word)
+    shared = shared_sounds(words)
+  }
+
+  for word in ranked {
+    invariant every seen in ranked { adds_nothing(seen, words) }
+
     if words.size >= lessons.short_list_size { break }
-    if word.has_sound(sound) and words.all(other => other.text != word.text) { words.push(word) }
+    if not is_listed(word, words) { words.push(word) }
   }
 
   if words.size < 2 { return none }
@@ -67,11 +86,37 @@ pub fn for_sound(language: Language, books: [Book], progress: Progress, sound: S
 
 // The words that she'd have to sound out. Those with the fewest other suspects come first, since a
 // miss on them points at `sound`, and then the shortest.
-fn candidates(books: [Book], progress: Progress, sound: Str) -> List<Word> {
-  lessons.words_for(sound, books, progress.knows, word => {
-    if progress.knows.sight_words.has(word.text) { return none }
-    (try word.sounds).count(other => progress.suspected.has(other))
-  })
+fn candidates(books: [Book], progress: Progress, sound: Str) -> List<read Word> {
+  claim every book in books {
+    every word in book.story.words {
+      if could_test(word, sound, progress.knows) { result.has(word) }
+    }
+  }
+
+  var words = lessons.words_for(sound, books, progress.knows)
+  words.retain(word => not progress.knows.sight_words.has(word.text))
+  words.sort_by(word => (suspects_in(word, progress), word.length()))
+  words
+}
+
+fn suspects_in(word: Word, progress: Progress) -> Int {
+  sounds = word.sounds else return 0
+  sounds.count(sound => progress.suspected.has(sound))
+}
+
+fn is_listed(word: Word, listed: [Word]) -> Bool { listed.any(other => other.text == word.text) }
+
+spec fn are_shared_by(listed: [Word], sounds: [Text]) -> Bool {
+  every sound: Text {
+    sounds.has(sound) == every word in listed { word.has_sound(sound) }
+  }
+}
+
+fn shared_sounds(listed: [Word]) -> List<Text> {
+  claim listed.is_empty() or are_shared_by(listed, result)
+
+  sounds = listed.first()?.sounds else return []
+  sounds.filter(sound => listed.all(word => word.has_sound(sound)))
 }
 
 // The check for the first of her suspected sounds that can have one.

@@ -20,10 +20,11 @@ test "a check has up to five short words that she should be able to sound out" {
   expect next_list(progress, "nana nini ani ina na nọ ana") == "n: na nọ ani ina ana"
 }
 
-test "words with another suspect come last" {
+test "words with another suspect come last, unless all the rest share a sound" {
   var progress = taught("a b m ọ")
   progress.reads("mama bọ", missed: "bọ")
-  expect next_list(progress, "bọ baba abama") == "b: baba abama bọ"
+  expect next_list(progress, "bọ baba abama mb") == "b: mb baba abama bọ"
+  expect next_list(progress, "bọ baba abama") == "b: baba bọ abama"
 }
 
 test "a check starts with the word in which she last read the sound" {
@@ -103,7 +104,15 @@ test "a lucky guess doesn't keep the word that she really read off a check" {
   var progress = taught("a b m o")
   progress.reads("mamaba bo")
   progress.reads("o mo om omo bo ob obo bob", missed: "bo ob obo bob")
-  expect next_list(progress, "mamaba bo ob obo bob bobo") == "b: bo ob obo bob mamaba"
+  expect next_list(progress, "mamaba bo ob obo bob bobo") == "b: bo mamaba ob obo bob"
+}
+
+test "a check goes past five words if it takes more to leave no other sound in them all" {
+  var progress = taught("a b d e k m")
+  progress.reads("adekm badekm", missed: "badekm")
+  words = "badekm badekk badeee badddd baaaaa bmmmmm"
+  check = try for_sound(yoruba_language(), [book("{words} bkkkkk")], progress, "b")
+  expect check.words.map(word => word.text) == list(words)
 }
 
 type Letter = a | b | d | e | k | m | o

@@ -148,8 +148,17 @@ fn School.read_story(edit self, book: Book) {
 
 fn School.sit_check(edit self, check: Check) {
   words = check.words.map(word => vocabulary[word.text])
-  expect 2 <= words.size <= 5 and Set.of(check.words.map(word => word.text)).size == words.size
+  expect words.size >= 2 and Set.of(check.words.map(word => word.text)).size == words.size
   expect words.all(word => @sounds(word).has(check.sound) and @was_taught(word))
+
+  // A list only has over five words if each lacks a sound that all those before it share.
+  if words.size > 5 {
+    var shared = @sounds(words[0])
+    for word in words[1..] {
+      expect shared.any(sound => not @sounds(word).has(sound))
+      shared.retain(sound => @sounds(word).has(sound))
+    }
+  }
 
   missed = @read_aloud(words, is_check: true)
   if @progress.record_check(check, missed) is :lost {

@@ -143,40 +143,36 @@ spec fn hinges_on(word: Word, sound: Str, knows: Knowledge) -> Bool {
     and every other in sounds { other == sound or knows.sounds.has(other) }
 }
 
-// Up to five words from the stories that have `sound`, and no other sound that's new to her. Those
-// with the lowest `penalty` come first, and then the shortest. A word without one is left out.
-pub fn words_for(
-  sound: Str,
-  books: [Book],
-  knows: Knowledge,
-  penalty: fn(Word) -> Int?,
-) -> List<Word> {
+// The stories' running words that have `sound`, and no other sound that's new to her.
+pub fn words_for(sound: Str, books: [Book], knows: Knowledge) -> List<read Word> {
   claim every word in result { hinges_on(word, sound, knows) }
+  claim every book in books {
+    every word in book.story.words {
+      if hinges_on(word, sound, knows) { result.has(word) }
+    }
+  }
 
-  var best = List<((Int, Int), Word)>()
+  var found = List<read Word>()
   for book in books {
-    invariant every (_, chosen) in best { hinges_on(chosen, sound, knows) }
-
     for word in book.story.words {
       sounds = word.sounds else continue
-      if not sounds.has(sound)
-          or sounds.any(other => other != sound and not knows.sounds.has(other)) {
-        continue
-      }
-
-      rank = (penalty(word) else continue, word.length())
-      place = best.count(((other_rank, _)) => other_rank <= rank)
-      if place < short_list_size and best.all(((_, other)) => other.text != word.text) {
-        best.insert(place, (rank, word))
-        best.truncate(short_list_size)
+      if sounds.has(sound) and sounds.all(other => other == sound or knows.sounds.has(other)) {
+        found.push(word)
       }
     }
   }
 
-  best.map(((_, word)) => word)
+  found
 }
 
 // A few short words to teach `sound` with.
 pub fn examples(sound: Str, books: [Book], knows: Knowledge) -> List<Text> {
-  words_for(sound, books, knows, _ => 0).map(word => word.text)
+  var words = words_for(sound, books, knows), shortest = List<Text>()
+  words.sort_by(word => word.length())
+  for word in words {
+    if shortest.size == short_list_size { break }
+    shortest.push_unique(word.text)
+  }
+
+  shortest
 }
