@@ -1,4 +1,4 @@
-import ./samples { book, knowing, taught, yoruba_language }
+import ./samples { book, knowing, list, taught, yoruba_language }
 
 fn finished(take progress: Progress, texts: [Str]) -> Progress {
   for text in texts { progress.record_reading(book(text), Set(), 10) }
@@ -28,4 +28,19 @@ test "children who have run out are grouped by their sounds, with the sight word
 
   expect gaps[0].way_on(language, books) == :sound("m")
   expect gaps[2].way_on(language, books) is none
+}
+
+test "a gap's lesson isn't for a story that its children have finished" {
+  (language, books) = (yoruba_language(), ["aba", "ama"].map(text => book(text)))
+  var survey = Survey()
+  survey.add(language, books, finished(taught("a"), ["aba"]))
+  expect survey.largest_first()[0].way_on(language, books) == :sound("m")
+}
+
+test "children who have finished every story need a new one, and not a lesson" {
+  (language, books) = (yoruba_language(), [book("aba ni")])
+  var progress = taught("a b", "ni"), survey = Survey()
+  for _ in 0..2 { progress.record_reading(books[0], Set.of(list("ni")), 10) }
+  survey.add(language, books, progress)
+  expect survey.largest_first()[0].way_on(language, books) is none
 }
