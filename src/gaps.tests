@@ -44,3 +44,60 @@ test "children who have finished every story need a new one, and not a lesson" {
   survey.add(language, books, progress)
   expect survey.largest_first()[0].way_on(language, books) is none
 }
+
+type Letter = a | b | m
+type Spelling = List<Letter> where 1 <= it.size <= 3
+
+// Each story is one word. `has_finished` goes by their positions.
+data Pupil { letters: Set<Letter>, by_sight: Set<Letter>, has_finished: [Bool; 4] }
+
+fn spaced(letters: Set<Letter>) -> Text { letters.map(letter => letter.name).join(" ") }
+
+// These are in no story.
+fn sight_words(letters: Set<Letter>) -> Text { letters.map(letter => "v{letter.name}").join(" ") }
+
+fn Pupil.unfinished(self, library: [Spelling; 4]) -> List<Spelling> {
+  [0, 1, 2, 3].filter(at => not @has_finished[at]).map(at => library[at])
+}
+
+test "each gap has its own children, and a lesson just if one of them has a story left" (
+  library: [Spelling; 4],
+  pupils: List<Pupil>,
+) {
+  language = yoruba_language()
+  books = List.filled_by(4, at => {
+    Book { ..book(library[at].map(letter => letter.name).join("")), id: "{at}" }
+  })
+
+  var survey = Survey()
+  for pupil in pupils {
+    var progress = taught(spaced(pupil.letters), sight_words(pupil.by_sight))
+    for at, is_finished in pupil.has_finished {
+      if is_finished { progress.record_reading(books[at], Set(), 10) }
+    }
+
+    survey.add(language, books, progress)
+  }
+
+  stuck = pupils.filter(pupil => {
+    pupil.unfinished(library).all(word => word.any(letter => not pupil.letters.has(letter)))
+  })
+
+  gaps = survey.largest_first()
+  expect survey.children == pupils.size and survey.run_out == stuck.size
+  expect gaps.sum(gap => gap.children) == stuck.size and gaps.map(gap => -gap.children).is_sorted()
+  for gap in gaps {
+    group = stuck.filter(pupil => knowing(spaced(pupil.letters)).sounds == gap.knows.sounds)
+    shared = Set.of(Letter.all.filter(letter => group.all(pupil => pupil.by_sight.has(letter))))
+    expect gap.children == group.size
+    expect gap.knows.sight_words == Set.of(list(sight_words(shared)))
+
+    left = group.flat_map(pupil => pupil.unfinished(library))
+    if gap.way_on(language, books) is some(lesson) {
+      lacking = left.flat_map(word => word.filter(letter => not group[0].letters.has(letter)))
+      expect lacking.any(letter => lesson == :sound(letter.name))
+    } else {
+      expect left.is_empty()
+    }
+  }
+}
