@@ -74,6 +74,8 @@ SPEC.md is a brief, so these were decided without the press. Each is worth a tea
 - A lesson is the sound or sight word that opens the most stories. If none opens any, it's for the
   story that needs the fewest lessons. A new sound that no story needs is never suggested.
 - A child who hasn't been taught enough for any story counts as having run out.
+- A gap's next lesson goes by what its children all know, and by the stories that any of them has yet
+  to finish. A gap without one needs a new story.
 
 **Limits**
 - The press has up to 1,000 languages. Each has up to 200 letters, 20 tone marks, 1,000 sight words,

@@ -1,4 +1,5 @@
 // Finds where children run out of stories that they can read.
+import bitset { BitSet }
 import ./knowledge { Knowledge, is_within_share }
 import ./language { Language, Percent }
 import ./lessons { Lesson }
@@ -18,13 +19,15 @@ pub fn has_run_out(books: [Book], progress: Progress, share: Percent) -> Bool {
 
 // The children who have run out, and know just the same sounds. `knows` has the sight words that
 // they all share, so each of them could read a story that's written from it.
-pub data Gap { knows: Knowledge, children: Int }
+pub data Gap {
+  knows: Knowledge,
+  children: Int,
+  unfinished: BitSet,  // The positions in the library of the stories that any of them has left.
+}
 
-// The lesson that would do most to open the stories that are beyond what they share.
+// The lesson that would do most to open those stories, going by what they all know.
 pub fn Gap.way_on(self, language: Language, books: [Book]) -> Lesson? {
-  beyond =
-    books.filter(book => not @knows.is_ready_for(book.story, language.max_unreadable_percent))
-  lessons.choose(language, beyond, @knows)
+  lessons.choose(language, @unfinished.list().map(at => books[at]), @knows)
 }
 
 pub type Survey {
@@ -45,11 +48,15 @@ pub fn Survey.add(edit self, language: Language, books: [Book], progress: Progre
     Gap {
       knows: Knowledge { sounds: Set.of(sounds), sight_words: progress.knows.sight_words },
       children: 0,
+      unfinished: BitSet(),
     }
   })
 
   gap.knows.sight_words.retain(word => progress.knows.sight_words.has(word))
   gap.children += 1
+  for at, book in books {
+    if not progress.has_finished(book.id) { gap.unfinished.add(at) }
+  }
 }
 
 // Of two gaps with as many children, the one that's reached earlier comes first.

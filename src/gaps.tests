@@ -20,12 +20,8 @@ test "children who have run out are grouped by their sounds, with the sight word
 
   expect survey.children == 5 and survey.run_out == 4
   gaps = survey.largest_first()
-  expect gaps == [
-    Gap { knows: knowing("a b", "ni"), children: 2 },
-    Gap { knows: knowing(""), children: 1 },
-    Gap { knows: knowing("a b m ọ"), children: 1 },
-  ]
-
+  expect gaps.map(gap => gap.knows) == [knowing("a b", "ni"), knowing(""), knowing("a b m ọ")]
+  expect gaps.map(gap => gap.children) == [2, 1, 1]
   expect gaps[0].way_on(language, books) == :sound("m")
   expect gaps[2].way_on(language, books) is none
 }
