@@ -1,3 +1,5 @@
+import tasks
+import ./alphabet { Alphabet }
 import ./samples { book, knowing, list, taught, yoruba_language }
 
 fn finished(take progress: Progress, texts: [Str]) -> Progress {
@@ -96,4 +98,34 @@ test "each gap has its own children, and a lesson just if one of them has a stor
       expect left.is_empty()
     }
   }
+}
+
+test "a survey takes about a kilobyte for each gap, however much its children know or have left" {
+  set_time_limit(120s)
+
+  pairs = list("a b c d e f g h i j").flat_map(first => {
+    list("a b c d e f g h i j k l m n o p q r s t").map(second => first + second)
+  })
+
+  (sound_count, word_count, story_count) = each((190, 0, 0), (0, 1_000, 0), (0, 0, 500))
+  language = Language { ..yoruba_language(), alphabet: Alphabet(pairs, []) }
+  by_sight = Set.of(List.filled_by(word_count, at => "word{at}"))
+  books = List.filled_by(story_count, at => Book { ..book("ọmọ"), id: "{at}" })
+  run_out = tasks.isolated(limits: tasks.Limits { memory: 1_500_000 }, () => {
+    var survey = Survey()
+    for child in 0..1_000 {
+      // The bits of her number say which of the first ten sounds she knows.
+      var sounds = Set.of(pairs.last_items(sound_count)), progress = Progress()
+      for bit in 0..10 {
+        if ((child >> bit) & 1) == 1 { sounds.add(pairs[bit]) }
+      }
+
+      progress.teach(Knowledge { sounds, sight_words: by_sight })
+      survey.add(language, books, progress)
+    }
+
+    survey.run_out
+  })
+
+  expect run_out == 1_000
 }
