@@ -49,12 +49,11 @@ fn gap_reply(gap: Gap, language: Language, books: [Book]) -> GapReply {
 }
 
 fn survey_reply(survey: Survey, language: Language, books: [Book], limit: GapCount) -> GapsReply {
-  found = survey.largest_first()
   GapsReply {
     children: survey.children,
     out_of_stories: survey.run_out,
-    gap_count: found.size,
-    gaps: found.first_items(limit).map(gap => gap_reply(gap, language, books)),
+    gap_count: survey.gap_count(),
+    gaps: survey.largest(limit, language).map(gap => gap_reply(gap, language, books)),
   }
 }
 

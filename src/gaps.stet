@@ -30,10 +30,14 @@ pub fn Gap.way_on(self, language: Language, books: [Book]) -> Lesson? {
   lessons.choose(language, @unfinished.list().map(at => books[at]), @knows)
 }
 
+// A gap while it's being counted. Any adult can add 500, so it takes only a bit for each word.
+data Tally { children: Int, sight_words: BitSet, unfinished: BitSet }
+
 pub type Survey {
   pub readonly children: Int = 0,
   pub readonly run_out: Int = 0,
-  gaps: Map<List<Text>, Gap> = Map(),  // by their sounds, in the alphabet's order
+  tallies: Map<List<Bool>, Tally> = Map(),  // by which of the alphabet's sounds they know
+  word_bits: Map<Text, Size> = Map(),       // The bit that stands for each sight word.
 }
 
 pub fn Survey.new() -> Survey { Survey {} }
@@ -43,23 +47,40 @@ pub fn Survey.add(edit self, language: Language, books: [Book], progress: Progre
   if not has_run_out(books, progress, language.max_unreadable_percent) { return }
 
   @run_out += 1
-  sounds = language.alphabet.sounds().filter(sound => progress.knows.sounds.has(sound))
-  edit gap = @gaps.get_or_insert_by(sounds, () => {
-    Gap {
-      knows: Knowledge { sounds: Set.of(sounds), sight_words: progress.knows.sight_words },
-      children: 0,
-      unfinished: BitSet(),
-    }
-  })
+  var sight_words = BitSet()
+  for word in progress.knows.sight_words {
+    next_bit = @word_bits.size
+    sight_words.add(@word_bits.get_or_insert(word, next_bit))
+  }
 
-  gap.knows.sight_words.retain(word => progress.knows.sight_words.has(word))
-  gap.children += 1
+  is_known = language.alphabet.sounds().map(sound => progress.knows.sounds.has(sound))
+  edit tally =
+    @tallies.get_or_insert(is_known, Tally { children: 0, sight_words, unfinished: BitSet() })
+  tally.children += 1
+  tally.sight_words.retain_all(sight_words)
   for at, book in books {
-    if not progress.has_finished(book.id) { gap.unfinished.add(at) }
+    if not progress.has_finished(book.id) { tally.unfinished.add(at) }
   }
 }
 
+pub fn Survey.gap_count(self) -> Int { @tallies.size }
+
 // Of two gaps with as many children, the one that's reached earlier comes first.
-pub fn Survey.largest_first(self) -> List<Gap> {
-  @gaps.values().sorted_by(gap => (-gap.children, gap.knows.sounds.size))
+pub fn Survey.largest(self, limit: Size, language: Language) -> List<Gap> {
+  sounds = language.alphabet.sounds()
+  var entries = @tallies.entry_list()
+  entries.sort_by(entry => (-entry.value.children, entry.key.count(is_known => is_known)))
+  entries.first_items(limit).map(entry => {
+    (is_known, tally) = (entry.key, entry.value)
+    var knows = Knowledge {}
+    for at, sound in sounds {
+      if is_known[at] { knows.sounds.add(sound) }
+    }
+
+    for word, bit in @word_bits {
+      if tally.sight_words.has(bit) { knows.sight_words.add(word) }
+    }
+
+    Gap { knows, children: tally.children, unfinished: tally.unfinished }
+  })
 }

@@ -21,7 +21,7 @@ test "children who have run out are grouped by their sounds, with the sight word
   }
 
   expect survey.children == 5 and survey.run_out == 4
-  gaps = survey.largest_first()
+  gaps = survey.largest(100, language)
   expect gaps.map(gap => gap.knows) == [knowing("a b", "ni"), knowing(""), knowing("a b m ọ")]
   expect gaps.map(gap => gap.children) == [2, 1, 1]
   expect gaps[0].way_on(language, books) == :sound("m")
@@ -32,7 +32,7 @@ test "a gap's lesson isn't for a story that its children have finished" {
   (language, books) = (yoruba_language(), ["aba", "ama"].map(text => book(text)))
   var survey = Survey()
   survey.add(language, books, finished(taught("a"), ["aba"]))
-  expect survey.largest_first()[0].way_on(language, books) == :sound("m")
+  expect survey.largest(100, language)[0].way_on(language, books) == :sound("m")
 }
 
 test "children who have finished every story need a new one, and not a lesson" {
@@ -40,7 +40,7 @@ test "children who have finished every story need a new one, and not a lesson" {
   var progress = taught("a b", "ni"), survey = Survey()
   for _ in 0..2 { progress.record_reading(books[0], Set.of(list("ni")), 10) }
   survey.add(language, books, progress)
-  expect survey.largest_first()[0].way_on(language, books) is none
+  expect survey.largest(100, language)[0].way_on(language, books) is none
 }
 
 type Letter = a | b | m
@@ -81,7 +81,7 @@ test "each gap has its own children, and a lesson just if one of them has a stor
     pupil.unfinished(library).all(word => word.any(letter => not pupil.letters.has(letter)))
   })
 
-  gaps = survey.largest_first()
+  gaps = survey.largest(100, language)
   expect survey.children == pupils.size and survey.run_out == stuck.size
   expect gaps.sum(gap => gap.children) == stuck.size and gaps.map(gap => -gap.children).is_sorted()
   for gap in gaps {
