@@ -10,9 +10,10 @@ import ./refusals
 import ./state { database }
 
 pub fn add_routes(edit router: http.Router<Text>) {
-  // The longest lists fit, even from a client that escapes every character in its JSON.
+  // The longest lists fit, even from a client that escapes every character in its JSON. Saving a
+  // whole library again may take more than the default CPU time, and can't be done in parts.
   router.with(
-    http.Options { max_body: 2_000_000 },
+    http.Options { max_body: 2_000_000, cpu: 10s },
     group => group.write("PUT /languages/:code", supply),
   )
 
