@@ -1,5 +1,5 @@
 import ./alphabet { NotInAlphabet }
-import ./samples { list, yoruba_language }
+import ./samples { hausa, list, yoruba_language }
 
 test "a story keeps each running word, with its sounds" {
   story = Story(yoruba_language(), "The title isn't read", "Bàbá gbe, bàbá!")
@@ -22,6 +22,11 @@ test "a sign that has to be read out is refused, alone or in a word" {
 test "a sign that's a sight word is counted" {
   language = Language { ..yoruba_language(), sight_words: Set.of(list("&")) }
   expect Story(language, "", "a & a").words[1] == Word { text: "&", sounds: none }
+}
+
+test "a letter keeps an apostrophe that's printed backward" {
+  language = Language { ..yoruba_language(), alphabet: hausa() }
+  expect Story(language, "", "‛Ya‛ya").words == [Word { text: "'ya'ya", sounds: ["'y", "a"] }]
 }
 
 test "a story has 1 to 1,000 words" {
