@@ -23,6 +23,17 @@ test "of a keyboard's characters, only stops, brackets, dashes and quotation mar
   }
 }
 
+test "of all Unicode's quotation marks, none that looks like an apostrophe is dropped from a word" {
+  var dropped = ""
+  for code in u32(0)..=u32(0x10ffff) {
+    c = Char.of(code) else continue
+    if unicode.category(c) is not :initial_punctuation | :final_punctuation { continue }
+    if find("{c}ya", true) != ["'ya"] { dropped.push_char(c) }
+  }
+
+  expect dropped == "«»“”\u{201f}‹›⸂⸃⸄⸅⸉⸊⸌⸍⸜⸝⸠⸡"
+}
+
 fn letters_and_marks(text: Str) -> List<Char> {
   unicode.nfd(text).char_list().filter(c => unicode.is_letter(c) or is_mark(c))
 }
