@@ -7,7 +7,7 @@ pub fn spelling(typed: Str) -> Text {
   var plain = ""
   for c in typed.chars {
     plain.push_char(match c {
-      '‘' | '’' | 'ʼ' => '\''
+      '‘' | '’' | '‛' | 'ʼ' => '\''
       '\u{2010}' | '\u{2011}' => '-'
       else => c
     })
