@@ -76,6 +76,13 @@ pub fn next_for(state: State, adult: Adult, id: Str) -> StepReply {
       and is_within_share(story, reader.progress.knows, language.max_unreadable_percent)
   }
 
+  claim if succeeds and result is :out_of_stories {
+    adult.child(state, id) returns reader and every story_id: Text {
+      state.stories.row((reader.language, story_id)) is none
+        or reader.progress.has_finished(story_id)
+    }
+  }
+
   child = adult.child(state, id)
   books = state.books(child.language)
   step = guide.next_step(state.language_of(child), books, child.progress)

@@ -70,7 +70,8 @@ pub fn Language.split(self, word: Str) -> List<Piece> {
     every piece in result { @alphabet.explains(piece) }
   }
 
-  // No letter reaches across a break.
+  // A letter pair is only parted by a break, and no letter reaches across one.
+  claim if succeeds and not @breaks.has(word) { result == @alphabet.split(word) }
   claim if succeeds and @breaks.get(word) is some(parts) {
     result == parts.flat_map(part => @alphabet.split(part))
   }

@@ -47,6 +47,10 @@ pub fn Progress.teach(edit self, lesson: Knowledge) {
 
 // Takes back what the adult recorded by mistake, as if it had never been taught.
 pub fn Progress.correct(edit self, mistaken: Knowledge) {
+  claim every sound: Text {
+    @knows.sounds.has(sound) == (old @knows.sounds.has(sound) and not mistaken.sounds.has(sound))
+  }
+
   @lost.retain(sound => not mistaken.sounds.has(sound))
   @suspected.retain(sound => not mistaken.sounds.has(sound))
   @knows.sounds.retain(sound => not mistaken.sounds.has(sound))

@@ -69,6 +69,11 @@ pub fn mark_reading(edit state: State, adult: Adult, id: Str, form: ReadingForm)
     adult.child(state, id).progress.knows.sounds == adult.child(old state, id).progress.knows.sounds
   }
 
+  claim if succeeds { adult.child(state, id).progress.has_read(form.story) }
+  claim if succeeds and adult.child(old state, id).progress.has_read(form.story) {
+    adult.child(state, id).progress.has_finished(form.story)
+  }
+
   var child = adult.child(state, id)
   language = state.language_of(child)
   story = state.stories.get((child.language, form.story))
@@ -102,6 +107,17 @@ fn record_check(caller: SignedIn<Text>, request: Request, id: Str, form: CheckFo
 }
 
 pub fn mark_check(edit state: State, adult: Adult, id: Str, form: CheckForm) -> CheckReply {
+  // The record that's saved is without this suspect, and loses a sound only as the reply says.
+  claim if succeeds {
+    (was, now) = (adult.child(old state, id).progress, adult.child(state, id).progress)
+    every other: Text {
+      now.suspected.has(other) == (was.suspected.has(other) and other != result.sound)
+        and now.knows.sounds.has(other)
+          == (was.knows.sounds.has(other)
+            and not (other == result.sound and result.verdict is :lost))
+    }
+  }
+
   var child = adult.child(state, id)
   language = state.language_of(child)
   sound = language.alphabet.sound_named(form.sound) else fail refusals.unknown_sound(form.sound)
