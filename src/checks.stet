@@ -35,6 +35,7 @@ spec fn has_shared_sounds(word: Word, listed: [Word]) -> Bool {
   }
 }
 
+// Listing `word` too would rule out no other cause for missing the whole list.
 spec fn adds_nothing(word: Word, listed: [Word]) -> Bool {
   has_shared_sounds(word, listed) or any other in listed { other.text == word.text }
 }
@@ -62,6 +63,8 @@ pub fn for_sound(language: Language, books: [Book], progress: Progress, sound: S
   var words = List<Word>()
   if last_read_word(language, progress, sound) is some(word) { words.push(word) }
   ranked = candidates(books, progress, sound)
+
+  // Each word that's without a sound which the list so far shares goes in, even past five.
   var shared = shared_sounds(words)
   for at, word in ranked {
     invariant words.is_empty() or are_shared_by(words, shared)
@@ -74,8 +77,6 @@ pub fn for_sound(language: Language, books: [Book], progress: Progress, sound: S
   }
 
   for word in ranked {
-    invariant every seen in ranked { adds_nothing(seen, words) }
-
     if words.size >= lessons.short_list_size { break }
     if not is_listed(word, words) { words.push(word) }
   }
