@@ -9,14 +9,31 @@ SPEC.md is a brief, so these were decided without the press. Each is worth a tea
 - **How much evidence takes a sound away?** She has to miss every word of a check, which has at
   least two, all of them words that she can sound out. A child who guesses one right keeps the sound,
   and the adult is told to revise it.
+- **May a check take a sound away when another could be to blame?** Here it may, if the stories leave
+  no choice. Only one word is on record for each sound. So if she read "baba" and then "bo", the story
+  with "baba" is withdrawn, and only "bo" and "obo" are left, forgetting "o" costs her "b". So may
+  trouble with two other sounds at once. Her record could keep more words instead, or such a check
+  could give `revise`.
 - **Did she read a word that she wasn't taught to read, if it isn't marked?** The service can't tell
   reading from help, so it takes her side. Such a word is in no check. But if it's the word on record
   for a sound, missing a whole check gives `revise` and not `lost`, until she can be asked it again or
-  sounds out another. The same goes for a word that a correction or a new alphabet put out of reach.
+  sounds out another. The same goes for a word that a correction or a new alphabet put out of reach,
+  and a word on record that she has since learned by sight stays in the check and saves the sound.
+  Meanwhile she's offered stories with a sound that she may not know, unless her adult takes it back.
+  The alternative is for adults to mark the words that they helped with.
+- **What should become of a story that an earlier version split wrongly?** One with a sign such as "&",
+  or with the apostrophe "‛", stays on offer with that uncounted, and so may exceed the share. Sending
+  its language again splits it anew, or gets a 409 that names it, until it's withdrawn or the sign is a
+  sight word. The service could withdraw such stories by itself, but would lose an editor's text.
+- **Should single quotes be refused where the apostrophe is a letter?** Here they're read as that
+  letter, so Hausa's ‘Ya zo’ asks for "'y" and not "y". Word processors type the letter that way too.
 - **Is a word that she stumbled over unreadable?** Not if she knows its sounds. Stories that have it
   come first, so that she meets it again.
 - **May anyone sign up?** Here they may, as an adult, and can then fetch any story. A child has one
-  adult, so a parent and a teacher can't share her record.
+  adult, so a parent and a teacher can't share her record. Nothing limits the number of accounts, and
+  one address may make 600 an hour. With the longest list of sight words, each can take 30 MB of
+  memory, and with the largest library, each can add 30 s to a gap report that's allowed 5 minutes.
+  The alternative is for the press to invite adults, or to cap their number.
 - **May editors see a group of one?** Here they may. A gap shows sounds and sight words, and no name.
 
 ## Rules that must always hold
@@ -35,8 +52,10 @@ SPEC.md is a brief, so these were decided without the press. Each is worth a tea
 
 ## Other rules that a user would notice
 **Words**
-- Capitals, the order in which marks were typed, and the kind of apostrophe or hyphen don't matter.
-  Marks that only look alike do: an alphabet with an underdot refuses a line below.
+- Capitals, the order of an underdot and a tone mark, and the usual kinds of apostrophe or hyphen don't
+  matter. Marks that only look alike do: an alphabet with an underdot refuses a line below. Two marks
+  above a letter, as on Igbo's "ṅ" with a tone, give the same sounds in either order, but a missed word
+  has to have them as they were printed.
 - A hyphen or an apostrophe inside a word joins it into one, and has no sound. If the alphabet uses
   the apostrophe, as Hausa's does, every one that touches a word is read as a letter, so such
   stories should put speech in double quotes.
@@ -49,8 +68,8 @@ SPEC.md is a brief, so these were decided without the press. Each is worth a tea
 **The library**
 - A story can't be edited. One that's withdrawn and published again is new to every child.
 - A new alphabet is refused if it couldn't spell a published story. A language is never removed.
-- A story that an earlier version accepted with a sign such as "&" stays, with the sign uncounted.
-  Sending its language again gets a 409 that names it, until it's withdrawn or the sign is a sight word.
+- Sending a language replaces all of it, so a list that's left out is emptied, and the share is 10%.
+- A break is for that one word. It doesn't apply where a hyphen or an apostrophe joins it to another.
 - A child keeps a sight word that the editors no longer list.
 
 **Marking**
@@ -72,7 +91,8 @@ SPEC.md is a brief, so these were decided without the press. Each is worth a tea
 - Among stories, unread ones come first, then the most stumbles, the fewest unreadable words, and
   the earliest published.
 - A lesson is the sound or sight word that opens the most stories. If none opens any, it's for the
-  story that needs the fewest lessons. A new sound that no story needs is never suggested.
+  story with the fewest sounds and sight words that she lacks.
+  A new sound that no story needs is never suggested.
 - A child who hasn't been taught enough for any story counts as having run out.
 - A gap's next lesson goes by what its children all know, and by the stories that any of them has yet
   to finish. A gap without one needs a new story.
@@ -81,3 +101,4 @@ SPEC.md is a brief, so these were decided without the press. Each is worth a tea
 - The press has up to 1,000 languages. Each has up to 200 letters, 20 tone marks, 1,000 sight words,
   1,000 breaks and 500 stories. A story has up to 1,000 words and 16,000 bytes.
 - An adult has up to 500 children, whose records are deleted with the adult's account.
+- The chief editor may delete their own account. A new chief then takes a new `ADMIN_NAME`.
