@@ -5,7 +5,7 @@ import server/access_test { Customer }
 import server/request_search
 import server/scenarios { Reply, TestClient, anonymous, as_user, day, kill, start, wait }
 import server/two_worlds
-import ./samples { list }
+import ./samples { list, yoruba_letters }
 
 fn with_server(scene: fn()) {
   scenarios.run(main, settings: ["ADMIN_NAME=chief", "ADMIN_PASSWORD=chief password"], scene)
@@ -410,6 +410,84 @@ test "when a check is marked twice at once, only one counts" with scenarios {
 
     expect statuses.sorted() == [200, 409]
     expect ann.get(child).int_at("sounds.size") == if statuses[0] == 200 { 5 } else { 4 }
+  })
+}
+
+// Ann's child, in a language with all of Yoruba's letters.
+data Pupil { editor: TestClient, ann: TestClient, path: Text, stories: List<Text> }
+
+fn Pupil.new(texts: [Str], knows: Str) -> Pupil {
+  editor = log_in("chief")
+  language = json.object()
+    .put("name", "Yorùbá")
+    .put("letters", list(yoruba_letters))
+    .put("tone_marks", list("◌̀ ◌́"))
+    .put("sight_words", list("ni"))
+  expect editor.put("/languages/yo", language.finish()).status() == 201
+
+  stories = texts.map(text => publish(editor, text).text_at("id"))
+  ann = sign_up("ann")
+  pupil = Pupil { editor, ann, path: enrol(ann), stories }
+  pupil.learns(knows)
+  pupil
+}
+
+fn Pupil.learns(self, sounds: Str, sight_words: Str = "") {
+  expect @ann.post("{@path}/lessons", lesson(sounds, sight_words)).status() == 200
+}
+
+fn Pupil.reads(self, story: Int, missed: Str = "") {
+  expect @ann.post("{@path}/readings", reading(@stories[story], missed)).status() == 200
+}
+
+fn Pupil.withdraw(self, story: Int) {
+  expect @editor.delete("/languages/yo/stories/{@stories[story]}").status() == 204
+}
+
+// Her next step has to be this check. Returns the verdict.
+fn Pupil.sits(self, sound: Str, words: Str, missed: Str) -> Text {
+  check = json.object().put("step", "check").put("sound", sound).put("words", list(words))
+  expect @ann.get("{@path}/next").body == check.finish()
+  @ann.post("{@path}/checks", marked_check(sound, words, missed)).text_at("verdict")
+}
+
+fn Pupil.misses_all(self, sound: Str, words: Str) -> Text { @sits(sound, words, missed: words) }
+
+fn Pupil.next_lesson(self) -> Text {
+  step = @ann.get("{@path}/next")
+  expect step.text_at("step") == "teach_sound"
+  step.text_at("sound")
+}
+
+test "she keeps a letter that she can still read in a withdrawn story" with scenarios {
+  with_server(() => {
+    pupil = Pupil(["baba", "bo", "bo obo"], knows: "a b o")
+    pupil.reads(0)
+    pupil.reads(1)
+    pupil.withdraw(0)
+    pupil.reads(2, missed: "bo obo")
+    expect pupil.sits("b", "bo baba obo", missed: "bo obo") == "revise"
+    expect pupil.misses_all("o", "bo obo") == "lost"
+    expect pupil.next_lesson() == "o"
+  })
+}
+
+test "trouble with two other letters doesn't cost her one that she still reads" with scenarios {
+  with_server(() => {
+    pupil = Pupil(["bimimi bo", "be obo ebe bob bemi"], knows: "b e i m o")
+    pupil.reads(0)
+    pupil.reads(1, missed: "be obo ebe bob bemi")
+    expect pupil.sits("b", "bo bimimi be obo ebe", missed: "bo be obo ebe") == "revise"
+  })
+}
+
+test "only the three latest words in which she read a sound are on record" with scenarios {
+  with_server(() => {
+    pupil = Pupil(["ba be bi bo", "bu ub"], knows: "a b e i o u")
+    pupil.reads(0)
+    pupil.withdraw(0)
+    pupil.reads(1, missed: "bu ub")
+    expect pupil.misses_all("b", "bo bi be bu ub") == "lost"
   })
 }
 
