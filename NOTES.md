@@ -9,11 +9,6 @@ SPEC.md is a brief, so these were decided without the press. Each is worth a tea
 - **How much evidence takes a sound away?** She has to miss every word of a check, which has at
   least two, all of them words that she can sound out. A child who guesses one right keeps the sound,
   and the adult is told to revise it.
-- **May a check take a sound away when another could be to blame?** Here it may, if the stories leave
-  no choice. Only one word is on record for each sound. So if she read "baba" and then "bo", the story
-  with "baba" is withdrawn, and only "bo" and "obo" are left, forgetting "o" costs her "b". So may
-  trouble with two other sounds at once. Her record could keep more words instead, or such a check
-  could give `revise`.
 - **Did she read a word that she wasn't taught to read, if it isn't marked?** The service can't tell
   reading from help, so it takes her side. Such a word is in no check. But if it's the word on record
   for a sound, missing a whole check gives `revise` and not `lost`, until she can be asked it again or
@@ -40,9 +35,10 @@ SPEC.md is a brief, so these were decided without the press. Each is worth a tea
 1. No letter pair, underdot or tone mark is silently dropped. A word is split as its language's
    alphabet says, or it's refused. The saved stories are always split by the present alphabet.
 2. A child is never offered a story with more than the allowed share of words that she can't read.
-3. A missed word alone never takes away a letter that she reads correctly elsewhere. A check has
-   only words whose sounds she has been taught. No other sound is in all of them, if the stories have
-   a word without it that she could be checked on.
+3. A missed word alone never takes away a letter that she reads correctly elsewhere. A check never
+   takes away a sound if she reads any of its words, and it asks every word on record that she can be
+   asked. It has only words whose sounds she has been taught. No other sound is in all of them, if the
+   stories have a word without it that she could be checked on.
 4. She's never stuck: checks come to an end, and while a story is left, there's a step toward it. A
    lesson is never something that she already knows.
 5. Only the adult who enrolled a child can see her name or change her record. No reply to anyone else
@@ -81,11 +77,17 @@ SPEC.md is a brief, so these were decided without the press. Each is worth a tea
 - A sight word that she misses in a story has to be taught again.
 - If she misses more than the allowed share of a story, it's offered once more.
 - Her latest 200 stumbles are kept, each until she reads it.
+- A sound's record has the three latest different words in which she sounded it out, in a story or a
+  check. Within one of those, the latest is the word whose first printing comes last. A word stays on
+  record if she later misses it. Losing the sound empties the record, and a correction doesn't.
+- A word that she gets right without having been taught all of its sounds goes on a sound's record
+  only if that's empty. It then stays, like any other, until three later words push it out.
 
 **The next step**
 - Checks come first, then a sound that a check took away, then a story, and then a new lesson. To put
   off teaching a lost sound, send it as a correction.
-- A check has two to five words from the stories, and more only if rule 3 needs them. A suspect
+- A check begins with the words on record that she can be asked, latest first, published or not. The
+  rest are from the stories. It has two to five words, and more only if rule 3 needs them. A suspect
   without two such words stays suspected, and she goes on reading. Marks for a list that has changed
   since it was fetched get 409.
 - Among stories, unread ones come first, then the most stumbles, the fewest unreadable words, and

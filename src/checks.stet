@@ -15,12 +15,16 @@ pub spec fn Check.is_fair_to(self, knows: Knowledge) -> Bool {
   every word in @words { knows.has_sounds_of(word) }
 }
 
-// The word in which she last read `sound`, unless a new alphabet has split it another way, or it
-// has a sound that she doesn't know.
-fn last_read_word(language: Language, progress: Progress, sound: Str) -> Word? {
-  word = Word(language, try progress.last_read_in.get(sound)) catch _ { return none }
-  if language.words_in(word.text) != [word.text] { return none }
-  if word.has_sound(sound) and progress.knows.can_sound_out(word) { word } else { none }
+// A word on record can't be asked if a new alphabet has split it another way, or it has a sound
+// that she doesn't know.
+fn askable(language: Language, knows: Knowledge, sound: Str, text: Str) -> Word? {
+  word = Word(language, text) catch _ { return none }
+  if language.words_in(text) != [text] { return none }
+  if word.has_sound(sound) and knows.can_sound_out(word) { word } else { none }
+}
+
+fn askable_on_record(language: Language, progress: Progress, sound: Str) -> List<Word> {
+  progress.words_on_record(sound).filter_map(text => askable(language, progress.knows, sound, text))
 }
 
 // It has `sound`, and she'd have to sound it out.
@@ -40,14 +44,15 @@ spec fn adds_nothing(word: Word, listed: [Word]) -> Bool {
   has_shared_sounds(word, listed) or any other in listed { other.text == word.text }
 }
 
-// Returns none if the stories don't have two words that she could be checked on.
+// Returns none if her record and the stories don't have two words that she could be checked on.
 pub fn for_sound(language: Language, books: [Book], progress: Progress, sound: Str) -> Check? {
   proved require progress.suspected.has(sound)
   claim if result is some(check) { check.sound == sound and check.is_fair_to(progress.knows) }
 
-  // If she can read the sound, and misses the others for some other reason, this word saves it.
-  claim if result is some(check) and last_read_word(language, progress, sound) is some(word) {
-    check.words[0] == word
+  // If she can read the sound, and misses the others for some other reason, these words save it.
+  claim if result is some(check) {
+    first = askable_on_record(language, progress, sound)
+    first.size <= check.words.size and check.words[..first.size] == first
   }
 
   // Trouble with another sound mustn't make her miss the whole list. So a sound is only in all of
@@ -60,8 +65,7 @@ pub fn for_sound(language: Language, books: [Book], progress: Progress, sound: S
     }
   }
 
-  var words = List<Word>()
-  if last_read_word(language, progress, sound) is some(word) { words.push(word) }
+  var words = askable_on_record(language, progress, sound)
   ranked = candidates(books, progress, sound)
 
   // Each word that's without a sound which the list so far shares goes in, even past five.

@@ -34,6 +34,14 @@ test "a check starts with the word in which she last read the sound" {
   expect next_list(progress, "ba") == "b: abama ba"
 }
 
+test "a word that she reads again is the latest, and is on record once" {
+  var progress = taught("a b m")
+  progress.reads("ab aba ab abab")
+  progress.reads("aba aba")
+  progress.reads("mama ba", missed: "ba")
+  expect next_list(progress, "ba aba") == "b: aba abab ab ba"
+}
+
 test "a sound that's in just one word isn't checked, and doesn't hold up the others" {
   var progress = taught("a b m ọ")
   progress.reads("mama bọ", missed: "bọ")
@@ -48,7 +56,7 @@ test "a word that a new alphabet splits another way is left off the checks of it
 
   letters = each("a b m ba", "b m")
   changed = Language { ..yoruba_language(), alphabet: Alphabet(list(letters), []) }
-  expect last_read_word(changed, progress, "b") is none
+  expect askable_on_record(changed, progress, "b").is_empty()
 }
 
 test "a word with an untaught sound isn't in a check, though she got past it" {
@@ -82,10 +90,10 @@ test "a word that could no longer be marked as missed is left off a check" {
   var progress = taught("a b '")
   story = Frozen.of(Story(with_apostrophe, "", "'ba"))
   progress.record_reading(Book { id: "1", story }, Set(), 10)
-  expect last_read_word(with_apostrophe, progress, "b")?.text == "'ba"
+  expect askable_on_record(with_apostrophe, progress, "b").map(word => word.text) == ["'ba"]
 
   // Without that letter, an adult who types "'ba" is taken to mean "ba".
-  expect last_read_word(yoruba_language(), progress, "b") is none
+  expect askable_on_record(yoruba_language(), progress, "b").is_empty()
 }
 
 test "a child who has forgotten one letter isn't failed on another that she still reads" {

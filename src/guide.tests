@@ -151,11 +151,13 @@ fn School.sit_check(edit self, check: Check) {
   expect words.size >= 2 and Set.of(check.words.map(word => word.text)).size == words.size
   expect words.all(word => @sounds(word).has(check.sound) and @was_taught(word))
 
-  // A list only has over five words if each lacks a sound that all those before it share.
+  // A list only has over five words if each is on record, or lacks a sound that all those before it
+  // share.
   if words.size > 5 {
     var shared = @sounds(words[0])
     for word in words[1..] {
-      expect shared.any(sound => not @sounds(word).has(sound))
+      expect @progress.words_on_record(check.sound).has(word.written())
+        or shared.any(sound => not @sounds(word).has(sound))
       shared.retain(sound => @sounds(word).has(sound))
     }
   }

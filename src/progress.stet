@@ -3,6 +3,7 @@ import server/store
 import ./checks { Check }
 import ./knowledge { Knowledge }
 import ./language { Percent }
+import ./sound_record { SoundRecord }
 import ./story { Book, Word }
 
 const max_stumbles = 200
@@ -14,9 +15,9 @@ pub type Progress {
   pub readonly stumbles: List<Text> = [],  // Missed words that she hasn't read since, oldest first.
   pub readonly suspected: Set<Text> = Set(),  // These still count as known.
   pub readonly lost: Set<Text> = Set(),  // Taken away by a check, and not yet taught again.
-  // For each sound, the latest word with it that she sounded out. Until there is one, it's the
-  // first that she got right without having been taught all of its sounds.
-  pub readonly last_read_in: Map<Text, Text> = Map(),
+  // For each sound, the latest words with it that she sounded out. One that she got right without
+  // having been taught all of its sounds only goes on an empty record.
+  last_read_in: Map<Text, SoundRecord> = Map(),
   stories: Map<Text, Outcome> = Map(),
 }
   claim every sound in @suspected { @knows.sounds.has(sound) }
@@ -55,6 +56,12 @@ pub fn Progress.correct(edit self, mistaken: Knowledge) {
   @suspected.retain(sound => not mistaken.sounds.has(sound))
   @knows.sounds.retain(sound => not mistaken.sounds.has(sound))
   @knows.sight_words.retain(word => not mistaken.sight_words.has(word))
+}
+
+// The latest comes first.
+pub fn Progress.words_on_record(self, sound: Str) -> [Text] {
+  record = @last_read_in.get(sound) else return []
+  record.words
 }
 
 pub fn Progress.has_read(self, story_id: Str) -> Bool { @stories.has(story_id) }
@@ -118,11 +125,11 @@ pub fn Progress.record_check(edit self, check: Check, missed: Set<Text>) -> Verd
     any word in check.words { word.text == text }
   }
 
-  // The sound goes just when she misses the whole list, and the word in which she last read it. No
-  // other sound is at stake.
+  // The sound goes just when she misses the whole list, and every word on record. No other sound
+  // is at stake.
   claim (result is :lost)
     == ((every word in check.words { missed.has(word.text) })
-      and if (old @last_read_in).get(check.sound) is some(word) { missed.has(word) })
+      and every word in (old self).words_on_record(check.sound) { missed.has(word) })
   claim every sound: Text {
     @knows.sounds.has(sound)
       == (old @knows.sounds.has(sound) and not (sound == check.sound and result is :lost))
@@ -133,14 +140,14 @@ pub fn Progress.record_check(edit self, check: Check, missed: Set<Text>) -> Verd
     @suspected.has(sound) == (old @suspected.has(sound) and sound != check.sound)
   }
 
-  is_read_elsewhere = @last_read_in.get(check.sound) is some(word) and not missed.has(word)
+  is_read_elsewhere = @words_on_record(check.sound).any(word => not missed.has(word))
   @note_words(check.words, missed)
   _ = @suspected.swap_remove(check.sound)
   if check.words.any(word => not missed.has(word.text)) {
     return if check.words.any(word => missed.has(word.text)) { :revise } else { :known }
   }
 
-  // The word in which she last read it is left off the list if she couldn't be asked to read it.
+  // A word on record is left off the list if she couldn't be asked to read it.
   if is_read_elsewhere { return :revise }
 
   _ = @knows.sounds.swap_remove(check.sound)
@@ -159,7 +166,11 @@ fn Progress.note_words(edit self, shown: [Word], missed: Set<Text>) {
       // Her adult may have helped with a word that she can't sound out.
       was_taught = @knows.can_sound_out(word)
       for sound in sounds {
-        if was_taught or not @last_read_in.has(sound) { @last_read_in[sound] = word.text }
+        if edit @last_read_in.get(sound) is some(record) {
+          if was_taught { record.add(word.text) }
+        } else {
+          @last_read_in[sound] = SoundRecord(word.text)
+        }
       }
     }
   }

@@ -1,3 +1,5 @@
+import bytes
+import codec
 import ./samples { book, knowing, list, taught }
 
 fn Progress.reads(edit self, text: Str, missed: Str = "") {
@@ -79,4 +81,20 @@ test "reading a word by sight doesn't clear its sounds, and sounding one out doe
   expect progress.suspects() == "i"
   progress.correct(knowing("i"))
   expect progress.suspects() == ""
+}
+
+test "a record that was saved with one word for each sound keeps those words" {
+  // The last release wrote this, after she had read "baba mama", and "aba bọ" but for "bọ".
+  saved = try codec.from_hex(
+    "8606120f912a9231cbd8d0d3f6614462e1bb8d606143e1bb8d66416243616261416143616261416d446d616d6164"
+      + "4962616261206d616d61c042db486162612062e1bb8dc0c8c3822d16c7fc61426e696441614162416d43e1bb8d"
+  )
+  var progress = try bytes.read_row<Progress>(saved)
+  expect progress.knows == knowing("a b m ọ", "ni") and progress.has_finished("baba mama")
+  expect progress.stumbles == ["bọ"] and progress.suspects() == "ọ"
+  expect progress.words_on_record("a") == ["aba"] and progress.words_on_record("ọ").is_empty()
+
+  progress.reads("ba")
+  expect progress.words_on_record("b") == ["ba", "aba"]
+  expect progress.words_on_record("m") == ["mama"]
 }
