@@ -491,6 +491,55 @@ test "only the three latest words in which she read a sound are on record" with 
   })
 }
 
+test "a word that she was told saves a sound only once, even across a restart" with scenarios {
+  restarts = each(false, true)
+  with_server(() => {
+    pupil = Pupil(["ba ọmọ", "ba bọ aba ọba"], knows: "a b")
+    pupil.reads(0)
+    pupil.learns("ọ")
+    pupil.reads(1, missed: "bọ ọba")
+    expect pupil.misses_all("ọ", "bọ ọba") == "revise"
+    if restarts {
+      kill()
+      start([])
+    }
+
+    pupil.reads(1, missed: "bọ ọba")
+    expect pupil.misses_all("ọ", "bọ ọba") == "lost"
+    expect pupil.next_lesson() == "ọ"
+  })
+}
+
+// She sounded out "ni" and then learned it by sight. She has just missed a whole check of "n".
+fn saved_by_sight_word() -> Pupil {
+  pupil = Pupil(["ni", "ba aba na ana"], knows: "a b i n")
+  pupil.reads(0)
+  pupil.learns("", sight_words: "ni")
+  pupil.reads(1, missed: "na ana")
+  expect pupil.misses_all("n", "na ana") == "revise"
+  pupil
+}
+
+test "a word that she now knows by sight isn't asked, and saves a sound only once" with scenarios {
+  with_server(() => {
+    pupil = saved_by_sight_word()
+    pupil.reads(1, missed: "na ana")
+    expect pupil.misses_all("n", "na ana") == "lost"
+  })
+}
+
+test "a sound can be saved again once she has sounded out a word with it" with scenarios {
+  with_server(() => {
+    var pupil = saved_by_sight_word()
+    pupil.stories.push(publish(pupil.editor, "nab").text_at("id"))
+    pupil.reads(2)
+    for verdict in ["revise", "lost"] {
+      pupil.reads(1, missed: "na ana")
+      expect pupil.misses_all("n", "nab na ana") == verdict
+    }
+  })
+}
+
 test "editors see where children run out, until a new story fills the gap" with scenarios {
   with_server(() => {
     (editor, ids) = open_press(["baba", "mama"])
