@@ -10,9 +10,11 @@ pub type Check { pub readonly sound: Text, pub readonly words: List<Word> }
   claim @words.size >= 2 and @words[0].text != @words[1].text
   claim every word in @words { word.has_sound(@sound) }
 
-// She has been taught every sound of every word.
+// She has been taught every sound of every word, and knows none of them by sight.
 pub spec fn Check.is_fair_to(self, knows: Knowledge) -> Bool {
-  every word in @words { knows.has_sounds_of(word) }
+  every word in @words {
+    knows.has_sounds_of(word) and not knows.sight_words.has(word.text)
+  }
 }
 
 // A word on record can't be asked if a new alphabet has split it another way, or it has a sound

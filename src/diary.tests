@@ -3,7 +3,7 @@
 import ./alphabet { Alphabet }
 import ./checks { Check }
 import ./language { Language }
-import ./progress { Progress }
+import ./progress { Progress, Verdict }
 import ./samples { knowing, list, taught, yoruba_language }
 import ./story { Book, Story }
 
@@ -25,8 +25,8 @@ type Event =
 
 type Term = List<Event> where it.size <= 40
 
-// She got `word` right. It's `told` if she hadn't been taught all of its sounds.
-type Entry = sounded_out(Text) | told(Text) | lost
+// A word that she got right is `told` if she hadn't been taught all of its sounds.
+type Entry = sounded_out(Text) | told(Text) | missed_whole_check | lost
 
 data Diary {
   progress: Progress,
@@ -86,7 +86,7 @@ fn Diary.on_record(self, sound: Str) -> List<Text> {
 }
 
 fn Diary.can_be_asked(self, word: Str, sound: Str) -> Bool {
-  @sounds(word).has(sound) and @was_taught(word)
+  @sounds(word).has(sound) and @was_taught(word) and not @is_by_sight(word)
 }
 
 fn Diary.read_story(edit self, text: Str, missed: Set<Text>) {
@@ -96,6 +96,16 @@ fn Diary.read_story(edit self, text: Str, missed: Set<Text>) {
 
 fn texts(check: Check) -> List<Text> { check.words.map(word => word.text) }
 
+fn Diary.verdict(self, check: Check, missed: Set<Text>) -> Verdict {
+  if missed.is_empty() { return :known }
+  if missed.size < check.words.size { return :revise }
+
+  latest = @history(check.sound).filter(entry => entry is not :told(_)).last()
+  if latest is some(:missed_whole_check) { return :lost }
+  is_left_off = @on_record(check.sound).any(word => not @can_be_asked(word, check.sound))
+  if is_left_off { :revise } else { :lost }
+}
+
 // Returns false if no check is due.
 fn Diary.sit_check(edit self, read_bits: u8) -> Bool {
   check = checks.next(@language(), @books(), @progress) else return false
@@ -104,8 +114,10 @@ fn Diary.sit_check(edit self, read_bits: u8) -> Bool {
     if ((read_bits >> (at % 8)) & 1) == 0 { missed.add(word) }
   }
 
-  verdict = @progress.record_check(check, missed)
+  verdict = @verdict(check, missed)
+  expect @progress.record_check(check, missed) == verdict
   @note_words(texts(check), missed)
+  if missed.size == check.words.size { @note(check.sound, :missed_whole_check) }
   if verdict is :lost { @note(check.sound, :lost) }
   true
 }
@@ -138,7 +150,7 @@ fn Diary.inspect_lists(self) {
   published = list(@library.join(" "))
   for sound in @progress.suspected {
     first = @on_record(sound).filter(word => @can_be_asked(word, sound))
-    others = published.filter(word => @can_be_asked(word, sound) and not @is_by_sight(word))
+    others = published.filter(word => @can_be_asked(word, sound))
     check = checks.for_sound(language, books, @progress, sound) else {
       expect Set.of(first + others).size < 2
       continue
