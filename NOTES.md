@@ -9,13 +9,6 @@ SPEC.md is a brief, so these were decided without the press. Each is worth a tea
 - **How much evidence takes a sound away?** She has to miss every word of a check, which has at
   least two, all of them words that she can sound out. A child who guesses one right keeps the sound,
   and the adult is told to revise it.
-- **Did she read a word that she wasn't taught to read, if it isn't marked?** The service can't tell
-  reading from help, so it takes her side. Such a word is in no check. But if it's the word on record
-  for a sound, missing a whole check gives `revise` and not `lost`, until she can be asked it again or
-  sounds out another. The same goes for a word that a correction or a new alphabet put out of reach,
-  and a word on record that she has since learned by sight stays in the check and saves the sound.
-  Meanwhile she's offered stories with a sound that she may not know, unless her adult takes it back.
-  The alternative is for adults to mark the words that they helped with.
 - **What should become of a story that an earlier version split wrongly?** One with a sign such as "&",
   or with the apostrophe "‛", stays on offer with that uncounted, and so may exceed the share. Sending
   its language again splits it anew, or gets a 409 that names it, until it's withdrawn or the sign is a
@@ -37,10 +30,11 @@ SPEC.md is a brief, so these were decided without the press. Each is worth a tea
 2. A child is never offered a story with more than the allowed share of words that she can't read.
 3. A missed word alone never takes away a letter that she reads correctly elsewhere. A check never
    takes away a sound if she reads any of its words, and it asks every word on record that she can be
-   asked. It has only words whose sounds she has been taught. No other sound is in all of them, if the
-   stories have a word without it that she could be checked on.
+   asked. It has only words that she has been taught to sound out, and none that she knows by sight.
+   No other sound is in all of them, if the stories have a word without it that she could be checked on.
 4. She's never stuck: checks come to an end, and while a story is left, there's a step toward it. A
-   lesson is never something that she already knows.
+   lesson is never something that she already knows. If she wholly misses two checks of a sound, and
+   sounds out no word with it in between, she loses it and is taught it again.
 5. Only the adult who enrolled a child can see her name or change her record. No reply to anyone else
    depends on her name.
 6. Only editors change alphabets, sight words and stories.
@@ -82,6 +76,11 @@ SPEC.md is a brief, so these were decided without the press. Each is worth a tea
   record if she later misses it. Losing the sound empties the record, and a correction doesn't.
 - A word that she gets right without having been taught all of its sounds goes on a sound's record
   only if that's empty. It then stays, like any other, until three later words push it out.
+- A word on record is left off a check if she knows it by sight, lacks one of its sounds, or a new
+  alphabet no longer gives it that sound. Such words save the sound once: the first check that she
+  wholly misses gives `revise`, and the next gives `lost`. With no word left off, the first does.
+- Only sounding out a word with the sound, or losing it, starts that count again. A word that she was
+  told or read by sight doesn't, and nor does a lesson or a correction.
 
 **The next step**
 - Checks come first, then a sound that a check took away, then a story, and then a new lesson. To put

@@ -17,11 +17,11 @@ pub spec fn Check.is_fair_to(self, knows: Knowledge) -> Bool {
   }
 }
 
-// A word on record can't be asked if a new alphabet has split it another way, or it has a sound
-// that she doesn't know.
+// A word on record can't be asked if a new alphabet has split it another way, it has a sound that
+// she doesn't know, or she now knows it by sight.
 fn askable(language: Language, knows: Knowledge, sound: Str, text: Str) -> Word? {
   word = Word(language, text) catch _ { return none }
-  if language.words_in(text) != [text] { return none }
+  if language.words_in(text) != [text] or knows.sight_words.has(text) { return none }
   if word.has_sound(sound) and knows.can_sound_out(word) { word } else { none }
 }
 

@@ -1,4 +1,5 @@
 import ./alphabet { Alphabet }
+import ./progress { Verdict }
 import ./samples { book, knowing, list, taught, yoruba_language }
 import ./story { Story }
 
@@ -147,4 +148,32 @@ test "trouble with one letter costs her no other that even one word has without 
   check = try for_sound(yoruba_language(), [book(text)], progress, kept.name)
   missed = check.words.map(word => word.text).filter(word => hard.has(word))
   expect progress.record_check(check, Set.of(missed)) == :revise
+}
+
+fn Progress.misses_check(edit self, sound: Str, text: Str) -> Verdict {
+  @reads(text, missed: text)
+  check = for_sound(yoruba_language(), [book(text)], self, sound) else panic("she has two words")
+  @record_check(check, Set.of(check.words.map(word => word.text)))
+}
+
+test "being told a word again, or taught the sound again, doesn't save it a second time" {
+  var progress = taught("a b ọ")
+  progress.reads("ọmọ")
+  expect progress.misses_check("ọ", "bọ ọba") == :revise
+
+  progress.reads("ọmọ mọ")
+  if each(false, true) { progress.correct(knowing("ọ")) }
+  progress.teach(knowing("ọ"))
+  expect progress.misses_check("ọ", "bọ ọba") == :lost
+}
+
+test "a sound that's lost and taught again starts with an empty record" {
+  var progress = taught("a b ọ")
+  progress.reads("ọmọ")
+  for verdict in [Verdict.revise, :lost] { expect progress.misses_check("ọ", "bọ ọba") == verdict }
+
+  progress.teach(knowing("ọ"))
+  is_told = each(false, true)
+  if is_told { progress.reads("mọ") }
+  expect progress.misses_check("ọ", "bọ ọba") == if is_told { :revise } else { :lost }
 }

@@ -47,8 +47,10 @@ data Pupil {
   is_shy: Bool = false,  // In a check, a shy child only manages words that she has read before.
   by_sight: Set<Text> = Set(),
   sounded_out: List<MadeUpWord> = [],
-  has_shown: Set<Text> = Set(),   // The sounds of those words, which she mustn't lose.
+  has_shown: Set<Text> = Set(),   // The sounds of those words, which one check mustn't take.
   has_fluked: Set<Text> = Set(),  // The sounds of the words that she guessed or was told.
+  // She missed a whole check of these, and no word has shown them since.
+  let_off: Set<Text> = Set(),
 }
 
 // The child and the press as they really are, beside the service's record of her.
@@ -129,6 +131,7 @@ fn School.note_shown(edit self, sounded: [MadeUpWord], flukes: [MadeUpWord]) {
     @pupil.sounded_out.push_unique(word)
     shown = @sounds(word).filter(sound => @was_taught(word) or not @pupil.has_fluked.has(sound))
     @pupil.has_shown.extend(shown)
+    if @was_taught(word) { @pupil.let_off.retain(sound => not shown.has(sound)) }
   }
 
   for word in flukes {
@@ -164,8 +167,13 @@ fn School.sit_check(edit self, check: Check) {
 
   missed = @read_aloud(words, is_check: true)
   if @progress.record_check(check, missed) is :lost {
-    expect missed.size == words.size and not @pupil.has_shown.has(check.sound)
+    expect missed.size == words.size
+    expect not @pupil.has_shown.has(check.sound) or @pupil.let_off.has(check.sound)
     _ = @pupil.credited.swap_remove(check.sound)
+    _ = @pupil.has_shown.swap_remove(check.sound)
+    _ = @pupil.let_off.swap_remove(check.sound)
+  } else if missed.size == words.size {
+    @pupil.let_off.add(check.sound)
   }
 }
 

@@ -64,6 +64,11 @@ pub fn Progress.words_on_record(self, sound: Str) -> [Text] {
   record.words
 }
 
+// She missed a whole check of `sound` and kept it, and hasn't sounded out a word with it since.
+spec fn Progress.is_on_last_chance(self, sound: Str) -> Bool {
+  @last_read_in.get(sound) is some(record) and record.is_spent
+}
+
 pub fn Progress.has_read(self, story_id: Str) -> Bool { @stories.has(story_id) }
 
 pub fn Progress.has_finished(self, story_id: Str) -> Bool {
@@ -125,11 +130,12 @@ pub fn Progress.record_check(edit self, check: Check, missed: Set<Text>) -> Verd
     any word in check.words { word.text == text }
   }
 
-  // The sound goes just when she misses the whole list, and every word on record. No other sound
-  // is at stake.
+  // The sound goes just when she misses the whole list, and either that has every word on record or
+  // it's her last chance. No other sound is at stake.
   claim (result is :lost)
     == ((every word in check.words { missed.has(word.text) })
-      and every word in (old self).words_on_record(check.sound) { missed.has(word) })
+      and ((old self).is_on_last_chance(check.sound)
+        or every word in (old self).words_on_record(check.sound) { missed.has(word) }))
   claim every sound: Text {
     @knows.sounds.has(sound)
       == (old @knows.sounds.has(sound) and not (sound == check.sound and result is :lost))
@@ -140,15 +146,20 @@ pub fn Progress.record_check(edit self, check: Check, missed: Set<Text>) -> Verd
     @suspected.has(sound) == (old @suspected.has(sound) and sound != check.sound)
   }
 
-  is_read_elsewhere = @words_on_record(check.sound).any(word => not missed.has(word))
   @note_words(check.words, missed)
   _ = @suspected.swap_remove(check.sound)
   if check.words.any(word => not missed.has(word.text)) {
     return if check.words.any(word => missed.has(word.text)) { :revise } else { :known }
   }
 
-  // A word on record is left off the list if she couldn't be asked to read it.
-  if is_read_elsewhere { return :revise }
+  // The words on record that she couldn't be asked were left off the list. They save the sound
+  // once.
+  if edit @last_read_in.get(check.sound) is some(record)
+      and not record.is_spent
+      and record.words.any(word => not missed.has(word)) {
+    record.spend()
+    return :revise
+  }
 
   _ = @knows.sounds.swap_remove(check.sound)
   _ = @last_read_in.swap_remove(check.sound)
