@@ -540,6 +540,17 @@ test "a sound can be saved again once she has sounded out a word with it" with s
   })
 }
 
+test "tone marks that trouble her are checked before the letters under them" with scenarios {
+  with_server(() => {
+    pupil = Pupil(["dé dà bá mọ́ fò lù ba me lo fu mọ"], knows: "a b d e f l m o ọ u ◌̀ ◌́")
+    pupil.reads(0, missed: "dé dà bá mọ́ fò lù")
+    expect pupil.misses_all("◌̀", "fò lù dà") == "lost"
+    expect pupil.misses_all("◌́", "mọ́ dé bá") == "lost"
+    expect pupil.next_lesson() == "◌̀"
+    expect pupil.ann.get(pupil.path).json_at("sounds") == json.encode(list("a b d e f l m o ọ u"))
+  })
+}
+
 test "editors see where children run out, until a new story fills the gap" with scenarios {
   with_server(() => {
     (editor, ids) = open_press(["baba", "mama"])
