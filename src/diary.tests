@@ -163,10 +163,27 @@ fn Diary.inspect_lists(self) {
   }
 }
 
+fn Diary.inspect_order(self) {
+  (language, books) = (@language(), @books())
+  var due: Text? = none, most = -1
+  for sound in language.alphabet.sounds() {
+    if not @progress.suspected.has(sound) { continue }
+    if checks.for_sound(language, books, @progress, sound) is none { continue }
+    stumbles = @progress.stumbles.count(word => @sounds(word).has(sound))
+    if stumbles > most {
+      due = sound
+      most = stumbles
+    }
+  }
+
+  expect checks.next(language, books, @progress)?.sound == due
+}
+
 test "whatever she has read, missed or been taught, each check is as her diary says" (term: Term) {
   var diary = Diary { progress: taught(each("a b m o ba", "a b o")) }
   for event in term {
     diary.apply(event)
     diary.inspect_lists()
+    diary.inspect_order()
   }
 }
