@@ -85,6 +85,9 @@ SPEC.md is a brief, so these were decided without the press. Each is worth a tea
 **The next step**
 - Checks come first, then a sound that a check took away, then a story, and then a new lesson. To put
   off teaching a lost sound, send it as a correction.
+- Of the suspects that can have a check, the next is the one that's in the most of her stumbles. Each
+  stumble counts once, split by the present alphabet, and one that can't be split counts for no sound.
+  Ties go by the alphabet's order.
 - A check begins with the words on record that she can be asked, latest first, published or not. The
   rest are from the stories. It has two to five words, and more only if rule 3 needs them. A suspect
   without two such words stays suspected, and she goes on reading. Marks for a list that has changed

@@ -17,10 +17,15 @@ pub spec fn Check.is_fair_to(self, knows: Knowledge) -> Bool {
   }
 }
 
+// Her record has only spellings, and the alphabet may have changed since it was written.
+fn split_now(language: Language, text: Str) -> Word? {
+  Word(language, text) catch _ { return none }
+}
+
 // A word on record can't be asked if a new alphabet has split it another way, it has a sound that
 // she doesn't know, or she now knows it by sight.
 fn askable(language: Language, knows: Knowledge, sound: Str, text: Str) -> Word? {
-  word = Word(language, text) catch _ { return none }
+  word = try split_now(language, text)
   if language.words_in(text) != [text] or knows.sight_words.has(text) { return none }
   if word.has_sound(sound) and knows.can_sound_out(word) { word } else { none }
 }
@@ -126,14 +131,25 @@ fn shared_sounds(listed: [Word]) -> List<Text> {
   sounds.filter(sound => listed.all(word => word.has_sound(sound)))
 }
 
-// The check for the first of her suspected sounds that can have one.
+// Her suspects, starting with the one that's in the most of her stumbles, since that explains the
+// most. Ties go by the alphabet's order.
+fn likeliest_first(language: Language, progress: Progress) -> List<Text> {
+  suspects = language.alphabet.sounds().filter(sound => progress.suspected.has(sound))
+  if suspects.size < 2 { return suspects }
+
+  stumbles = progress.stumbles.filter_map(text => split_now(language, text))
+  var ranked = suspects.map(sound => (sound, stumbles.count(word => word.has_sound(sound))))
+  ranked.sort_by(((_, count)) => -count)
+  ranked.map(((sound, _)) => sound)
+}
+
+// The check for the likeliest of her suspects that can have one.
 pub fn next(language: Language, books: [Book], progress: Progress) -> Check? {
   claim if result is some(check) {
     progress.suspected.has(check.sound) and check.is_fair_to(progress.knows)
   }
 
-  for sound in language.alphabet.sounds() {
-    if not progress.suspected.has(sound) { continue }
+  for sound in likeliest_first(language, progress) {
     if for_sound(language, books, progress, sound) is some(check) { return check }
   }
 

@@ -177,3 +177,22 @@ test "a sound that's lost and taught again starts with an empty record" {
   if is_told { progress.reads("mọ") }
   expect progress.misses_check("ọ", "bọ ọba") == if is_told { :revise } else { :lost }
 }
+
+test "a stumble counts once for each of its sounds, however often they or it are repeated" {
+  var progress = taught("a b m o")
+  progress.reads("ababa ababa ababa mo om", missed: "ababa mo om")
+  progress.reads("ababa", missed: "ababa")
+  expect next_list(progress, "ab ba mo om") == "m: mo om"
+}
+
+test "a stumble counts as the present alphabet splits it, or not at all" {
+  var progress = taught("a b g i m")
+  progress.reads("aba gab gbi gbigbi am im mu", missed: "aba gab gbi gbigbi am im mu")
+  progress.reads("bim", missed: "bim")
+
+  // Here "gb" is two letters, and "mu" is a sight word or nothing.
+  sight_words = Set.of(list(each("", "mu")))
+  changed = Language { ..yoruba_language(), alphabet: Alphabet(list("m a i g b"), []), sight_words }
+  expect likeliest_first(changed, progress) == list("b i m a g")
+  expect likeliest_first(yoruba_language(), progress) == list("i m a b g")
+}
