@@ -19,18 +19,31 @@ pub spec fn Check.is_fair_to(self, knows: Knowledge) -> Bool {
 
 // Her record has only spellings, and the alphabet may have changed since it was written.
 fn split_now(language: Language, text: Str) -> Word? {
+  claim (result is not none) == (Word(language, text) succeeds)
+  claim if result is some(word) { word.text == text and word.follows(language) }
+
   Word(language, text) catch _ { return none }
 }
 
 // A word on record can't be asked if a new alphabet has split it another way, it has a sound that
 // she doesn't know, or she now knows it by sight.
 fn askable(language: Language, knows: Knowledge, sound: Str, text: Str) -> Word? {
+  claim if result is some(word) { word.text == text and could_test(word, sound, knows) }
+
+  // No other word is left off.
+  claim if Word(language, text) returns word {
+    if could_test(word, sound, knows) and language.words_in(text) == [text] { result == some(word) }
+  }
+
   word = try split_now(language, text)
   if language.words_in(text) != [text] or knows.sight_words.has(text) { return none }
   if word.has_sound(sound) and knows.can_sound_out(word) { word } else { none }
 }
 
 fn askable_on_record(language: Language, progress: Progress, sound: Str) -> List<Word> {
+  claim every word in result { could_test(word, sound, progress.knows) }
+  claim result.size < 2 or result[0].text != result[1].text
+
   progress.words_on_record(sound).filter_map(text => askable(language, progress.knows, sound, text))
 }
 
@@ -57,6 +70,12 @@ pub fn for_sound(language: Language, books: [Book], progress: Progress, sound: S
   claim if result is some(check) { check.sound == sound and check.is_fair_to(progress.knows) }
 
   // If she can read the sound, and misses the others for some other reason, these words save it.
+  claim if result is some(check) {
+    every text in progress.words_on_record(sound) {
+      if askable(language, progress.knows, sound, text) is some(word) { check.words.has(word) }
+    }
+  }
+
   claim if result is some(check) {
     first = askable_on_record(language, progress, sound)
     first.size <= check.words.size and check.words[..first.size] == first
@@ -131,14 +150,31 @@ fn shared_sounds(listed: [Word]) -> List<Text> {
   sounds.filter(sound => listed.all(word => word.has_sound(sound)))
 }
 
+spec fn stumbles_with(sound: Str, language: Language, progress: Progress) -> Int {
+  progress.stumbles.count(text => split_now(language, text) is some(word) and word.has_sound(sound))
+}
+
 // Her suspects, starting with the one that's in the most of her stumbles, since that explains the
 // most. Ties go by the alphabet's order.
 fn likeliest_first(language: Language, progress: Progress) -> List<Text> {
+  claim every sound: Text {
+    result.has(sound) == (language.alphabet.sounds().has(sound) and progress.suspected.has(sound))
+  }
+
+  claim every at in 0..result.size {
+    every later in result[at..] {
+      stumbles_with(later, language, progress) <= stumbles_with(result[at], language, progress)
+    }
+  }
+
   suspects = language.alphabet.sounds().filter(sound => progress.suspected.has(sound))
   if suspects.size < 2 { return suspects }
 
-  stumbles = progress.stumbles.filter_map(text => split_now(language, text))
-  var ranked = suspects.map(sound => (sound, stumbles.count(word => word.has_sound(sound))))
+  stumbles = progress.stumbles.map(text => split_now(language, text))
+  var ranked = suspects.map(
+    sound => (sound, stumbles.count(split => split is some(word) and word.has_sound(sound)))
+  )
+  prove every (sound, count) in ranked { count == stumbles_with(sound, language, progress) }
   ranked.sort_by(((_, count)) => -count)
   ranked.map(((sound, _)) => sound)
 }
@@ -147,6 +183,15 @@ fn likeliest_first(language: Language, progress: Progress) -> List<Text> {
 pub fn next(language: Language, books: [Book], progress: Progress) -> Check? {
   claim if result is some(check) {
     progress.suspected.has(check.sound) and check.is_fair_to(progress.knows)
+  }
+
+  // A suspect that can have a check only waits for one that's in as many of her stumbles.
+  claim every sound in language.alphabet.sounds() {
+    if progress.suspected.has(sound) and for_sound(language, books, progress, sound) is not none {
+      result is some(check)
+        and stumbles_with(sound, language, progress)
+          <= stumbles_with(check.sound, language, progress)
+    }
   }
 
   for sound in likeliest_first(language, progress) {

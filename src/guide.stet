@@ -31,6 +31,12 @@ pub fn next_step(language: Language, books: [Book], progress: Progress) -> Step 
     }
   }
 
+  // Once her checks are done, nothing comes before a sound that one of them took away.
+  claim if result is not :check(_)
+      and any sound in language.alphabet.sounds() { progress.lost.has(sound) } {
+    result is :teach(:sound(sound)) and progress.lost.has(sound)
+  }
+
   // The guide only gives up once she has finished every story.
   claim if result is :out_of_stories {
     every book in books { progress.has_finished(book.id) }

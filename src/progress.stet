@@ -26,6 +26,10 @@ pub type Progress {
   claim every method except [record_check, correct] {
     every sound in old @knows.sounds { @knows.sounds.has(sound) }
   }
+  // Only what she reads changes the words on record, or gives a sound another chance.
+  claim every method except [record_reading, record_check, note_words] {
+    identical(@last_read_in, old @last_read_in)
+  }
 
 pub Progress is store.Row, Equal
 
@@ -69,6 +73,16 @@ spec fn Progress.is_on_last_chance(self, sound: Str) -> Bool {
   @last_read_in.get(sound) is some(record) and record.is_spent
 }
 
+// One of the words has `sound`, and she got it right by sounding it out.
+spec fn sounds_out(sound: Str, shown: [Word], missed: Set<Text>, knows: Knowledge) -> Bool {
+  any word in shown {
+    word.has_sound(sound)
+      and not missed.has(word.text)
+      and knows.has_sounds_of(word)
+      and not knows.sight_words.has(word.text)
+  }
+}
+
 pub fn Progress.has_read(self, story_id: Str) -> Bool { @stories.has(story_id) }
 
 pub fn Progress.has_finished(self, story_id: Str) -> Bool {
@@ -87,6 +101,13 @@ pub fn Progress.record_reading(edit self, book: Book, missed: Set<Text>, share: 
 
   // A second reading always finishes a story.
   claim @has_read(book.id) and if old @has_read(book.id) { @has_finished(book.id) }
+
+  // A sound stays on its last chance until she sounds out a word with it.
+  claim every sound: Text {
+    @is_on_last_chance(sound)
+      == ((old self).is_on_last_chance(sound)
+        and not sounds_out(sound, story.distinct(book.story.words), missed, @knows))
+  }
 
   misses = book.story.words.count(word => missed.has(word.text))
   was_hard = misses > knowledge.allowance(book.story, share)
@@ -141,6 +162,22 @@ pub fn Progress.record_check(edit self, check: Check, missed: Set<Text>) -> Verd
       == (old @knows.sounds.has(sound) and not (sound == check.sound and result is :lost))
   }
 
+  // A whole list that's missed is never without effect: the sound is to be taught again, or it's on
+  // its last chance. Nothing else puts a sound there, and only sounding it out takes it off.
+  claim if result is :lost {
+    @lost.has(check.sound) and @words_on_record(check.sound).is_empty()
+  }
+
+  claim every sound: Text {
+    @is_on_last_chance(sound)
+      == if sound == check.sound and every word in check.words { missed.has(word.text) } {
+        result is not :lost
+      } else {
+        (old self).is_on_last_chance(sound)
+          and not sounds_out(sound, check.words, missed, old @knows)
+      }
+  }
+
   // A check settles its sound and casts no new doubt, so checks can't go round in a circle.
   claim every sound: Text {
     @suspected.has(sound) == (old @suspected.has(sound) and sound != check.sound)
@@ -168,15 +205,36 @@ pub fn Progress.record_check(edit self, check: Check, missed: Set<Text>) -> Verd
 }
 
 fn Progress.note_words(edit self, shown: [Word], missed: Set<Text>) {
+  claim if every word in shown { missed.has(word.text) } {
+    identical(@last_read_in, old @last_read_in)
+  }
+
+  claim every sound: Text {
+    @is_on_last_chance(sound)
+      == ((old self).is_on_last_chance(sound) and not sounds_out(sound, shown, missed, @knows))
+  }
+
   spellings = Set.of(shown.map(word => word.text))
   @stumbles.retain(word => not spellings.has(word))
-  for word in shown {
+  for at, word in shown {
+    invariant every sound: Text {
+      @is_on_last_chance(sound)
+        == ((old self).is_on_last_chance(sound)
+          and not sounds_out(sound, shown[..at], missed, @knows))
+    }
+
     if missed.has(word.text) {
       @stumbles.push(word.text)
     } else if word.sounds is some(sounds) and not @knows.sight_words.has(word.text) {
       // Her adult may have helped with a word that she can't sound out.
       was_taught = @knows.can_sound_out(word)
-      for sound in sounds {
+      spec before = self
+      for done, sound in sounds {
+        invariant every other: Text {
+          @is_on_last_chance(other)
+            == (before.is_on_last_chance(other) and not (was_taught and sounds[..done].has(other)))
+        }
+
         if edit @last_read_in.get(sound) is some(record) {
           if was_taught { record.add(word.text) }
         } else {

@@ -37,8 +37,17 @@ pub fn Word.new(language: Language, text: Str) -> Word {
 
 // Leaves out the repeats of each word.
 pub fn distinct(words: [Word]) -> List<Word> {
+  claim every first in result { words.has(first) }
+  claim every word in words {
+    any first in result { first.text == word.text }
+  }
+
   var seen = Set<Text>(), firsts = List<Word>()
   for word in words {
+    invariant every text in seen {
+      any first in firsts { first.text == text }
+    }
+
     if seen.has(word.text) { continue }
     seen.add(word.text)
     firsts.push(word)
