@@ -43,6 +43,9 @@ fn askable(language: Language, knows: Knowledge, sound: Str, text: Str) -> Word?
 fn askable_on_record(language: Language, progress: Progress, sound: Str) -> List<Word> {
   claim every word in result { could_test(word, sound, progress.knows) }
   claim result.size < 2 or result[0].text != result[1].text
+  claim every text in progress.words_on_record(sound) {
+    if askable(language, progress.knows, sound, text) is some(word) { result.has(word) }
+  }
 
   progress.words_on_record(sound).filter_map(text => askable(language, progress.knows, sound, text))
 }

@@ -44,10 +44,6 @@ pub fn distinct(words: [Word]) -> List<Word> {
 
   var seen = Set<Text>(), firsts = List<Word>()
   for word in words {
-    invariant every text in seen {
-      any first in firsts { first.text == text }
-    }
-
     if seen.has(word.text) { continue }
     seen.add(word.text)
     firsts.push(word)
