@@ -1,28 +1,14 @@
 # Notes
 
 ## Open questions
-SPEC.md is a brief, so these were decided without the press. Each is worth a teacher's look.
-- **What is the allowed share, and who sets it?** Editors set it for each language, and it's 10% if
-  they don't. It counts running words, so a word counts each time that it's printed.
-- **Is a tone mark a sound of its own?** Here it is: she learns "◌́" once, and can then read it on
-  any letter that she knows. A language that teaches "á" whole can list that as a letter instead.
-- **How much evidence takes a sound away?** She has to miss every word of a check, which has at
-  least two, all of them words that she can sound out. A child who guesses one right keeps the sound,
-  and the adult is told to revise it.
-- **What should become of a story that an earlier version split wrongly?** One with a sign such as "&",
-  or with the apostrophe "‛", stays on offer with that uncounted, and so may exceed the share. Sending
-  its language again splits it anew, or gets a 409 that names it, until it's withdrawn or the sign is a
-  sight word. The service could withdraw such stories by itself, but would lose an editor's text.
-- **Should single quotes be refused where the apostrophe is a letter?** Here they're read as that
-  letter, so Hausa's ‘Ya zo’ asks for "'y" and not "y". Word processors type the letter that way too.
-- **Is a word that she stumbled over unreadable?** Not if she knows its sounds. Stories that have it
-  come first, so that she meets it again.
-- **May anyone sign up?** Here they may, as an adult, and can then fetch any story. A child has one
-  adult, so a parent and a teacher can't share her record. Nothing limits the number of accounts, and
-  one address may make 600 an hour. With the longest list of sight words, each can take 30 MB of
-  memory, and with the largest library, each can add 30 s to a gap report that's allowed 5 minutes.
-  The alternative is for the press to invite adults, or to cap their number.
-- **May editors see a group of one?** Here they may. A gap shows sounds and sight words, and no name.
+These were decided without the press.
+- **Does a word that she was told leave the record once she sounds one out?** Here it stays until three
+  later words push it out, so it can still save the sound once. A saved record doesn't say which kind
+  its word was.
+- **Is a sound that was lost and taught again saved once more?** Here it is, if a word on its new
+  record is left off, even though she has sounded out no word with it since the check that took it.
+- **Should a second check follow a `revise` by itself?** Here it waits until a story casts doubt on the
+  sound again. So if she has finished every story by then, she gets `out_of_stories` and no lesson.
 
 ## Rules that must always hold
 1. No letter pair, underdot or tone mark is silently dropped. A word is split as its language's
@@ -47,15 +33,21 @@ SPEC.md is a brief, so these were decided without the press. Each is worth a tea
   above a letter, as on Igbo's "ṅ" with a tone, give the same sounds in either order, but a missed word
   has to have them as they were printed.
 - A hyphen or an apostrophe inside a word joins it into one, and has no sound. If the alphabet uses
-  the apostrophe, as Hausa's does, every one that touches a word is read as a letter, so such
-  stories should put speech in double quotes.
+  the apostrophe, as Hausa's does, every one that touches a word is read as a letter, even if it's
+  meant as a single quote.
 - A story with a digit, a symbol or any letter outside the alphabet is refused, unless that word is a
   sight word. Only stops, commas, colons, dashes, brackets and quotation marks are passed over, so
   "&", "/", "*" and "_" are symbols. A title is for the adult to read out, and isn't checked or counted.
 - She can read a word if she was taught it by sight, or knows all of its sounds. A letter pair has to
-  be taught even if she knows both halves.
+  be taught even if she knows both halves. A word that she stumbled over is still readable.
+- A tone mark is a sound of its own: she learns "◌́" once, and can then read it on any letter that she
+  knows. A language that teaches "á" whole can list that as a letter instead.
 
 **The library**
+- Editors set each language's allowed share, and it's 10% if they don't. It counts running words, so a
+  word counts each time that it's printed.
+- The service never withdraws a story by itself, even one that an earlier version split wrongly. Rules
+  1 and 2 cover those stories once README.md's upgrade steps are done.
 - A story can't be edited. One that's withdrawn and published again is new to every child.
 - A new alphabet is refused if it couldn't spell a published story. A language is never removed.
 - Sending a language replaces all of it, so a list that's left out is emptied, and the share is 10%.
@@ -64,7 +56,8 @@ SPEC.md is a brief, so these were decided without the press. Each is worth a tea
 
 **Marking**
 - A missed word has to be written with its dots and tone marks, and counts wherever it's printed. An
-  adult may mark any story of her language, offered or not.
+  adult may mark any story of her language, offered or not. There's no mark for help, so a word that
+  isn't marked as missed counts as read.
 - A sound is suspected when she misses it in more different words of a story than she reads it in,
   and cleared when it's the other way round. Words that she read by sight don't count, nor do missed
   words with a sound that she hasn't been taught. A suspected sound still counts as known.
@@ -76,6 +69,8 @@ SPEC.md is a brief, so these were decided without the press. Each is worth a tea
   record if she later misses it. Losing the sound empties the record, and a correction doesn't.
 - A word that she gets right without having been taught all of its sounds goes on a sound's record
   only if that's empty. It then stays, like any other, until three later words push it out.
+- To lose a sound, she has to miss every word of its check. If she reads only some, the verdict is
+  `revise`.
 - A word on record is left off a check if she knows it by sight, lacks one of its sounds, or a new
   alphabet no longer gives it that sound. Such words save the sound once: the first check that she
   wholly misses gives `revise`, and the next gives `lost`. With no word left off, the first does.
@@ -100,9 +95,12 @@ SPEC.md is a brief, so these were decided without the press. Each is worth a tea
 - A child who hasn't been taught enough for any story counts as having run out.
 - A gap's next lesson goes by what its children all know, and by the stories that any of them has yet
   to finish. A gap without one needs a new story.
+- Editors see a gap even if it has only one child. It shows sounds and sight words, and no name.
 
 **Limits**
 - The press has up to 1,000 languages. Each has up to 200 letters, 20 tone marks, 1,000 sight words,
   1,000 breaks and 500 stories. A story has up to 1,000 words and 16,000 bytes.
+- Anyone may sign up as an adult, and can then fetch any story. A child has one adult, so a parent and
+  a teacher can't share her record.
 - An adult has up to 500 children, whose records are deleted with the adult's account.
 - The chief editor may delete their own account. A new chief then takes a new `ADMIN_NAME`.
