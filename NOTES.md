@@ -2,13 +2,13 @@
 
 ## Open questions
 These were decided without the press.
-- **Does a word that she was told leave the record once she sounds one out?** Here it stays until three
-  later words push it out, so it can still save the sound once. A saved record doesn't say which kind
-  its word was.
-- **Is a sound that was lost and taught again saved once more?** Here it is, if a word on its new
-  record is left off, even though she has sounded out no word with it since the check that took it.
-- **Should a second check follow a `revise` by itself?** Here it waits until a story casts doubt on the
-  sound again. So if she has finished every story by then, she gets `out_of_stories` and no lesson.
+- **Does a gap get a lesson from the order once its children have finished every story?** Here it
+  doesn't, since each of them gets `out_of_stories`. So a gap without a lesson still needs a new story,
+  and a language with no stories suggests no lessons.
+- **Can a story be at stage 0?** Here it can't, since stages are numbered from 1. With a share of 100%,
+  every story is at stage 1, though a child at stage 0 is offered it too.
+- **Should `through_stage` leave out a sight word that she has missed, as it does a lost sound?** Here
+  it teaches that word again, and also a lost sound that was put off by a correction.
 
 ## Rules that must always hold
 1. No letter pair, underdot or tone mark is silently dropped. A word is split as its language's
@@ -18,13 +18,18 @@ These were decided without the press.
    takes away a sound if she reads any of its words, and it asks every word on record that she can be
    asked. It has only words that she has been taught to sound out, and none that she knows by sight.
    No other sound is in all of them, if the stories have a word without it that she could be checked on.
-4. She's never stuck: checks come to an end, and while a story is left, there's a step toward it. A
-   lesson is never something that she already knows. If she wholly misses two checks of a sound, and
-   sounds out no word with it in between, she loses it and is taught it again.
+4. She's never stuck: checks come to an end, and while a story is left, there's a step toward it or
+   along the teaching order. A lesson is never something that she already knows. If she wholly misses
+   two checks of a sound, and sounds out no word with it in between, she loses it and is taught it again.
 5. Only the adult who enrolled a child can see her name or change her record. No reply to anyone else
    depends on her name.
-6. Only editors change alphabets, sight words and stories.
+6. Only editors change alphabets, sight words, teaching orders and stories.
 7. What the service has acknowledged is still there after a crash.
+8. Every story at or below a child's stage is within the share for her, and no story's stage is higher
+   than it need be. Both kinds of stage follow the present language, and changing the order never
+   changes what she knows.
+9. A new lesson never skips something earlier in the order that she lacks.
+10. A draft changes nothing. Its text gets the same stage, or the same refusal, as in publishing.
 
 ## Other rules that a user would notice
 **Words**
@@ -54,6 +59,19 @@ These were decided without the press.
 - A break is for that one word. It doesn't apply where a hyphen or an apostrophe joins it to another.
 - A child keeps a sight word that the editors no longer list.
 
+**Stages**
+- A stage has sounds, sight words or both, and nothing is listed twice in the order. A letter may also
+  be listed as a sight word. The order needn't cover the language, but can't name what it lacks. The
+  first fault in the order is the one that's reported.
+- A story's stage is the first at which a child who knows just the stages so far is within the share.
+- A child's stage is how many stages she wholly knows, from the first until one is incomplete. So it
+  falls if she loses a sound or misses a sight word of one of them. With no stages, it's 0.
+- `through_stage` teaches everything up to that stage, apart from a sound that's waiting to be taught
+  again and isn't named in `sounds`. It takes nothing away. A correction that has it gets 400.
+- A whole number that names no stage gets 422 `unknown_stage`, as 0 does. If a draft's text is refused
+  too, that refusal comes first. A draft can be tried even if the library is full.
+- A draft's `new_sounds` include those of a sight word that she can't read yet, if it can be split.
+
 **Marking**
 - A missed word has to be written with its dots and tone marks, and counts wherever it's printed. An
   adult may mark any story of her language, offered or not. There's no mark for help, so a word that
@@ -68,14 +86,17 @@ These were decided without the press.
   check. Within one of those, the latest is the word whose first printing comes last. A word stays on
   record if she later misses it. Losing the sound empties the record, and a correction doesn't.
 - A word that she gets right without having been taught all of its sounds goes on a sound's record
-  only if that's empty. It then stays, like any other, until three later words push it out.
+  only if that's empty. It then stays, even once she sounds one out, until three later words push it out.
 - To lose a sound, she has to miss every word of its check. If she reads only some, the verdict is
   `revise`.
 - A word on record is left off a check if she knows it by sight, lacks one of its sounds, or a new
   alphabet no longer gives it that sound. Such words save the sound once: the first check that she
   wholly misses gives `revise`, and the next gives `lost`. With no word left off, the first does.
 - Only sounding out a word with the sound, or losing it, starts that count again. A word that she was
-  told or read by sight doesn't, and nor does a lesson or a correction.
+  told or read by sight doesn't, and nor does a lesson or a correction. So a sound that was lost and
+  taught again can be saved once more, by a word on its new record.
+- After `revise`, another check waits until a story casts doubt on the sound again. If she has finished
+  every story, she gets `out_of_stories` and no lesson.
 
 **The next step**
 - Checks come first, then a sound that a check took away, then a story, and then a new lesson. To put
@@ -87,11 +108,14 @@ These were decided without the press.
   rest are from the stories. It has two to five words, and more only if rule 3 needs them. A suspect
   without two such words stays suspected, and she goes on reading. Marks for a list that has changed
   since it was fetched get 409.
-- Among stories, unread ones come first, then the most stumbles, the fewest unreadable words, and
-  the earliest published.
-- A lesson is the sound or sight word that opens the most stories. If none opens any, it's for the
-  story with the fewest sounds and sight words that she lacks.
-  A new sound that no story needs is never suggested.
+- Among stories, unread ones come first, then the most stumbles, the lowest stage (those with none
+  last), the fewest unreadable words, and the earliest published. A story above her stage is offered
+  if it's within the share for her.
+- A new lesson is the first thing in the order that she lacks, even if no story needs it: each stage's
+  sounds, and then its sight words. There's none once she has finished every story.
+- If she knows the whole order, a lesson is the sound or sight word that opens the most stories. If none
+  opens any, it's for the story with the fewest sounds and sight words that she lacks. Outside the
+  order, a new sound that no story needs is never suggested.
 - A child who hasn't been taught enough for any story counts as having run out.
 - A gap's next lesson goes by what its children all know, and by the stories that any of them has yet
   to finish. A gap without one needs a new story.
@@ -99,7 +123,7 @@ These were decided without the press.
 
 **Limits**
 - The press has up to 1,000 languages. Each has up to 200 letters, 20 tone marks, 1,000 sight words,
-  1,000 breaks and 500 stories. A story has up to 1,000 words and 16,000 bytes.
+  1,000 breaks, 100 stages and 500 stories. A story has up to 1,000 words and 16,000 bytes.
 - Anyone may sign up as an adult, and can then fetch any story. A child has one adult, so a parent and
   a teacher can't share her record.
 - An adult has up to 500 children, whose records are deleted with the adult's account.
