@@ -11,12 +11,16 @@ fn is_language_code(code: Str) -> Bool {
 
 pub type Percent = Int where 0 <= it <= 100
 
+// One stage of a teaching order. Its sounds are taught first, and then its sight words.
+pub data Stage { sounds: List<Text>, sight_words: List<Text> }
+
 pub data Language {
   name: Text,
   alphabet: Alphabet,
   sight_words: Set<Text> = Set(),         // The words that may be taught whole.
   breaks: Map<Text, List<Text>> = Map(),  // The parts of each word in which a pair isn't one.
   max_unreadable_percent: Percent,        // of a story's running words
+  stages: List<Stage> = [],               // The teaching order. The first is stage 1.
 }
 
 pub fn Language.words_in(self, text: Str) -> List<Text> {

@@ -5,7 +5,7 @@ import server/http { Request, Response, SignedIn, Staff }
 import server/verbs { Verbs }
 import ./alphabet { Alphabet, NotInAlphabet }
 import ./editions { Edition }
-import ./language { BadBreak, Language, LanguageCode, Percent }
+import ./language { BadBreak, Language, LanguageCode, Percent, Stage }
 import ./refusals
 import ./state { database }
 
@@ -29,6 +29,9 @@ type Letters = List<TypedSound> where 1 <= it.size <= 200
 type ToneMarks = List<TypedSound> where it.size <= 20
 type ListedWords = List<ListedWord> where it.size <= 1_000
 
+data StageForm { sounds: List<Text> = [], sight_words: List<Text> = [] }
+type StageForms = List<StageForm> where it.size <= 100
+
 data LanguageForm is Json {
   name: LanguageName,
   letters: Letters,
@@ -36,6 +39,7 @@ data LanguageForm is Json {
   sight_words: ListedWords = [],
   breaks: ListedWords = [],
   max_unreadable_percent: Percent = 10,
+  stages: StageForms = [],
 }
 
 fn LanguageForm.language(self) -> Language {
@@ -57,7 +61,36 @@ fn LanguageForm.language(self) -> Language {
     }
   }
 
+  language.stages = read_stages(@stages, language)
   language
+}
+
+fn read_stages(forms: [StageForm], language: Language) -> List<Stage> {
+  // A letter may also be a sight word, so each kind has its own set.
+  var stages = List<Stage>(), listed_sounds = Set<Text>(), listed_words = Set<Text>()
+  for at, form in forms {
+    if form.sounds.is_empty() and form.sight_words.is_empty() { fail refusals.empty_stage(at + 1) }
+
+    var stage = Stage { sounds: [], sight_words: [] }
+    for typed in form.sounds {
+      sound = language.alphabet.sound_named(typed) else fail refusals.unknown_sound(typed)
+      if listed_sounds.has(sound) { fail refusals.repeated_in_stages(typed) }
+      listed_sounds.add(sound)
+      stage.sounds.push(sound)
+    }
+
+    for typed in form.sight_words {
+      word = language.word(typed) catch e { fail refusals.not_one_word(e) }
+      if not language.sight_words.has(word) { fail refusals.unknown_sight_word(word) }
+      if listed_words.has(word) { fail refusals.repeated_in_stages(typed) }
+      listed_words.add(word)
+      stage.sight_words.push(word)
+    }
+
+    stages.push(stage)
+  }
+
+  stages
 }
 
 // An editor can change this reply and send it back.
@@ -68,6 +101,7 @@ data LanguageReply is Json {
   sight_words: List<Text>,
   breaks: List<Text>,
   max_unreadable_percent: Int,
+  stages: List<Stage>,
 }
 
 fn language_reply(language: Language) -> LanguageReply {
@@ -78,6 +112,7 @@ fn language_reply(language: Language) -> LanguageReply {
     sight_words: language.sight_words.keys(),
     breaks: language.breaks.map((_, parts) => parts.join("|")),
     max_unreadable_percent: language.max_unreadable_percent,
+    stages: language.stages,
   }
 }
 

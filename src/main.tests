@@ -575,6 +575,84 @@ test "editors see where children run out, until a new story fills the gap" with 
   })
 }
 
+const four_stages: List<Text> = [
+  `{"sounds": ["b", "a", "◌̀", "◌́"]}`,
+  `{"sounds": ["m", "ọ"], "sight_words": ["àti"]}`,
+  `{"sounds": ["g", "i"]}`,
+  `{"sounds": ["gb", "e"]}`,
+]
+
+// Yoruba with all of its letters. Each of the `stages` is JSON.
+fn with_stages(stages: [Text], share: Int = 10) -> Text {
+  """
+    \{"name": "Yorùbá", "letters": {json.encode(list(yoruba_letters))}, "tone_marks": ["◌̀", "◌́"],
+     "sight_words": ["ni", "àti"], "max_unreadable_percent": {share}, "stages": [{stages.join(",")}]}
+    """
+}
+
+// A language with four stages and four stories.
+data Press { editor: TestClient, ann: TestClient, stories: List<Text> }
+
+fn Press.new() -> Press {
+  editor = log_in("chief")
+  expect editor.put("/languages/yo", with_stages(four_stages)).status() == 201
+  texts = ["Bàbá gbé ọmọ.", "Bàbá àti màmá.", "Àbá bàbá.", "Ajá dúdú."]
+  Press {
+    editor,
+    ann: sign_up("ann"),
+    stories: texts.map(text => publish(editor, text).text_at("id")),
+  }
+}
+
+fn Press.supply(self, language: Str) -> Reply { @editor.put("/languages/yo", language) }
+
+test "a language's stages keep the editors' order, and can be sent back" with scenarios {
+  with_server(() => {
+    press = Press()
+    typed = [lesson("GB \u{301} o\u{323}"), `{"sight_words": ["Àti.", "ni"]}`]
+    supplied = press.supply(with_stages(typed))
+    expect supplied.json_at("stages") == "[{lesson("gb ◌́ ọ")},{lesson("", "àti ni")}]"
+    expect press.ann.get("/languages/yo").body == supplied.body
+    expect press.supply(supplied.body).body == supplied.body
+  })
+}
+
+test "a bad stage is refused, and leaves the language as it was" with scenarios {
+  with_server(() => {
+    press = Press()
+    before = press.editor.get("/languages/yo").body
+    for (fifth, code) in [
+      (`{"sounds": ["GB"]}`, "bad_stages"),
+      (`{"sight_words": ["Àti"]}`, "bad_stages"),
+      (`{}`, "bad_stages"),
+      (`{"sounds": ["d", "D"]}`, "bad_stages"),
+      (`{"sight_words": ["ni", "Ni."]}`, "bad_stages"),
+      (`{"sounds": ["c"]}`, "unknown_sound"),
+      (`{"sight_words": ["bàbá"]}`, "unknown_sight_word"),
+      (`{"sight_words": ["ni ni"]}`, "not_one_word"),
+    ] {
+      refused = press.supply(with_stages(four_stages + [fifth]))
+      expect refused.status() == 422 and refused.text_at("error") == code
+    }
+
+    without_gb = press.supply(with_stages(four_stages).replace(`"gb","h"`, `"h"`))
+    expect without_gb.status() == 422 and without_gb.text_at("error") == "unknown_sound"
+    expect press.editor.get("/languages/yo").body == before
+  })
+}
+
+test "a language has up to 100 stages, in which a letter may also be a sight word" with scenarios {
+  (count, status) = each((100, 201), (101, 400))
+  words = List.filled_by(count - 1, at => "a".repeat(at + 1))
+  stages = [lesson("a")] + words.map(word => lesson("", word))
+  language = """
+    \{"name": "A", "letters": ["a"], "sight_words": {json.encode(words)}, "stages": [{stages.join(",")}]}
+    """
+  with_server(() => {
+    expect log_in("chief").put("/languages/aa", language).status() == status
+  })
+}
+
 test "the chief appoints and dismisses editors, and nobody else does" with scenarios {
   with_server(() => {
     (chief, _) = open_press([])
@@ -683,7 +761,7 @@ test "another adult can't tell that a child exists" with scenarios {
 fn set_up_customer(name: Str) -> Customer {
   editor = log_in("chief")
   _ = editor.put("/languages/yo", with_breaks("ag|ba og|bo"))
-  _ = editor.put("/languages/yo", with_share(20))
+  _ = editor.put("/languages/yo", with_stages([lesson("a b"), lesson("m ọ", "àti")], share: 20))
   _ = publish(editor, "gbe")
   story = editor.get("/languages/yo/stories").text_at("stories.0.id")
 

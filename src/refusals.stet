@@ -28,6 +28,18 @@ pub fn bad_break(problem: BadBreak) -> error.Error {
   }
 }
 
+pub fn empty_stage(number: Int) -> error.Error {
+  about(
+    error.new(422, code: "bad_stages"),
+    `Stage {text} has no sounds or sight words.`,
+    "{number}",
+  )
+}
+
+pub fn repeated_in_stages(text: Str) -> error.Error {
+  about(error.new(422, code: "bad_stages"), `“{text}” is listed twice in the stages.`, text)
+}
+
 pub fn not_one_word(problem: NotOneWord) -> error.Error {
   about(error.new(422, code: "not_one_word"), `“{text}” isn't one word.`, problem.typed)
 }
