@@ -1,4 +1,4 @@
-// Replaces a language and its stories' words together, so that they never disagree.
+// Replaces a language and its stories' words and stages together, so that they never disagree.
 import ./alphabet { NotInAlphabet }
 import ./language { Language }
 import ./refusals

@@ -32,14 +32,14 @@ pub spec fn is_within_share(story: Story, knows: Knowledge, share: Int) -> Bool 
   100 * story.words.count(word => is_unreadable(word, knows)) <= share * story.words.size
 }
 
-// How many of the story's running words may be unreadable.
-pub fn allowance(story: Story, share: Percent) -> Int { story.words.size * share / 100 }
+// How many of a story's running words may be unreadable.
+pub fn allowance(words: [Word], share: Percent) -> Int { words.size * share / 100 }
 
 pub fn Knowledge.is_ready_for(self, story: Story, share: Percent) -> Bool {
   claim result == is_within_share(story, self, share)
 
   // Most stories are far too hard or have been read, so this gives up as soon as it can.
-  var spare = allowance(story, share)
+  var spare = allowance(story.words, share)
   for word in story.words {
     if @can_read(word) { continue }
     if spare == 0 { return false }

@@ -77,7 +77,7 @@ fn keys_to(language: Language, story: Story, knows: Knowledge) -> List<Lesson> {
     }
   }
 
-  allowed = knowledge.allowance(story, language.max_unreadable_percent)
+  allowed = knowledge.allowance(story.words, language.max_unreadable_percent)
   gains.filter((_, gain) => unreadable - gain <= allowed).keys()
 }
 

@@ -653,6 +653,66 @@ test "a language has up to 100 stages, in which a letter may also be a sight wor
   })
 }
 
+// The stage of each story, with "-" for one that's left out.
+fn Press.story_stages(self) -> Text {
+  listed = json.parse(@ann.get("/languages/yo/stories").body)
+  var stages = List<Text>()
+  for story in listed.at("stories").items() {
+    shown = @ann.get("/languages/yo/stories/{story.at("id").text()}")
+    if story.at("stage").opt_int() is some(stage) {
+      expect shown.int_at("stage") == stage
+      stages.push("{stage}")
+    } else {
+      expect not shown.body.contains("stage") and not story.json().contains("stage")
+      stages.push("-")
+    }
+  }
+
+  stages.join(" ")
+}
+
+test "a story has its stage when it's published, listed or fetched" with scenarios {
+  with_server(() => {
+    press = Press()
+    expect press.story_stages() == "4 2 1 -"
+    expect publish(press.editor, "Igi ọba.").int_at("stage") == 3
+    expect not publish(press.editor, "Ẹja.").body.contains("stage")
+  })
+}
+
+test "stages follow the present language, even across a restart" with scenarios {
+  restarts = each(false, true)
+  with_server(() => {
+    press = Press()
+    _ = press.supply(with_stages(four_stages, share: 34))
+    expect press.story_stages() == "2 2 1 -"
+
+    _ = press.supply(with_stages([1, 0, 2, 3].map(at => copy four_stages[at])))
+    if restarts {
+      kill()
+      start([])
+    }
+
+    expect press.story_stages() == "4 2 2 -"
+
+    without = with_stages([]).replace(`, "stages": []`, "")
+    expect not without.contains("stages") and press.supply(without).json_at("stages") == "[]"
+    expect press.story_stages() == "- - - -"
+  })
+}
+
+test "a story that's published while the order changes gets its stage from the new one"
+    with scenarios {
+  with_server(() => {
+    press = Press()
+    _ = simulate(only: [], () => tasks.map_index(2, i => {
+      if i == 0 { publish(press.editor, "igi") } else { press.supply(with_stages([lesson("g i")])) }
+    }))
+
+    expect press.story_stages() == "- - - - 1"
+  })
+}
+
 test "the chief appoints and dismisses editors, and nobody else does" with scenarios {
   with_server(() => {
     (chief, _) = open_press([])

@@ -110,7 +110,7 @@ pub fn Progress.record_reading(edit self, book: Book, missed: Set<Text>, share: 
   }
 
   misses = book.story.words.count(word => missed.has(word.text))
-  was_hard = misses > knowledge.allowance(book.story, share)
+  was_hard = misses > knowledge.allowance(book.story.words, share)
   @stories[book.id] = if was_hard and not @has_read(book.id) { :to_read_again } else { :finished }
 
   @knows.sight_words.retain(word => not missed.has(word))

@@ -1,7 +1,7 @@
 // What the tests share.
 import ./alphabet { Alphabet }
 import ./knowledge { Knowledge }
-import ./language { Language, Percent }
+import ./language { Language, Percent, Stage }
 import ./progress { Progress }
 import ./story { Book, Story }
 
@@ -27,6 +27,10 @@ pub fn yoruba_language(max_unreadable_percent: Percent = 10) -> Language {
 
 pub fn knowing(sounds: Str, sight_words: Str = "") -> Knowledge {
   Knowledge { sounds: Set.of(list(sounds)), sight_words: Set.of(list(sight_words)) }
+}
+
+pub fn stage(sounds: Str, sight_words: Str = "") -> Stage {
+  Stage { sounds: list(sounds), sight_words: list(sight_words) }
 }
 
 pub fn taught(sounds: Str, sight_words: Str = "") -> Progress {

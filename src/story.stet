@@ -3,6 +3,7 @@ import unicode
 import server/store
 import ./alphabet
 import ./language { Language }
+import ./stages
 
 pub const max_words = 1_000
 
@@ -55,7 +56,8 @@ pub fn distinct(words: [Word]) -> List<Word> {
 pub type Story {
   pub readonly title: Text,
   pub readonly text: Text,
-  pub readonly words: List<Word>,  // The running words of `text`, with their repeats.
+  pub readonly words: List<Word>,   // The running words of `text`, with their repeats.
+  pub readonly stage: Int? = none,  // It's none if no stage is enough.
 }
 
 pub Story is store.Row, Equal
@@ -88,7 +90,8 @@ pub fn Story.new(language: Language, title: Str, text: Str) -> Story {
 
   found = language.words_in(text)
   if found.is_empty() or found.size > max_words { fail WrongLength {} }
-  Story { title, text, words: found.map(word => Word(language, word)) }
+  words = found.map(word => Word(language, word))
+  Story { title, text, words, stage: stages.of_story(language, words) }
 }
 
 // A story in the library. Lists of them share the stored stories.

@@ -20,10 +20,16 @@ type Title = Text where 1 <= it.char_count() <= 200 and not it.is_blank()
 type StoryText = Text where it.size <= 16_000
 data StoryForm is Json { title: Title, text: StoryText }
 
-data StoryReply is Json { id: Text, title: Text, text: Text, word_count: Int }
+data StoryReply is Json { id: Text, title: Text, text: Text, word_count: Int, stage: Int? }
 
 fn story_reply(id: Str, story: Story) -> StoryReply {
-  StoryReply { id, title: story.title, text: story.text, word_count: story.words.size }
+  StoryReply {
+    id,
+    title: story.title,
+    text: story.text,
+    word_count: story.words.size,
+    stage: story.stage,
+  }
 }
 
 fn publish(editor: Staff<Text>, request: Request, code: LanguageCode, form: StoryForm) -> Response {
@@ -50,14 +56,20 @@ fn withdraw(editor: Staff<Text>, request: Request, code: LanguageCode, id: Str) 
   })
 }
 
-data ListedStory is Json { id: Text, title: Text, word_count: Int }
+data ListedStory is Json { id: Text, title: Text, word_count: Int, stage: Int? }
 data StoriesReply is Json { stories: List<ListedStory> }
 
 fn list(_: SignedIn<Text>, request: Request, code: LanguageCode) -> StoriesReply {
   database.read(request, state => {
     if not state.languages.has(code) { fail error.not_found() }
     stories = state.books(code).map(book => {
-      ListedStory { id: book.id, title: book.story.title, word_count: book.story.words.size }
+      story = book.story
+      ListedStory {
+        id: book.id,
+        title: story.title,
+        word_count: story.words.size,
+        stage: story.stage,
+      }
     })
 
     StoriesReply { stories }

@@ -1,0 +1,45 @@
+// What a teaching order says of stories and children. Stages are numbered from 1, so the stages
+// through number `n` are `stages[..n]`.
+import ./knowledge { Knowledge }
+import ./language { Language, Stage }
+import ./story { Word }
+
+// The number of the first stage that lists each sound and each sight word.
+data Timetable { sounds: Map<Text, Int>, sight_words: Map<Text, Int> }
+
+fn Timetable.new(stages: [Stage]) -> Timetable {
+  var timetable = Timetable { sounds: Map(), sight_words: Map() }
+  for at, stage in reverse stages {
+    for sound in stage.sounds { timetable.sounds[sound] = at + 1 }
+    for word in stage.sight_words { timetable.sight_words[word] = at + 1 }
+  }
+
+  timetable
+}
+
+// This is later than any stage.
+const untaught = Int.max_value()
+
+// A word can be read once its last sound is taught, or it's taught by sight.
+fn Timetable.stage_of(self, word: Word) -> Int {
+  by_sight = @sight_words.get(word.text) else untaught
+  sounds = word.sounds else return by_sight
+  var by_sound = 1
+  for sound in sounds { by_sound = max(by_sound, @sounds.get(sound) else untaught) }
+  min(by_sight, by_sound)
+}
+
+// The first stage that brings a story of these running words within the share. Each word is only
+// looked up once, since a new order has to do this for the whole library.
+pub fn of_story(language: Language, words: [Word]) -> Int? {
+  if language.stages.is_empty() { return none }
+
+  timetable = Timetable(language.stages)
+  word_stages = words.map(word => timetable.stage_of(word))
+  allowed = knowledge.allowance(words, language.max_unreadable_percent)
+  for number in 1..language.stages.size + 1 {
+    if word_stages.count(needed => needed > number) <= allowed { return number }
+  }
+
+  none
+}
