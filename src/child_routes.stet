@@ -7,8 +7,9 @@ import server/private_rows { Private }
 import server/verbs { Verbs }
 import ./access { Adult }
 import ./knowledge { Knowledge }
-import ./language { Language, LanguageCode }
+import ./language { Language, LanguageCode, StageNumber }
 import ./refusals
+import ./stages
 import ./state { Child, State, database }
 
 pub fn add_routes(edit router: http.Router<Text>) {
@@ -24,6 +25,7 @@ pub data ChildReply is Json {
   id: Text,
   name: Text,
   language: Text,
+  stage: Int,
   sounds: List<Text>,
   suspected: List<Text>,
   to_teach_again: List<Text>,
@@ -32,12 +34,13 @@ pub data ChildReply is Json {
 }
 
 fn child_reply(state: State, id: Str, child: Child) -> ChildReply {
-  progress = child.progress
-  all_sounds = state.language_of(child).alphabet.sounds()
+  (progress, language) = (child.progress, state.language_of(child))
+  all_sounds = language.alphabet.sounds()
   ChildReply {
     id,
     name: child.name,
     language: child.language,
+    stage: stages.of_child(language.stages, progress.knows),
     sounds: all_sounds.filter(sound => progress.knows.sounds.has(sound)),
     suspected: all_sounds.filter(sound => progress.suspected.has(sound)),
     to_teach_again: all_sounds.filter(sound => progress.lost.has(sound)),
@@ -127,15 +130,28 @@ fn KnowledgeForm.read(self, language: Language, known: Knowledge) -> Knowledge {
   named
 }
 
-fn teach(caller: SignedIn<Text>, request: Request, id: Str, form: KnowledgeForm) -> Response {
+pub data LessonForm is Json {
+  sounds: List<Text> = [],
+  sight_words: List<Text> = [],
+  through_stage: StageNumber? = none,
+}
+
+fn teach(caller: SignedIn<Text>, request: Request, id: Str, form: LessonForm) -> Response {
   database.write(request, caller, (state, tx) => {
     http.json_of(200, teach_child(edit state, access.writer_for(tx), id, form))
   })
 }
 
-pub fn teach_child(edit state: State, adult: Adult, id: Str, form: KnowledgeForm) -> ChildReply {
+pub fn teach_child(edit state: State, adult: Adult, id: Str, form: LessonForm) -> ChildReply {
   var child = adult.child(state, id)
-  child.progress.teach(form.read(state.language_of(child), child.progress.knows))
+  language = state.language_of(child)
+  if form.through_stage is some(number) {
+    covered = language.stages_through(number) else fail refusals.unknown_stage()
+    child.progress.place(stages.taught_by(covered))
+  }
+
+  named = KnowledgeForm { sounds: form.sounds, sight_words: form.sight_words }
+  child.progress.teach(named.read(language, child.progress.knows))
   adult.save(edit state, id, child)
   child_reply(state, id, child)
 }

@@ -23,6 +23,16 @@ pub data Language {
   stages: List<Stage> = [],               // The teaching order. The first is stage 1.
 }
 
+// A stage's number as it's sent. It isn't an Int, so that one which is too large for that gets the
+// same refusal as any other that names no stage.
+pub type StageNumber = F64 where it == it.floor(), "must be a whole number"
+
+// Returns none if `number` names no stage.
+pub fn Language.stages_through(self, number: StageNumber) -> [Stage]? {
+  last = try number.to_int()
+  if 1 <= last <= @stages.size { @stages[..last] } else { none }
+}
+
 pub fn Language.words_in(self, text: Str) -> List<Text> {
   words.find(text, @alphabet.has_apostrophe())
 }

@@ -606,6 +606,23 @@ fn Press.new() -> Press {
 
 fn Press.supply(self, language: Str) -> Reply { @editor.put("/languages/yo", language) }
 
+fn Press.new_pupil(self) -> Pupil {
+  Pupil { editor: @editor, ann: @ann, path: enrol(@ann), stories: @stories }
+}
+
+fn Press.placed_at(self, stage: Int) -> Pupil {
+  pupil = @new_pupil()
+  expect pupil.is_taught("\{\"through_stage\": {stage}}").int_at("stage") == stage
+  pupil
+}
+
+fn Pupil.is_taught(self, body: Str) -> Reply { @ann.post("{@path}/lessons", body) }
+
+fn Pupil.record(self) -> Reply { @ann.get(@path) }
+
+// The position of the story that she's offered.
+fn Pupil.next_story(self) -> Int? { @stories.find(@ann.get("{@path}/next").text_at("story")) }
+
 test "a language's stages keep the editors' order, and can be sent back" with scenarios {
   with_server(() => {
     press = Press()
@@ -684,6 +701,8 @@ test "stages follow the present language, even across a restart" with scenarios 
   restarts = each(false, true)
   with_server(() => {
     press = Press()
+    pupil = press.placed_at(1)
+    sounds = pupil.record().json_at("sounds")
     _ = press.supply(with_stages(four_stages, share: 34))
     expect press.story_stages() == "2 2 1 -"
 
@@ -694,6 +713,8 @@ test "stages follow the present language, even across a restart" with scenarios 
     }
 
     expect press.story_stages() == "4 2 2 -"
+    expect pupil.record().json_at("sounds") == sounds and pupil.record().int_at("stage") == 0
+    expect pupil.next_story() == 2
 
     without = with_stages([]).replace(`, "stages": []`, "")
     expect not without.contains("stages") and press.supply(without).json_at("stages") == "[]"
@@ -710,6 +731,48 @@ test "a story that's published while the order changes gets its stage from the n
     }))
 
     expect press.story_stages() == "- - - - 1"
+  })
+}
+
+test "a child's stage counts from the first, and she can't be placed at one that isn't there"
+    with scenarios {
+  with_server(() => {
+    pupil = Press().new_pupil()
+    before = pupil.is_taught(lesson("m ọ", "àti"))
+    expect before.int_at("stage") == 0
+    for body in [
+      `{"through_stage": 5, "sounds": ["b"]}`,
+      `{"through_stage": 0}`,
+      `{"through_stage": -1}`,
+      `{"through_stage": 18446744073709551617}`,
+    ] {
+      refused = pupil.is_taught(body)
+      expect refused.status() == 422 and refused.text_at("error") == "unknown_stage"
+    }
+
+    expect pupil.is_taught(`{"through_stage": 1.5}`).status() == 400
+    expect pupil.is_taught(`{"through_stage": "1"}`).status() == 400
+    expect pupil.is_taught(`{"through_stage": 1, "sounds": ["c"]}`).status() == 422
+    expect pupil.ann.post("{pupil.path}/corrections", `{"through_stage": 2}`).status() == 400
+    expect pupil.record().body == before.body
+    expect pupil.is_taught(`{"through_stage": 1}`).int_at("stage") == 2
+  })
+}
+
+test "placing a child leaves out a sound that she has lost, unless it's named" with scenarios {
+  with_server(() => {
+    var press = Press()
+    press.stories.push(publish(press.editor, "Ọba, ọmọ ọba.").text_at("id"))
+    pupil = press.placed_at(2)
+    pupil.reads(4, missed: "ọba ọmọ")
+    expect pupil.misses_all("ọ", "ọmọ ọba") == "lost" and pupil.record().int_at("stage") == 1
+
+    placed = pupil.is_taught(`{"through_stage": 3}`)
+    expect placed.json_at("sounds") == json.encode(list("a b g i m ◌̀ ◌́"))
+    expect placed.json_at("to_teach_again") == `["ọ"]` and placed.int_at("stage") == 1
+
+    named = pupil.is_taught(`{"through_stage": 3, "sounds": ["ọ"]}`)
+    expect named.json_at("to_teach_again") == "[]" and named.int_at("stage") == 3
   })
 }
 
@@ -830,6 +893,7 @@ fn set_up_customer(name: Str) -> Customer {
   _ = sign_up(name).put("/me/password", same_password)
   (adult, spare) = (log_in(name), log_in(name))
   child = enrol(adult)
+  _ = adult.post("{child}/lessons", `{"through_stage": 1}`)
   _ = adult.post("{child}/lessons", lesson("a b e m ọ", "àti ni"))
   _ = adult.post("{child}/corrections", lesson("e", "ni"))
   _ = adult.post("{child}/readings", reading(story, "ọmọ baba aba"))

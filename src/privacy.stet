@@ -1,7 +1,7 @@
 // Proves that a child's record stays private. Nothing calls this code.
 import server/http { Response, Staff }
 import ./access { Adult }
-import ./child_routes { ChildForm, KnowledgeForm }
+import ./child_routes { ChildForm, KnowledgeForm, LessonForm }
 import ./gap_routes { GapCount }
 import ./guide_routes
 import ./reading_routes { CheckForm, ReadingForm }
@@ -60,7 +60,7 @@ pub type Route =
   | list
   | show
   | remove
-  | teach(KnowledgeForm)
+  | teach(LessonForm)
   | correct(KnowledgeForm)
   | next
   | mark_reading(ReadingForm)

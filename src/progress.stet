@@ -50,6 +50,12 @@ pub fn Progress.teach(edit self, lesson: Knowledge) {
   @knows.sight_words.add_all(lesson.sight_words)
 }
 
+// Teaches whole stages at once. A sound that a check took away still has to be taught by name.
+pub fn Progress.place(edit self, take covered: Knowledge) {
+  covered.sounds.retain(sound => not @lost.has(sound))
+  @teach(covered)
+}
+
 // Takes back what the adult recorded by mistake, as if it had never been taught.
 pub fn Progress.correct(edit self, mistaken: Knowledge) {
   claim every sound: Text {

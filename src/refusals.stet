@@ -40,6 +40,10 @@ pub fn repeated_in_stages(text: Str) -> error.Error {
   about(error.new(422, code: "bad_stages"), `“{text}” is listed twice in the stages.`, text)
 }
 
+pub fn unknown_stage() -> error.Error {
+  error.new(422, "This language has no such stage.", "unknown_stage")
+}
+
 pub fn not_one_word(problem: NotOneWord) -> error.Error {
   about(error.new(422, code: "not_one_word"), `“{text}” isn't one word.`, problem.typed)
 }

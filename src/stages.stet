@@ -4,6 +4,27 @@ import ./knowledge { Knowledge }
 import ./language { Language, Stage }
 import ./story { Word }
 
+// What a child knows if she has been taught just these stages.
+pub fn taught_by(stages: [Stage]) -> Knowledge {
+  var knows = Knowledge {}
+  for stage in stages {
+    knows.sounds.extend(stage.sounds)
+    knows.sight_words.extend(stage.sight_words)
+  }
+
+  knows
+}
+
+// How many stages she wholly knows, counting from the first until one is incomplete.
+pub fn of_child(stages: [Stage], knows: Knowledge) -> Size {
+  incomplete = stages.find_where(stage => {
+    stage.sounds.any(sound => not knows.sounds.has(sound))
+      or stage.sight_words.any(word => not knows.sight_words.has(word))
+  })
+
+  incomplete else stages.size
+}
+
 // The number of the first stage that lists each sound and each sight word.
 data Timetable { sounds: Map<Text, Int>, sight_words: Map<Text, Int> }
 

@@ -81,3 +81,28 @@ test "a story's stage is the first at which a child is ready for it" (
   expect story.stage
     == numbers.first_where(n => knowing_all(language.stages[..n]).is_ready_for(story, share))
 }
+
+test "a child wholly knows her stages, and is ready for all of their stories" (
+  order: List<DrawnStage>,
+  words: DrawnStory,
+  share: Percent,
+  lacking: DrawnStage,
+) {
+  language = language_with(order, share)
+  knows = knowing_all([stage_with(Item.all.filter(item => not lacking.has(item)))])
+  reached = of_child(language.stages, knows)
+  for number in 0..=language.stages.size {
+    needed = knowing_all(language.stages[..number])
+    expect (number <= reached)
+      == (knows.sounds.has_all(needed.sounds) and knows.sight_words.has_all(needed.sight_words))
+  }
+
+  story = story_with(language, words)
+  if story.stage is some(number) and number <= reached { expect knows.is_ready_for(story, share) }
+}
+
+test "a letter and a sight word that are spelled alike are learned apart" {
+  stages = [stage("a"), stage("", "a")]
+  expect of_child(stages, knowing("", "a")) == 0 and of_child(stages, knowing("a")) == 1
+  expect of_child(stages, knowing("a", "a")) == 2
+}
