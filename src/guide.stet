@@ -21,13 +21,18 @@ pub fn next_step(language: Language, books: [Book], progress: Progress) -> Step 
     progress.suspected.has(check.sound) and check.is_fair_to(progress.knows)
   }
 
-  // A lesson is one that she lacks, and it's for a lost sound or for a story that she has yet to
-  // finish.
-  claim if result is :teach(lesson) { lesson.is_in(language) and lesson.is_new_to(progress.knows) }
+  claim if result is :teach(lesson) { lesson.is_new_to(progress.knows) }
+  claim if result is :teach(lesson) and language.covers_its_stages() { lesson.is_in(language) }
 
+  // A new lesson skips nothing in the order. Once she knows all of that, it's for a story that she
+  // has yet to finish.
   claim if result is :teach(lesson) and not (lesson is :sound(sound) and progress.lost.has(sound)) {
-    any book in books {
-      not progress.has_finished(book.id) and lesson.leads_to(book.story, progress.knows)
+    if every stage in language.stages { progress.knows.has_all_of(stage) } {
+      any book in books {
+        not progress.has_finished(book.id) and lesson.leads_to(book.story, progress.knows)
+      }
+    } else {
+      lesson.skips_nothing(language.stages, progress.knows)
     }
   }
 

@@ -2,7 +2,7 @@
 // whose sounds are written out here, so nothing of the alphabet's code says what she can read.
 import ./alphabet { Alphabet }
 import ./knowledge { Knowledge }
-import ./language { Percent }
+import ./language { Percent, Stage }
 import ./samples { knowing, list, yoruba_language }
 import ./story { Story }
 
@@ -57,7 +57,8 @@ data Pupil {
 data School {
   pupil: Pupil,
   share: Percent,
-  has_gb: Bool = true,  // Whether "gb" is one letter.
+  has_gb: Bool = true,         // Whether "gb" is one letter.
+  order: List<Syllable> = [],  // Each stage teaches what's new in one of these.
   library: Map<Text, MadeUpStory> = Map(),
   published: Int = 0,
   times_read: Map<Text, Int> = Map(),
@@ -78,13 +79,30 @@ fn School.publish(edit self, words: MadeUpStory) {
 
 fn School.press(self) -> (Language, List<Book>) {
   letters = list("a b g i m n o ọ") + list(if @has_gb { "gb" } else { "" })
-  language = Language { ..yoruba_language(@share), alphabet: Alphabet(letters, list("◌̀ ◌́")) }
+  language = Language {
+    ..yoruba_language(@share),
+    alphabet: Alphabet(letters, list("◌̀ ◌́")),
+    stages: @stages(),
+  }
+
   books = @library.map((id, words) => {
     text = words.map(word => word.written()).join(" ")
     Book { id, story: Frozen.of(Story(language, "", text)) }
   })
 
   (language, books)
+}
+
+fn School.stages(self) -> List<Stage> {
+  var stages = List<Stage>()
+  for first in @order {
+    sounds = @sounds(MadeUpWord { first, second: none })
+      .filter(sound => stages.all(earlier => not earlier.sounds.has(sound)))
+    sight_words = list(if first is :ni { "ni" } else { "" })
+    if not sounds.is_empty() { stages.push(Stage { sounds, sight_words }) }
+  }
+
+  stages
 }
 
 fn School.sounds(self, word: MadeUpWord) -> List<Text> {
@@ -232,7 +250,15 @@ test "a child who follows the guide finishes every story, and keeps each sound t
 
 type Few = List<Syllable> where it.size <= 4
 type StepCount = Int where 1 <= it <= 6
-type Change = publish(MadeUpStory) | withdraw_oldest | add_or_drop_gb | share(Percent) | correct(u8)
+
+type Change =
+  | publish(MadeUpStory)
+  | withdraw_oldest
+  | add_or_drop_gb
+  | share(Percent)
+  | correct(u8)
+  | reorder(Few)
+
 type Term = List<(StepCount, Change)> where it.size <= 12
 
 fn School.apply(edit self, change: Change) {
@@ -243,6 +269,7 @@ fn School.apply(edit self, change: Change) {
     }
     :add_or_drop_gb => @has_gb = not @has_gb
     :share(share) => @share = share
+    :reorder(order) => @order = order
     :correct(pick) => if not @pupil.credited.is_empty() {
       sound = @pupil.credited.keys()[pick % @pupil.credited.size]
       @progress.correct(knowing(sound))
@@ -251,7 +278,7 @@ fn School.apply(edit self, change: Change) {
   }
 }
 
-test "the same holds if she guesses or is helped, while her library and alphabet change" (
+test "the same holds if she guesses or is helped, while her library, alphabet and order change" (
   library: Library,
   really_knows: Few,
   said_to_know: Few,

@@ -1,8 +1,13 @@
 // What a child knows, and so what she can read.
-import ./language { Percent }
+import ./language { Percent, Stage }
 import ./story { Story, Word }
 
 pub data Knowledge { sounds: Set<Text> = Set(), sight_words: Set<Text> = Set() }
+
+pub spec fn Knowledge.has_all_of(self, stage: Stage) -> Bool {
+  (every sound in stage.sounds { @sounds.has(sound) })
+    and every word in stage.sight_words { @sight_words.has(word) }
+}
 
 pub spec fn Knowledge.has_sounds_of(self, word: Word) -> Bool {
   word.sounds is some(sounds) and every sound in sounds { @sounds.has(sound) }

@@ -27,6 +27,14 @@ pub data Language {
 // same refusal as any other that names no stage.
 pub type StageNumber = F64 where it == it.floor(), "must be a whole number"
 
+// The order names no sound or sight word that the language lacks.
+pub spec fn Language.covers_its_stages(self) -> Bool {
+  every stage in @stages {
+    (every sound in stage.sounds { @alphabet.has_sound(sound) })
+      and every word in stage.sight_words { @sight_words.has(word) }
+  }
+}
+
 // Returns none if `number` names no stage.
 pub fn Language.stages_through(self, number: StageNumber) -> [Stage]? {
   last = try number.to_int()

@@ -1,6 +1,6 @@
 // Chooses what to teach a child who isn't ready for any of the stories that are left.
 import ./knowledge { Knowledge, is_unreadable, is_within_share }
-import ./language { Language }
+import ./language { Language, Stage }
 import ./story { Book, Story, Word }
 
 pub const short_list_size = 5
@@ -31,6 +31,49 @@ spec fn Lesson.is_about(self, word: Word) -> Bool {
     :sound(sound) => word.sounds is some(sounds) and sounds.has(sound)
     :sight_word(text) => text == word.text
   }
+}
+
+// It's in the order, and she knows all that comes before it.
+pub spec fn Lesson.skips_nothing(self, stages: [Stage], knows: Knowledge) -> Bool {
+  any at, stage in stages {
+    @skips_nothing_in(stage, knows) and every earlier in stages[..at] { knows.has_all_of(earlier) }
+  }
+}
+
+spec fn Lesson.skips_nothing_in(self, stage: Stage, knows: Knowledge) -> Bool {
+  match self {
+    :sound(sound) => follows_only(sound, stage.sounds, knows.sounds)
+    :sight_word(word) => follows_only(word, stage.sight_words, knows.sight_words)
+      and every sound in stage.sounds { knows.sounds.has(sound) }
+  }
+}
+
+spec fn follows_only(text: Str, listed: [Text], known: Set<Text>) -> Bool {
+  any at, each in listed {
+    each == text and every earlier in listed[..at] { known.has(earlier) }
+  }
+}
+
+// The first thing in the order that she lacks.
+fn next_in_order(stages: [Stage], knows: Knowledge) -> Lesson? {
+  for stage in stages {
+    if stage.sounds.first_where(sound => not knows.sounds.has(sound)) is some(sound) {
+      return :sound(sound)
+    }
+
+    if stage.sight_words.first_where(word => not knows.sight_words.has(word)) is some(word) {
+      return :sight_word(word)
+    }
+  }
+
+  none
+}
+
+// The editors' order comes first, even if no story needs it. But with no story `waiting`, she needs
+// a new one and not a lesson.
+pub fn choose(language: Language, waiting: [Book], knows: Knowledge) -> Lesson? {
+  if waiting.is_empty() { return none }
+  next_in_order(language.stages, knows) else most_useful(language, waiting, knows)
 }
 
 // The lessons that she needs for a story, each with the number of its words that need it. A sight
@@ -83,8 +126,8 @@ fn keys_to(language: Language, story: Story, knows: Knowledge) -> List<Lesson> {
 
 // The lesson that opens the most of the `waiting` stories. If no one lesson opens any, it's for the
 // story that needs the fewest: first its letters, commonest first, then its tone marks, and then
-// its sight words. Any other tie goes by the editors' order.
-pub fn choose(language: Language, waiting: [Book], knows: Knowledge) -> Lesson? {
+// its sight words. Any other tie goes by the order of the language's lists.
+fn most_useful(language: Language, waiting: [Book], knows: Knowledge) -> Lesson? {
   claim if result is some(lesson) {
     lesson.is_in(language) and any book in waiting { lesson.leads_to(book.story, knows) }
   }
@@ -117,12 +160,12 @@ pub fn choose(language: Language, waiting: [Book], knows: Knowledge) -> Lesson? 
 
   prove if nearest.story.follows(language) and not uses.is_empty() { not useful.is_empty() }
   best = useful.min_by(
-    ((stage, lesson)) => (-(opens.get(lesson) else 0), stage, -(uses.get(lesson) else 0))
+    ((rank, lesson)) => (-(opens.get(lesson) else 0), rank, -(uses.get(lesson) else 0))
   )
   best?.1
 }
 
-// Every lesson of the language, with its stage: letters, then tone marks, then sight words.
+// Every lesson of the language, with its rank: letters, then tone marks, then sight words.
 fn syllabus(language: Language) -> List<(Int, Lesson)> {
   claim every (_, lesson) in result { lesson.is_in(language) }
   claim every lesson: Lesson {

@@ -1,5 +1,5 @@
 import ./language { Percent }
-import ./samples { book, knowing, yoruba_language }
+import ./samples { book, knowing, stage, yoruba_language }
 
 fn chosen(knows: Knowledge, texts: [Str], share: Percent = 0) -> Lesson? {
   choose(yoruba_language(share), texts.map(text => book(text)), knows)
@@ -35,4 +35,14 @@ test "a beginner starts on the commonest letter of the nearest story" {
 test "a sound's examples are short, and have no other new sound" {
   books = [book("mamama ọmọ mama baba"), book("ama mama")]
   expect examples("m", books, knowing("a b")) == ["ama", "mama", "mamama"]
+}
+
+test "the order is followed while a story is left, even if no story needs it" {
+  language = Language { ..yoruba_language(), stages: [stage("o d", "ni àti"), stage("e")] }
+  waiting = [book("baba")]
+  expect choose(language, waiting, knowing("a e")) == :sound("o")
+  expect choose(language, waiting, knowing("a d o")) == :sight_word("ni")
+  expect choose(language, waiting, knowing("a d i n o", "àti")) == :sight_word("ni")
+  expect choose(language, waiting, knowing("a d e o", "ni àti")) == :sound("b")
+  expect choose(language, [], knowing("a")) is none
 }

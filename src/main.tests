@@ -776,6 +776,51 @@ test "placing a child leaves out a sound that she has lost, unless it's named" w
   })
 }
 
+test "a child who does each step is taught in the editors' order, and reads as soon as she can"
+    with scenarios {
+  with_server(() => {
+    pupil = Press().new_pupil()
+    for (sounds, sight_words, story) in [
+      ("b a ◌̀ ◌́", "", 2),
+      ("m ọ", "àti", 1),
+      ("g i gb e", "", 0),
+      ("d j u", "", 3),
+    ] {
+      for sound in list(sounds) {
+        expect pupil.next_lesson() == sound
+        pupil.learns(sound)
+      }
+
+      for word in list(sight_words) {
+        expect pupil.ann.get("{pupil.path}/next").text_at("word") == word
+        pupil.learns("", word)
+      }
+
+      expect pupil.next_story() == story
+      pupil.reads(story)
+    }
+
+    expect pupil.ann.get("{pupil.path}/next").body == `{"step":"out_of_stories"}`
+  })
+}
+
+test "the story of the lowest stage is offered first, unless another has her stumbles"
+    with scenarios {
+  with_server(() => {
+    var press = Press()
+    pupil = press.placed_at(4)
+    for story in [2, 1, 0] {
+      expect pupil.next_story() == story
+      pupil.reads(story)
+    }
+
+    press.stories.push(publish(press.editor, "Gbé e, gba bébà.").text_at("id"))
+    other = press.placed_at(4)
+    other.reads(4, missed: "gbé")
+    expect other.next_story() == 0
+  })
+}
+
 test "the chief appoints and dismisses editors, and nobody else does" with scenarios {
   with_server(() => {
     (chief, _) = open_press([])

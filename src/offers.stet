@@ -2,11 +2,12 @@
 import ./knowledge { is_within_share }
 import ./language { Percent }
 import ./progress { Progress }
+import ./stages
 import ./story { Book, Story }
 
 // Among the unfinished stories that she's ready for, a new one comes before a second reading. Then
-// comes the one with the most of her stumbles, then the one with the fewest unreadable words, and
-// then the earliest.
+// comes the one with the most of her stumbles, then the lowest stage, then the fewest unreadable
+// words, and then the earliest.
 pub fn choose(books: [Book], progress: Progress, share: Percent) -> Book? {
   claim if result is some(book) {
     books.has(book)
@@ -30,6 +31,7 @@ pub fn choose(books: [Book], progress: Progress, share: Percent) -> Book? {
     book => (
       progress.has_read(book.id),
       -stumbles_in(book.story, stumbles).size,
+      book.story.stage else stages.past_the_last,
       book.story.words.count(word => not progress.knows.can_read(word)),
     )
   )

@@ -1,4 +1,5 @@
-import ./samples { book, list, taught }
+import ./language { Language }
+import ./samples { book, list, stage, taught, yoruba_language }
 
 fn offered(progress: Progress, texts: [Str]) -> Text? {
   choose(texts.map(text => book(text)), progress, 25)?.id
@@ -28,4 +29,18 @@ test "a second reading waits for the new stories, and a finished story isn't off
   expect offered(progress, ["baba", "mama"]) == "baba"
   progress.record_reading(book("baba"), Set(), 25)
   expect offered(progress, ["baba", "mama"]) is none
+}
+
+test "a lower stage comes before fewer unreadable words, and no stage comes last of the unread" {
+  language = Language { ..yoruba_language(25), stages: [stage("a b"), stage("m")] }
+  books = ["dada", "mama", "aba aba aba ọmọ", "baba"].map(text => {
+    Book { id: text, story: Frozen.of(Story(language, "", text)) }
+  })
+
+  // She misses "baba", so that's to be read again.
+  var progress = taught("a b d m")
+  for at in [3, 2, 1, 0, 3] {
+    expect choose(books, progress, 25) == books[at]
+    progress.record_reading(books[at], Set.of(list("baba")), 25)
+  }
 }

@@ -39,14 +39,17 @@ fn Timetable.new(stages: [Stage]) -> Timetable {
 }
 
 // This is later than any stage.
-const untaught = Int.max_value()
+pub const past_the_last = Int.max_value()
 
 // A word can be read once its last sound is taught, or it's taught by sight.
 fn Timetable.stage_of(self, word: Word) -> Int {
-  by_sight = @sight_words.get(word.text) else untaught
+  by_sight = @sight_words.get(word.text) else past_the_last
   sounds = word.sounds else return by_sight
   var by_sound = 1
-  for sound in sounds { by_sound = max(by_sound, @sounds.get(sound) else untaught) }
+  for sound in sounds {
+    by_sound = max(by_sound, @sounds.get(sound) else past_the_last)
+  }
+
   min(by_sight, by_sound)
 }
 
