@@ -821,6 +821,70 @@ test "the story of the lowest stage is offered first, unless another has her stu
   })
 }
 
+fn draft(text: Str, stage: Int) -> Text {
+  json.object().put("text", text).put("for_stage", stage).finish()
+}
+
+fn Press.try_draft(self, text: Str, stage: Int) -> Reply {
+  @editor.post("/languages/yo/drafts", draft(text, stage))
+}
+
+test "a draft shows what's too hard for a stage, and isn't saved" with scenarios {
+  with_server(() => {
+    press = Press()
+    hard = press.try_draft("Bàbá gba igi, gba ẹja.", 3)
+    expect hard.status() == 200
+    expect hard.body
+      == `{"word_count":5,"allowed":0,"unreadable":["gba","gba","ẹja"],"new_sounds":["ẹ","gb","j"]}`
+    expect press.try_draft("bàbá ".repeat(9) + "gbé", 1).body
+      == `{"word_count":10,"stage":1,"allowed":1,"unreadable":["gbé"],"new_sounds":["e","gb"]}`
+    expect press.try_draft("bàbá ".repeat(8) + "gbé", 1).body
+      == `{"word_count":9,"stage":4,"allowed":0,"unreadable":["gbé"],"new_sounds":["e","gb"]}`
+    expect press.story_stages() == "4 2 1 -"
+  })
+}
+
+test "a draft's sight word adds its sounds only if it's unreadable and can be split"
+    with scenarios {
+  with_server(() => {
+    press = Press()
+    _ = press.supply(with_stages(four_stages).replace(`"ni"`, `"victor"`))
+    expect press.try_draft("Victor àti bàbá", 1).body
+      == `{"word_count":3,"allowed":0,"unreadable":["victor","àti"],"new_sounds":["i","t"]}`
+    expect press.try_draft("Victor àti bàbá", 2).body
+      == `{"word_count":3,"allowed":0,"unreadable":["victor"],"new_sounds":[]}`
+  })
+}
+
+test "a draft is refused as its story would be, and needs a stage and an editor" with scenarios {
+  with_server(() => {
+    press = Press()
+    for (text, code) in [
+      ("Bàbá & màmá", "not_in_alphabet"),
+      ("...", "wrong_length"),
+      ("a ".repeat(1_001), "wrong_length"),
+    ] {
+      for stage in [1, 5] {
+        refused = press.try_draft(text, stage)
+        expect refused.status() == 422 and refused.text_at("error") == code
+        expect refused.body == publish(press.editor, text).body
+      }
+    }
+
+    too_large = press.try_draft("a".repeat(16_001), 1)
+    expect too_large.status() == 400
+    expect too_large.body == publish(press.editor, "a".repeat(16_001)).body
+    for stage in [-1, 0, 5] {
+      refused = press.try_draft("Bàbá", stage)
+      expect refused.status() == 422 and refused.text_at("error") == "unknown_stage"
+    }
+
+    expect press.editor.post("/languages/yo/drafts", `{"text": "Bàbá"}`).status() == 400
+    expect press.editor.post("/languages/ha/drafts", draft("Bàbá", 1)).status() == 404
+    expect press.ann.post("/languages/yo/drafts", draft("Bàbá", 1)).status() == 403
+  })
+}
+
 test "the chief appoints and dismisses editors, and nobody else does" with scenarios {
   with_server(() => {
     (chief, _) = open_press([])
@@ -930,6 +994,7 @@ fn set_up_customer(name: Str) -> Customer {
   editor = log_in("chief")
   _ = editor.put("/languages/yo", with_breaks("ag|ba og|bo"))
   _ = editor.put("/languages/yo", with_stages([lesson("a b"), lesson("m ọ", "àti")], share: 20))
+  _ = editor.post("/languages/yo/drafts", draft("gbe", 1))
   _ = publish(editor, "gbe")
   story = editor.get("/languages/yo/stories").text_at("stories.0.id")
 

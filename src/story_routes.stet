@@ -1,11 +1,13 @@
-// The routes by which editors publish stories, and everyone looks through them.
+// The routes by which editors try out and publish stories, and everyone looks through them.
 import error
 import json { Json }
 import server/http { Created, Reply, Request, Response, SignedIn, Staff }
 import server/verbs { Verbs }
 import ./alphabet { NotInAlphabet }
-import ./language { LanguageCode }
+import ./knowledge
+import ./language { Language, LanguageCode, StageNumber }
 import ./refusals
+import ./stages
 import ./state { database }
 import ./story { Story, WrongLength }
 
@@ -14,6 +16,9 @@ pub fn add_routes(edit router: http.Router<Text>) {
   router.write("DELETE /languages/:code/stories/:id", withdraw)
   router.read("GET /languages/:code/stories", list)
   router.read("GET /languages/:code/stories/:id", show)
+
+  // This is a `read`, so the compiler checks that it saves nothing.
+  router.read("POST /languages/:code/drafts", try_draft)
 }
 
 type Title = Text where 1 <= it.char_count() <= 200 and not it.is_blank()
@@ -32,20 +37,53 @@ fn story_reply(id: Str, story: Story) -> StoryReply {
   }
 }
 
+// Drafts go through this too, so they get the same stage or the same refusal.
+fn story_or_refusal(language: Language, title: Str, text: Str) -> Story {
+  Story(language, title, text) catch e {
+    match e {
+      NotInAlphabet(problem) => fail refusals.not_in_alphabet(problem)
+      WrongLength(_) => fail error.new(422, "A story has 1 to 1,000 words.", "wrong_length")
+    }
+  }
+}
+
 fn publish(editor: Staff<Text>, request: Request, code: LanguageCode, form: StoryForm) -> Response {
   database.write(request, editor, (state, tx) => {
-    language = error.found(state.languages.get(code))
-    story = Story(language, form.title, form.text) catch e {
-      match e {
-        NotInAlphabet(problem) => fail refusals.not_in_alphabet(problem)
-        WrongLength(_) => fail error.new(422, "A story has 1 to 1,000 words.", "wrong_length")
-      }
-    }
-
+    story = story_or_refusal(error.found(state.languages.get(code)), form.title, form.text)
     id = tx.new_id()
     state.stories.insert((code, id), Frozen.of(story))
     Created(story_reply(id, story)).respond()
   })
+}
+
+data DraftForm is Json { text: StoryText, for_stage: StageNumber }
+
+data DraftReply is Json {
+  word_count: Int,
+  stage: Int?,
+  allowed: Int,
+  unreadable: List<Text>,  // Each is listed as often as it's printed.
+  new_sounds: List<Text>,
+}
+
+fn draft_reply(language: Language, form: DraftForm) -> DraftReply {
+  story = story_or_refusal(language, "", form.text)
+  covered = language.stages_through(form.for_stage) else fail refusals.unknown_stage()
+  knows = stages.taught_by(covered)
+  unreadable = story.words.filter(word => not knows.can_read(word))
+  DraftReply {
+    word_count: story.words.size,
+    stage: story.stage,
+    allowed: knowledge.allowance(story.words, language.max_unreadable_percent),
+    unreadable: unreadable.map(word => word.text),
+    new_sounds: language.alphabet.sounds().filter(sound => {
+      not knows.sounds.has(sound) and unreadable.any(word => word.has_sound(sound))
+    }),
+  }
+}
+
+fn try_draft(_: Staff<Text>, request: Request, code: LanguageCode, form: DraftForm) -> DraftReply {
+  database.read(request, state => draft_reply(error.found(state.languages.get(code)), form))
 }
 
 fn withdraw(editor: Staff<Text>, request: Request, code: LanguageCode, id: Str) -> Response {
