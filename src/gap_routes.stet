@@ -22,7 +22,11 @@ pub data GapsReply is Json {
   out_of_stories: Int,
   gap_count: Int,
   gaps: List<GapReply>,
+  stages: List<StageRow>,
+  stories_without_stage: Int,
 }
+
+pub data StageRow { stage: Int, stories: Int, children: Int, out_of_stories: Int }
 
 pub data GapReply {
   children: Int,
@@ -48,12 +52,23 @@ fn gap_reply(gap: Gap, language: Language, books: [Book]) -> GapReply {
   reply
 }
 
+fn stage_row(stage: Int, survey: Survey, books: [Book]) -> StageRow {
+  StageRow {
+    stage,
+    stories: books.count(book => book.story.stage == stage),
+    children: survey.children_at(stage),
+    out_of_stories: survey.run_out_at(stage),
+  }
+}
+
 fn survey_reply(survey: Survey, language: Language, books: [Book], limit: GapCount) -> GapsReply {
   GapsReply {
     children: survey.children,
     out_of_stories: survey.run_out,
     gap_count: survey.gap_count(),
     gaps: survey.largest(limit, language).map(gap => gap_reply(gap, language, books)),
+    stages: List.filled_by(language.stages.size + 1, stage => stage_row(stage, survey, books)),
+    stories_without_stage: books.count(book => book.story.stage is none),
   }
 }
 

@@ -4,6 +4,7 @@ import ./knowledge { Knowledge, is_within_share }
 import ./language { Language, Percent }
 import ./lessons { Lesson }
 import ./progress { Progress }
+import ./stages
 import ./story { Book }
 
 // A child has run out just when there's no story to offer her, even if a check or a lesson is due.
@@ -25,7 +26,7 @@ pub data Gap {
   unfinished: BitSet,  // The positions in the library of the stories that any of them has left.
 }
 
-// The lesson that would do most to open those stories, going by what they all know.
+// Their next lesson, going by what they all know and the stories that any of them has left.
 pub fn Gap.way_on(self, language: Language, books: [Book]) -> Lesson? {
   lessons.choose(language, @unfinished.list().map(at => books[at]), @knows)
 }
@@ -36,6 +37,8 @@ data Tally { children: Int, sight_words: BitSet, unfinished: BitSet }
 pub type Survey {
   pub readonly children: Int = 0,
   pub readonly run_out: Int = 0,
+  children_by_stage: Map<Int, Int> = Map(),
+  run_out_by_stage: Map<Int, Int> = Map(),
   tallies: Map<List<Bool>, Tally> = Map(),  // by which of the alphabet's sounds they know
   word_bits: Map<Text, Size> = Map(),       // The bit that stands for each sight word.
 }
@@ -43,10 +46,13 @@ pub type Survey {
 pub fn Survey.new() -> Survey { Survey {} }
 
 pub fn Survey.add(edit self, language: Language, books: [Book], progress: Progress) {
+  stage = stages.of_child(language.stages, progress.knows)
   @children += 1
+  @children_by_stage.increment(stage)
   if not has_run_out(books, progress, language.max_unreadable_percent) { return }
 
   @run_out += 1
+  @run_out_by_stage.increment(stage)
   var sight_words = BitSet()
   for word in progress.knows.sight_words {
     next_bit = @word_bits.size
@@ -62,6 +68,10 @@ pub fn Survey.add(edit self, language: Language, books: [Book], progress: Progre
     if not progress.has_finished(book.id) { tally.unfinished.add(at) }
   }
 }
+
+pub fn Survey.children_at(self, stage: Int) -> Int { @children_by_stage.get(stage) else 0 }
+
+pub fn Survey.run_out_at(self, stage: Int) -> Int { @run_out_by_stage.get(stage) else 0 }
 
 pub fn Survey.gap_count(self) -> Int { @tallies.size }
 

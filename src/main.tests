@@ -566,11 +566,15 @@ test "editors see where children run out, until a new story fills the gap" with 
 
     gap = `{"children":2,"sounds":["a","b"],"sight_words":[],"next_sound":"m"}`
     expect editor.get("/gaps/yo").body
-      == `{"children":2,"out_of_stories":2,"gap_count":1,"gaps":[` + gap + "]}"
+      == `{"children":2,"out_of_stories":2,"gap_count":1,"gaps":[`
+        + gap
+        + `],"stages":`
+        + `[{"stage":0,"stories":0,"children":2,"out_of_stories":2}],"stories_without_stage":2}`
 
     _ = publish(editor, "aba")
     expect editor.get("/gaps/yo").body
-      == `{"children":2,"out_of_stories":0,"gap_count":0,"gaps":[]}`
+      == `{"children":2,"out_of_stories":0,"gap_count":0,"gaps":[],"stages":`
+        + `[{"stage":0,"stories":0,"children":2,"out_of_stories":0}],"stories_without_stage":3}`
     expect editor.get("/gaps/ig").status() == 404
   })
 }
@@ -882,6 +886,29 @@ test "a draft is refused as its story would be, and needs a stage and an editor"
     expect press.editor.post("/languages/yo/drafts", `{"text": "Bàbá"}`).status() == 400
     expect press.editor.post("/languages/ha/drafts", draft("Bàbá", 1)).status() == 404
     expect press.ann.post("/languages/yo/drafts", draft("Bàbá", 1)).status() == 403
+  })
+}
+
+test "the gap report counts the stories and children at each stage" with scenarios {
+  with_server(() => {
+    press = Press()
+    _ = [press.new_pupil(), press.placed_at(1), press.placed_at(3)]
+    press.placed_at(1).reads(2)
+    for query in ["", "?limit=1"] {
+      report = press.editor.get("/gaps/yo{query}")
+      rows = List.filled_by(report.int_at("stages.size"), at => {
+        list("stage stories children out_of_stories")
+          .map(name => report.json_at("stages.{at}.{name}"))
+          .join(" ")
+      })
+
+      expect rows == ["0 0 1 1", "1 1 2 1", "2 1 0 0", "3 0 1 0", "4 1 0 0"]
+      expect report.int_at("stories_without_stage") == 1
+    }
+
+    report = press.editor.get("/gaps/yo")
+    expect report.int_at("gaps.size") == 2
+    expect report.text_at("gaps.0.next_sound") == "b" and report.text_at("gaps.1.next_sound") == "m"
   })
 }
 
