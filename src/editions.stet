@@ -8,11 +8,11 @@ import ./story { Book, Story, WrongLength }
 // A language that's about to be saved, with the stories that have been split by it so far. A
 // story's text never changes, so that work can't go out of date.
 pub type Edition { language: Language, stories: Map<Text, Frozen<Story>> }
-  claim @language.has_whole_breaks()
+  claim @language.is_valid()
   claim every _, story in @stories { story.follows(@language) }
 
 pub fn Edition.new(language: Language) -> Edition {
-  proved require language.has_whole_breaks()
+  proved require language.is_valid()
 
   Edition { language, stories: Map() }
 }
@@ -27,6 +27,9 @@ pub fn Edition.with_stories(self, books: [Book]) -> Edition {
 pub fn Edition.save(self, edit state: State, code: Str) {
   claim if succeeds and (old state).is_valid() { state.is_valid() }
   claim if succeeds { identical(state.languages.row(code), some(@language)) }
+
+  // A new alphabet or order never changes what a child knows.
+  claim identical(state.children, old state.children)
 
   state.languages.put(code, @language)
   books = state.books(code)

@@ -22,7 +22,7 @@ pub fn next_step(language: Language, books: [Book], progress: Progress) -> Step 
   }
 
   claim if result is :teach(lesson) { lesson.is_new_to(progress.knows) }
-  claim if result is :teach(lesson) and language.covers_its_stages() { lesson.is_in(language) }
+  claim if result is :teach(lesson) and language.is_valid() { lesson.is_in(language) }
 
   // A new lesson skips nothing in the order. Once she knows all of that, it's for a story that she
   // has yet to finish.
@@ -42,7 +42,11 @@ pub fn next_step(language: Language, books: [Book], progress: Progress) -> Step 
     result is :teach(:sound(sound)) and progress.lost.has(sound)
   }
 
-  // The guide only gives up once she has finished every story.
+  // The guide only gives up once she has finished every story, and then has no new lesson.
+  claim if result is :teach(lesson) and every book in books { progress.has_finished(book.id) } {
+    lesson is :sound(sound) and progress.lost.has(sound)
+  }
+
   claim if result is :out_of_stories {
     every book in books { progress.has_finished(book.id) }
   }

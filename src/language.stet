@@ -27,14 +27,6 @@ pub data Language {
 // same refusal as any other that names no stage.
 pub type StageNumber = F64 where it == it.floor(), "must be a whole number"
 
-// The order names no sound or sight word that the language lacks.
-pub spec fn Language.covers_its_stages(self) -> Bool {
-  every stage in @stages {
-    (every sound in stage.sounds { @alphabet.has_sound(sound) })
-      and every word in stage.sight_words { @sight_words.has(word) }
-  }
-}
-
 // Returns none if `number` names no stage.
 pub fn Language.stages_through(self, number: StageNumber) -> [Stage]? {
   last = try number.to_int()
@@ -65,6 +57,16 @@ pub spec fn Language.has_whole_breaks(self) -> Bool {
     are_parts_of(word, parts) returns _
       and if are_parts_of(word, parts) returns is_whole { is_whole }
   }
+}
+
+pub spec fn Language.has_all_of(self, stage: Stage) -> Bool {
+  (every sound in stage.sounds { @alphabet.has_sound(sound) })
+    and every word in stage.sight_words { @sight_words.has(word) }
+}
+
+// This holds of every saved language.
+pub spec fn Language.is_valid(self) -> Bool {
+  @has_whole_breaks() and every stage in @stages { @has_all_of(stage) }
 }
 
 // Two letters may meet without being a pair. Where "ọn" is a letter, "ọ̀|nà" says that this word

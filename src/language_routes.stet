@@ -43,7 +43,7 @@ data LanguageForm is Json {
 }
 
 fn LanguageForm.language(self) -> Language {
-  claim if succeeds { result.has_whole_breaks() }
+  claim if succeeds { result.is_valid() }
 
   alphabet = Alphabet(@letters, @tone_marks) catch e { fail refusals.bad_alphabet(e) }
   var language = Language { name: @name, alphabet, max_unreadable_percent: @max_unreadable_percent }
@@ -66,6 +66,10 @@ fn LanguageForm.language(self) -> Language {
 }
 
 fn read_stages(forms: [StageForm], language: Language) -> List<Stage> {
+  claim if succeeds {
+    every stage in result { language.has_all_of(stage) }
+  }
+
   // A letter may also be a sight word, so each kind has its own set.
   var stages = List<Stage>(), listed_sounds = Set<Text>(), listed_words = Set<Text>()
   for at, form in forms {

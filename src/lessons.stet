@@ -72,6 +72,11 @@ fn next_in_order(stages: [Stage], knows: Knowledge) -> Lesson? {
 // The editors' order comes first, even if no story needs it. But with no story `waiting`, she needs
 // a new one and not a lesson.
 pub fn choose(language: Language, waiting: [Book], knows: Knowledge) -> Lesson? {
+  claim if result is some(lesson) { lesson.is_new_to(knows) }
+  claim if not waiting.is_empty() and any stage in language.stages { not knows.has_all_of(stage) } {
+    result is some(lesson) and lesson.skips_nothing(language.stages, knows)
+  }
+
   if waiting.is_empty() { return none }
   next_in_order(language.stages, knows) else most_useful(language, waiting, knows)
 }

@@ -52,6 +52,18 @@ pub fn Progress.teach(edit self, lesson: Knowledge) {
 
 // Teaches whole stages at once. A sound that a check took away still has to be taught by name.
 pub fn Progress.place(edit self, take covered: Knowledge) {
+  claim @lost == old @lost
+  claim every sound: Text {
+    @knows.sounds.has(sound)
+      == (old @knows.sounds.has(sound)
+        or ((old covered).sounds.has(sound) and not @lost.has(sound)))
+  }
+
+  claim every word: Text {
+    @knows.sight_words.has(word)
+      == (old @knows.sight_words.has(word) or (old covered).sight_words.has(word))
+  }
+
   covered.sounds.retain(sound => not @lost.has(sound))
   @teach(covered)
 }

@@ -39,11 +39,12 @@ pub State is store.Tables
 
 pub const database = saved_state.Database<State>.new()
 
-// Every story is split as its language's present alphabet, breaks and sight words say.
+// Every story is split as its language's present alphabet, breaks and sight words say, and has the
+// stage that its present order gives it.
 // `State.rules` can't assume that the code which this names returns, so each part says `returns _`.
 pub spec fn State.is_valid(self) -> Bool {
   (every code: Text {
-    if @languages.row(code) is some(language) { language.has_whole_breaks() }
+    if @languages.row(code) is some(language) { language.is_valid() }
   })
     and every key: (Text, Text) {
       if @stories.row(key) is some(story) {

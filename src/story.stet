@@ -65,10 +65,12 @@ pub Story is store.Row, Equal
 pub data WrongLength {}
 
 // Every word that's found in the text is counted, with the sounds that this language gives it.
+// The stage is the one that this language's order gives those words.
 pub spec fn Story.follows(self, language: Language) -> Bool {
   opaque
   language.words_in(@text) returns _
     and (if language.words_in(@text) returns found { @words.map(word => word.text) == found })
+    and stages.is_stage_of(@stage, @words, language)
     and every word in @words { word.follows(language) }
 }
 

@@ -67,6 +67,13 @@ data DraftReply is Json {
 }
 
 fn draft_reply(language: Language, form: DraftForm) -> DraftReply {
+  // Whatever title it's published under, the text gets the same stage.
+  claim every title: Text {
+    if succeeds and story_or_refusal(language, title, form.text) returns published {
+      result.stage == published.stage and result.word_count == published.words.size
+    }
+  }
+
   story = story_or_refusal(language, "", form.text)
   covered = language.stages_through(form.for_stage) else fail refusals.unknown_stage()
   knows = stages.taught_by(covered)
