@@ -1,22 +1,22 @@
 // What a teaching order says of stories and children. Stages are numbered from 1, so the stages
 // through number `n` are `stages[..n]`.
-import ./knowledge { Knowledge, is_unreadable, is_within_share }
+import ./knowledge { Knowledge, is_within_share }
 import ./language { Language, Stage }
 import ./story { Story, Word }
 
-spec fn list_sound(stages: [Stage], sound: Str) -> Bool {
+spec fn teach_sound(stages: [Stage], sound: Str) -> Bool {
   any stage in stages { stage.sounds.has(sound) }
 }
 
-spec fn list_sight_word(stages: [Stage], word: Str) -> Bool {
+spec fn teach_by_sight(stages: [Stage], word: Str) -> Bool {
   any stage in stages { stage.sight_words.has(word) }
 }
 
 // She knows all that's in these stages, and nothing else.
 pub spec fn knows_just(knows: Knowledge, stages: [Stage]) -> Bool {
   every text: Text {
-    knows.sounds.has(text) == list_sound(stages, text)
-      and knows.sight_words.has(text) == list_sight_word(stages, text)
+    knows.sounds.has(text) == teach_sound(stages, text)
+      and knows.sight_words.has(text) == teach_by_sight(stages, text)
   }
 }
 
@@ -46,8 +46,8 @@ pub fn of_child(stages: [Stage], knows: Knowledge) -> Size {
 }
 
 spec fn teach_word(stages: [Stage], word: Word) -> Bool {
-  list_sight_word(stages, word.text)
-    or (word.sounds is some(sounds) and every sound in sounds { list_sound(stages, sound) })
+  teach_by_sight(stages, word.text)
+    or (word.sounds is some(sounds) and every sound in sounds { teach_sound(stages, sound) })
 }
 
 spec fn are_enough(stages: [Stage], words: [Word], share: Int) -> Bool {
@@ -74,8 +74,8 @@ spec fn is_taught_by(number: Int, text: Str, firsts: Map<Text, Int>) -> Bool {
 
 spec fn Timetable.agrees_with(self, stages: [Stage], number: Int) -> Bool {
   0 <= number <= stages.size and every text: Text {
-    is_taught_by(number, text, @sounds) == list_sound(stages[..number], text)
-      and is_taught_by(number, text, @sight_words) == list_sight_word(stages[..number], text)
+    is_taught_by(number, text, @sounds) == teach_sound(stages[..number], text)
+      and is_taught_by(number, text, @sight_words) == teach_by_sight(stages[..number], text)
   }
 }
 
@@ -150,8 +150,6 @@ pub fn of_story(language: Language, words: [Word]) -> Int? {
       (word_stages[at] <= number) == teach_word(language.stages[..number], word)
     }
 
-    prove word_stages.count(needed => needed > number)
-      == words.count(word => not teach_word(language.stages[..number], word))
     if word_stages.count(needed => needed > number) <= allowed { return number }
   }
 
