@@ -70,6 +70,7 @@ These were decided without the press.
   again and isn't named in `sounds`. It takes nothing away. A correction that has it gets 400.
 - A whole number that names no stage gets 422 `unknown_stage`, as 0 does. If a draft's text is refused
   too, that refusal comes first. A draft can be tried even if the library is full.
+- A stage's number gets 400 if it has a fraction, is in quotes or is beyond about 10^308.
 - A draft's `new_sounds` include those of a sight word that she can't read yet, if it can be split.
 
 **Marking**
