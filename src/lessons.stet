@@ -69,13 +69,28 @@ fn next_in_order(stages: [Stage], knows: Knowledge) -> Lesson? {
   none
 }
 
+spec fn are_too_hard(waiting: [Book], language: Language, knows: Knowledge) -> Bool {
+  not waiting.is_empty() and every book in waiting {
+    book.story.follows(language)
+      and not is_within_share(book.story, knows, language.max_unreadable_percent)
+  }
+}
+
 // The editors' order comes first, even if no story needs it. But with no story `waiting`, she needs
 // a new one and not a lesson.
 pub fn choose(language: Language, waiting: [Book], knows: Knowledge) -> Lesson? {
   claim if result is some(lesson) { lesson.is_new_to(knows) }
+  claim if result is some(lesson) and language.is_valid() { lesson.is_in(language) }
   claim if not waiting.is_empty() and any stage in language.stages { not knows.has_all_of(stage) } {
     result is some(lesson) and lesson.skips_nothing(language.stages, knows)
   }
+
+  claim if result is some(lesson) and every stage in language.stages { knows.has_all_of(stage) } {
+    any book in waiting { lesson.leads_to(book.story, knows) }
+  }
+
+  // There's always a lesson for stories that are too hard.
+  claim if are_too_hard(waiting, language, knows) { result is not none }
 
   if waiting.is_empty() { return none }
   next_in_order(language.stages, knows) else most_useful(language, waiting, knows)
@@ -137,13 +152,7 @@ fn most_useful(language: Language, waiting: [Book], knows: Knowledge) -> Lesson?
     lesson.is_in(language) and any book in waiting { lesson.leads_to(book.story, knows) }
   }
 
-  // There's always a lesson for stories that are too hard.
-  claim if not waiting.is_empty() and every book in waiting {
-    book.story.follows(language)
-      and not is_within_share(book.story, knows, language.max_unreadable_percent)
-  } {
-    result is not none
-  }
+  claim if are_too_hard(waiting, language, knows) { result is not none }
 
   nearest = try waiting.min_by(book => needs(language, book.story, knows).size)
   uses = needs(language, nearest.story, knows)
