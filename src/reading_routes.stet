@@ -82,7 +82,9 @@ pub fn mark_reading(edit state: State, adult: Adult, id: Str, form: ReadingForm)
   missed = missed_among(story.words, language, form.missed)
   book = Book { id: form.story, story }
   child.progress.record_reading(book, missed, language.max_unreadable_percent)
-  child.progress.forget_withdrawn(Set.of(state.books(child.language).map(each => each.id)))
+  published = Set.of(state.books(child.language).map(each => each.id))
+  prove published.has(form.story)  // So this reading isn't forgotten with the withdrawn stories.
+  child.progress.forget_withdrawn(published)
   adult.save(edit state, id, child)
   reading_reply(language, book, missed, child.progress)
 }
