@@ -109,6 +109,10 @@ pub fn Progress.has_finished(self, story_id: Str) -> Bool {
 
 // Keeps her record from growing as editors replace their stories.
 pub fn Progress.forget_withdrawn(edit self, published: Set<Text>) {
+  claim every id in published {
+    @has_read(id) == old @has_read(id) and @has_finished(id) == old @has_finished(id)
+  }
+
   @stories.retain((id, _) => published.has(id))
 }
 
