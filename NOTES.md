@@ -1,14 +1,7 @@
 # Notes
 
 ## Open questions
-These were decided without the press.
-- **Does a gap get a lesson from the order once its children have finished every story?** Here it
-  doesn't, since each of them gets `out_of_stories`. So a gap without a lesson still needs a new story,
-  and a language with no stories suggests no lessons.
-- **Can a story be at stage 0?** Here it can't, since stages are numbered from 1. With a share of 100%,
-  every story is at stage 1, though a child at stage 0 is offered it too.
-- **Should `through_stage` leave out a sight word that she has missed, as it does a lost sound?** Here
-  it teaches that word again, and also a lost sound that was put off by a correction.
+None.
 
 ## Rules that must always hold
 1. No letter pair, underdot or tone mark is silently dropped. A word is split as its language's
@@ -64,10 +57,12 @@ These were decided without the press.
   be listed as a sight word. The order needn't cover the language, but can't name what it lacks. The
   first fault in the order is the one that's reported.
 - A story's stage is the first at which a child who knows just the stages so far is within the share.
+  It's never 0, so with a share of 100% every story is at stage 1, and is offered at stage 0 too.
 - A child's stage is how many stages she wholly knows, from the first until one is incomplete. So it
   falls if she loses a sound or misses a sight word of one of them. With no stages, it's 0.
 - `through_stage` teaches everything up to that stage, apart from a sound that's waiting to be taught
-  again and isn't named in `sounds`. It takes nothing away. A correction that has it gets 400.
+  again and isn't named in `sounds`. So it gives back a sight word that she has missed, and a lost sound
+  that a correction put off. It takes nothing away. A correction that has it gets 400.
 - A whole number that names no stage gets 422 `unknown_stage`, as 0 does. If a draft's text is refused
   too, that refusal comes first. A draft can be tried even if the library is full.
 - A stage's number gets 400 if it has a fraction, is in quotes or is beyond about 10^308.
@@ -119,7 +114,8 @@ These were decided without the press.
   order, a new sound that no story needs is never suggested.
 - A child who hasn't been taught enough for any story counts as having run out.
 - A gap's next lesson goes by what its children all know, and by the stories that any of them has yet
-  to finish. A gap without one needs a new story.
+  to finish. There's none once they have finished every story, even if they lack part of the order, or
+  in a language with no stories. A gap without one needs a new story.
 - Editors see a gap even if it has only one child. It shows sounds and sight words, and no name.
 
 **Limits**
