@@ -1,12 +1,18 @@
 # Notes
 
 ## Open questions
-None.
+These were decided without the press.
+- **Should a chosen story be offered even if it's over the share for her?** Here it isn't, since SPEC.md
+  and rule 2 forbid that. The choice is accepted and waits, and she's guided as if there were none until
+  the story is within the share. Nothing tells her adult why. The press might rather refuse such a choice.
+- **Should her lessons lead to a chosen story that's too hard?** Here a choice never changes a lesson.
+  So if she has finished every story and the chosen one is over the share, she gets `out_of_stories`.
 
 ## Rules that must always hold
 1. No letter pair, underdot or tone mark is silently dropped. A word is split as its language's
    alphabet says, or it's refused. The saved stories are always split by the present alphabet.
-2. A child is never offered a story with more than the allowed share of words that she can't read.
+2. A child is never offered a story with more than the allowed share of words that she can't read, even
+   if her adult chose it.
 3. A missed word alone never takes away a letter that she reads correctly elsewhere. A check never
    takes away a sound if she reads any of its words, and it asks every word on record that she can be
    asked. It has only words that she has been taught to sound out, and none that she knows by sight.
@@ -23,6 +29,8 @@ None.
    changes what she knows.
 9. A new lesson never skips something earlier in the order that she lacks.
 10. A draft changes nothing. Its text gets the same stage, or the same refusal, as in publishing.
+11. Making or clearing a choice changes nothing else in her record, and nothing in the gap report.
+12. A choice always names a published story of her language.
 
 ## Other rules that a user would notice
 **Words**
@@ -92,7 +100,7 @@ None.
   told or read by sight doesn't, and nor does a lesson or a correction. So a sound that was lost and
   taught again can be saved once more, by a word on its new record.
 - After `revise`, another check waits until a story casts doubt on the sound again. If she has finished
-  every story, she gets `out_of_stories` and no lesson.
+  every story and has no choice to be offered, she gets `out_of_stories` and no lesson.
 
 **The next step**
 - Checks come first, then a sound that a check took away, then a story, and then a new lesson. To put
@@ -104,9 +112,11 @@ None.
   rest are from the stories. It has two to five words, and more only if rule 3 needs them. A suspect
   without two such words stays suspected, and she goes on reading. Marks for a list that has changed
   since it was fetched get 409.
-- Among stories, unread ones come first, then the most stumbles, the lowest stage (those with none
-  last), the fewest unreadable words, and the earliest published. A story above her stage is offered
-  if it's within the share for her.
+- Among the stories within the share, her adult's choice comes first, even if she has finished it. Then
+  come unread ones, the most stumbles, the lowest stage (those with none last), the fewest unreadable
+  words, and the earliest published. A story above her stage is offered if it's within the share for her.
+- A choice lasts until it's replaced or cleared, a reading of that story is marked, or the story is
+  withdrawn. Marks that are refused don't end it, and publishing the text again doesn't bring it back.
 - A new lesson is the first thing in the order that she lacks, even if no story needs it: each stage's
   sounds, and then its sight words. There's none once she has finished every story.
 - If she knows the whole order, a lesson is the sound or sight word that opens the most stories. If none
