@@ -19,6 +19,8 @@ pub fn add_routes(edit router: http.Router<Text>) {
   router.write("DELETE /children/:id", remove)
   router.write("POST /children/:id/lessons", teach)
   router.write("POST /children/:id/corrections", correct)
+  router.write("PUT /children/:id/choice", choose)
+  router.write("DELETE /children/:id/choice", clear)
 }
 
 pub data ChildReply is Json {
@@ -31,6 +33,7 @@ pub data ChildReply is Json {
   to_teach_again: List<Text>,
   sight_words: List<Text>,
   stumbles: List<Text>,
+  chosen_story: Text?,
 }
 
 fn child_reply(state: State, id: Str, child: Child) -> ChildReply {
@@ -46,6 +49,7 @@ fn child_reply(state: State, id: Str, child: Child) -> ChildReply {
     to_teach_again: all_sounds.filter(sound => progress.lost.has(sound)),
     sight_words: progress.knows.sight_words.keys(),
     stumbles: progress.stumbles,
+    chosen_story: state.choice_of(child),
   }
 }
 
@@ -165,6 +169,35 @@ fn correct(caller: SignedIn<Text>, request: Request, id: Str, form: KnowledgeFor
 pub fn correct_child(edit state: State, adult: Adult, id: Str, form: KnowledgeForm) -> ChildReply {
   var child = adult.child(state, id)
   child.progress.correct(form.read(state.language_of(child), child.progress.knows))
+  adult.save(edit state, id, child)
+  child_reply(state, id, child)
+}
+
+pub data ChoiceForm is Json { story: Text }
+
+fn choose(caller: SignedIn<Text>, request: Request, id: Str, form: ChoiceForm) -> Response {
+  database.write(request, caller, (state, tx) => {
+    http.json_of(200, choose_story(edit state, access.writer_for(tx), id, form))
+  })
+}
+
+pub fn choose_story(edit state: State, adult: Adult, id: Str, form: ChoiceForm) -> ChildReply {
+  var child = adult.child(state, id)
+  if not state.stories.has((child.language, form.story)) { fail refusals.unknown_story() }
+  child.chosen_id = form.story
+  adult.save(edit state, id, child)
+  child_reply(state, id, child)
+}
+
+fn clear(caller: SignedIn<Text>, request: Request, id: Str) -> Response {
+  database.write(request, caller, (state, tx) => {
+    http.json_of(200, clear_choice(edit state, access.writer_for(tx), id))
+  })
+}
+
+pub fn clear_choice(edit state: State, adult: Adult, id: Str) -> ChildReply {
+  var child = adult.child(state, id)
+  child.chosen_id = none
   adult.save(edit state, id, child)
   child_reply(state, id, child)
 }

@@ -594,13 +594,13 @@ fn with_stages(stages: [Text], share: Int = 10) -> Text {
     """
 }
 
-// A language with four stages and four stories.
+// A language with a teaching order and four stories.
 data Press { editor: TestClient, ann: TestClient, stories: List<Text> }
 
-fn Press.new() -> Press {
+fn Press.new(stages: [Text] = four_stages, last_story: Str = "Ajá dúdú.") -> Press {
   editor = log_in("chief")
-  expect editor.put("/languages/yo", with_stages(four_stages)).status() == 201
-  texts = ["Bàbá gbé ọmọ.", "Bàbá àti màmá.", "Àbá bàbá.", "Ajá dúdú."]
+  expect editor.put("/languages/yo", with_stages(stages)).status() == 201
+  texts = ["Bàbá gbé ọmọ.", "Bàbá àti màmá.", "Àbá bàbá.", last_story]
   Press {
     editor,
     ann: sign_up("ann"),
@@ -912,6 +912,116 @@ test "the gap report counts the stories and children at each stage" with scenari
   })
 }
 
+const three_stages: List<Text> = [0, 1, 3].map(at => copy four_stages[at])
+
+// Its stories are at stages 3, 2, 1 and 2, so with no choice they're offered as 2, 1, 3 and 0.
+fn Press.of_three_stages() -> Press { Press(three_stages, last_story: "Ọba, ọmọ ọba.") }
+
+fn choice(story: Str) -> Text { json.object().put("story", story).finish() }
+
+fn Pupil.put_choice(self, id: Str) -> Reply { @ann.put("{@path}/choice", choice(id)) }
+
+fn Pupil.clear_choice(self) -> Reply { @ann.delete("{@path}/choice") }
+
+fn Pupil.choose(self, story: Int) {
+  reply = @put_choice(@stories[story])
+  expect reply.status() == 200 and reply.text_at("chosen_story") == @stories[story]
+  expect reply.body == @record().body
+}
+
+// The position of the story that her record names, or none if it leaves that field out.
+fn Pupil.chosen(self) -> Int? {
+  record = @record()
+  expect record.status() == 200
+  if not record.body.contains("chosen_story") { return none }
+  @stories.find(record.text_at("chosen_story")) else panic("her record names an unknown story")
+}
+
+test "making, replacing and clearing a choice change nothing else in her record" with scenarios {
+  with_server(() => {
+    pupil = Press.of_three_stages().placed_at(3)
+    pupil.reads(3, missed: "ọba ọmọ")
+    expect pupil.misses_all("ọ", "ọmọ ọba") == "lost" and pupil.chosen() is none
+    before = pupil.record().body
+    for story in [0, 3] {
+      pupil.choose(story)
+      with_choice = before.replace("}", ",\"chosen_story\":\"{pupil.stories[story]}\"}")
+      expect pupil.record().body == with_choice
+    }
+
+    for _ in 0..2 {
+      cleared = pupil.clear_choice()
+      expect cleared.status() == 200 and cleared.body == before and pupil.record().body == before
+    }
+  })
+}
+
+test "only her adult chooses, and only among the stories of her language" with scenarios {
+  with_server(() => {
+    pupil = Press.of_three_stages().placed_at(3)
+    _ = pupil.editor.put("/languages/ha", `{"name":"Hausa","letters":["a","b"]}`)
+    hausa = pupil.editor.post("/languages/ha/stories", `{"title":"Baba","text":"Baba."}`)
+    pupil.withdraw(1)
+    pupil.choose(0)
+    before = pupil.record().body
+    for id in [hausa.text_at("id"), pupil.stories[1], "nope", "", "\u{0}", "a".repeat(10_000)] {
+      refused = pupil.put_choice(id)
+      expect refused.status() == 422 and refused.text_at("error") == "unknown_story"
+    }
+
+    path = "{pupil.path}/choice"
+    for body in [`{}`, `{"story":null}`] { expect pupil.ann.put(path, body).status() == 400 }
+    for other in [sign_up("bo"), pupil.editor] {
+      expect other.put(path, choice(pupil.stories[3])).status() == 404
+      expect other.put(path, choice("nope")).status() == 404
+      expect other.delete(path).status() == 404
+    }
+
+    expect pupil.record().body == before and pupil.chosen() == 0
+  })
+}
+
+test "a choice ends for good when its story is withdrawn" with scenarios {
+  with_server(() => {
+    pupil = Press.of_three_stages().placed_at(3)
+    pupil.choose(0)
+    pupil.withdraw(0)
+    expect pupil.chosen() is none and pupil.next_story() == 2
+
+    expect publish(pupil.editor, "Bàbá gbé ọmọ.").status() == 201
+    expect pupil.chosen() is none and pupil.next_story() == 2
+  })
+}
+
+test "a story that's withdrawn as it's chosen isn't left as her choice" with scenarios {
+  with_server(() => {
+    pupil = Press.of_three_stages().placed_at(3)
+    pupil.choose(3)
+    id = pupil.stories[0]
+    statuses = simulate(only: [], () => tasks.map_index(2, i => {
+      reply = if i == 0 {
+        pupil.put_choice(id)
+      } else {
+        pupil.editor.delete("/languages/yo/stories/{id}")
+      }
+
+      reply.status()
+    }))
+
+    expect statuses == [200, 204] or statuses == [422, 204]
+    expect if statuses[0] == 200 { pupil.chosen() is none } else { pupil.chosen() == 3 }
+  })
+}
+
+test "whatever fails, an acknowledged choice is kept" with scenarios {
+  with_server(() => {
+    pupil = Pupil(["baba", "aba"], knows: "a b")
+    pupil.choose(0)
+    put = simulate(() => pupil.put_choice(pupil.stories[1]))
+    expect pupil.chosen() == 1 or (pupil.chosen() == 0 and put.end is not :status(200))
+  })
+}
+
 test "the chief appoints and dismisses editors, and nobody else does" with scenarios {
   with_server(() => {
     (chief, _) = open_press([])
@@ -1011,6 +1121,8 @@ test "another adult can't tell that a child exists" with scenarios {
     path = "/children/{child.text_at("id")}"
     expect bo.post("{path}/lessons", lesson("a")).status() == 404
     expect bo.post("{path}/corrections", lesson("a")).status() == 404
+    expect bo.put("{path}/choice", choice(story)).status() == 404
+    expect bo.delete("{path}/choice").status() == 404
     expect bo.post("{path}/readings", reading(story)).status() == 404
     expect bo.post("{path}/checks", marked_check("a", "aba baba")).status() == 404
   })
@@ -1035,6 +1147,8 @@ fn set_up_customer(name: Str) -> Customer {
   _ = adult.post("{child}/corrections", lesson("e", "ni"))
   _ = adult.post("{child}/readings", reading(story, "ọmọ baba aba"))
   _ = adult.post("{child}/checks", marked_check("a", "aba baba", "aba baba"))
+  _ = adult.delete("{child}/choice")
+  _ = adult.put("{child}/choice", choice(story))
   _ = adult.get("/languages/yo/letters?word=baba")
   Customer {
     people: [adult],

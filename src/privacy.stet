@@ -1,7 +1,7 @@
 // Proves that a child's record stays private. Nothing calls this code.
 import server/http { Response, Staff }
 import ./access { Adult }
-import ./child_routes { ChildForm, KnowledgeForm, LessonForm }
+import ./child_routes { ChildForm, ChoiceForm, KnowledgeForm, LessonForm }
 import ./gap_routes { GapCount }
 import ./guide_routes
 import ./reading_routes { CheckForm, ReadingForm }
@@ -62,6 +62,8 @@ pub type Route =
   | remove
   | teach(LessonForm)
   | correct(KnowledgeForm)
+  | choose(ChoiceForm)
+  | clear_choice
   | next
   | mark_reading(ReadingForm)
   | mark_check(CheckForm)
@@ -75,6 +77,8 @@ fn reply_to(take state: State, adult: Adult, route: Route, id: Str) -> Response 
     :remove => child_routes.remove_child(edit state, adult, id)
     :teach(form) => http.json_of(200, child_routes.teach_child(edit state, adult, id, form))
     :correct(form) => http.json_of(200, child_routes.correct_child(edit state, adult, id, form))
+    :choose(form) => http.json_of(200, child_routes.choose_story(edit state, adult, id, form))
+    :clear_choice => http.json_of(200, child_routes.clear_choice(edit state, adult, id))
     :next => http.json_of(200, guide_routes.next_for(state, adult, id))
     :mark_reading(form) =>
       http.json_of(200, reading_routes.mark_reading(edit state, adult, id, form))
@@ -82,7 +86,7 @@ fn reply_to(take state: State, adult: Adult, route: Route, id: Str) -> Response 
   }
 }
 
-// Enrolling a child, or changing her name or her progress, makes no difference to what any other
+// Enrolling a child, or changing anything in her record, makes no difference to what any other
 // adult is told, whichever id they ask for.
 pub fn routes_hide_others_children(
   edit state: State,

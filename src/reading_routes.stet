@@ -76,8 +76,7 @@ pub fn mark_reading(edit state: State, adult: Adult, id: Str, form: ReadingForm)
 
   var child = adult.child(state, id)
   language = state.language_of(child)
-  story = state.stories.get((child.language, form.story))
-    else fail error.new(422, "Her language has no such story.", "unknown_story")
+  story = state.stories.get((child.language, form.story)) else fail refusals.unknown_story()
 
   missed = missed_among(story.words, language, form.missed)
   book = Book { id: form.story, story }

@@ -44,6 +44,10 @@ pub fn unknown_stage() -> error.Error {
   error.new(422, "This language has no such stage.", "unknown_stage")
 }
 
+pub fn unknown_story() -> error.Error {
+  error.new(422, "Her language has no such story.", "unknown_story")
+}
+
 pub fn not_one_word(problem: NotOneWord) -> error.Error {
   about(error.new(422, code: "not_one_word"), `“{text}” isn't one word.`, problem.typed)
 }

@@ -15,7 +15,12 @@ pub const max_stories = 500   // in each language
 pub const max_children = 500  // for each adult
 
 // A child who learns in two languages has two records.
-pub data Child { name: Text, language: Text, progress: Progress = Progress() }
+pub data Child {
+  name: Text,
+  language: Text,
+  progress: Progress = Progress(),
+  chosen_id: Text? = none,  // That story may have been withdrawn, so ask `State.choice_of`.
+}
 
 pub data ChildIndexes { language: store.Index<Text> }
 
@@ -57,6 +62,13 @@ pub proof fn new_state_is_valid() { claim State {}.is_valid() }
 
 pub fn State.language_of(self, child: Child) -> Language {
   @languages.get(child.language) else panic("a language is never removed")
+}
+
+// The id of the story that her adult chose for her. An editor can't change her record, so this is
+// where withdrawing the story ends the choice. That's final, since no id is used twice.
+pub fn State.choice_of(self, child: Child) -> Text? {
+  id = try child.chosen_id
+  if @stories.has((child.language, id)) { id } else { none }
 }
 
 // A language's stories, in the order that they were published.
