@@ -981,6 +981,51 @@ test "only her adult chooses, and only among the stories of her language" with s
   })
 }
 
+// Returns whether she has now finished the story.
+fn Pupil.finishes(self, story: Int, missed: Str) -> Bool {
+  @ann.post("{@path}/readings", reading(@stories[story], missed)).json_at("is_finished") == "true"
+}
+
+test "a choice ends when its story is marked, however the reading went" with scenarios {
+  missed = each("", "gbé")
+  with_server(() => {
+    pupil = Press.of_three_stages().placed_at(3)
+    pupil.choose(0)
+    expect pupil.finishes(0, missed) == missed.is_empty()
+    expect pupil.chosen() is none and pupil.next_story() == 2
+  })
+}
+
+test "a choice outlasts another story, another child's reading and marks that are refused"
+    with scenarios {
+  with_server(() => {
+    press = Press.of_three_stages()
+    (pupil, classmate) = (press.placed_at(3), press.placed_at(3))
+    pupil.choose(0)
+    classmate.choose(0)
+    classmate.reads(0)
+    pupil.reads(2)
+    expect pupil.ann.post("{pupil.path}/readings", reading(pupil.stories[0], "gbe")).status() == 422
+    expect pupil.chosen() == 0 and classmate.chosen() is none
+  })
+}
+
+test "a new choice and a reading of the old one are both kept if they come at once" with scenarios {
+  with_server(() => {
+    pupil = Press.of_three_stages().placed_at(3)
+    pupil.choose(0)
+    _ = simulate(only: [], () => tasks.map_index(2, i => {
+      if i == 0 {
+        pupil.put_choice(pupil.stories[3])
+      } else {
+        pupil.ann.post("{pupil.path}/readings", reading(pupil.stories[0], "gbé"))
+      }
+    }))
+
+    expect pupil.chosen() == 3 and pupil.record().json_at("stumbles") == `["gbé"]`
+  })
+}
+
 test "a choice ends for good when its story is withdrawn" with scenarios {
   with_server(() => {
     pupil = Press.of_three_stages().placed_at(3)
