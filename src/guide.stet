@@ -10,10 +10,10 @@ import ./story { Book }
 pub type Step = check(Check) | story(Book) | teach(Lesson) | out_of_stories
 
 // A doubt is settled first, and a lost sound is taught again. After that she reads while she can.
-pub fn next_step(language: Language, books: [Book], progress: Progress) -> Step {
+pub fn next_step(language: Language, books: [Book], progress: Progress, choice: Text?) -> Step {
   claim if result is :story(book) {
     books.has(book)
-      and not progress.has_finished(book.id)
+      and (choice == book.id or not progress.has_finished(book.id))
       and is_within_share(book.story, progress.knows, language.max_unreadable_percent)
   }
 
@@ -56,7 +56,7 @@ pub fn next_step(language: Language, books: [Book], progress: Progress) -> Step 
     return :teach(:sound(sound))
   }
 
-  if offers.choose(books, progress, language.max_unreadable_percent) is some(book) {
+  if offers.choose(books, progress, language.max_unreadable_percent, choice) is some(book) {
     return :story(book)
   }
 

@@ -62,6 +62,7 @@ data School {
   library: Map<Text, MadeUpStory> = Map(),
   published: Int = 0,
   times_read: Map<Text, Int> = Map(),
+  choice: Text? = none,
   progress: Progress = Progress(),
 }
 
@@ -158,9 +159,27 @@ fn School.note_shown(edit self, sounded: [MadeUpWord], flukes: [MadeUpWord]) {
   }
 }
 
+fn School.is_easy_enough(self, words: [MadeUpWord]) -> Bool {
+  100 * words.count(word => not @should_manage(word)) <= @share * words.size
+}
+
+// Only a check or a lost sound comes before a chosen story that she can read.
+fn School.respects_choice(self, step: Step) -> Bool {
+  id = @choice else return true
+  if not @is_easy_enough(@library[id]) { return true }
+  match step {
+    :story(book) => book.id == id
+    :check(_) => true
+    :teach(:sound(sound)) => @progress.lost.has(sound)
+    else => false
+  }
+}
+
 fn School.read_story(edit self, book: Book) {
   words = @library[book.id]
-  expect 100 * words.count(word => not @should_manage(word)) <= @share * words.size
+  expect @is_easy_enough(words)
+  expect @choice == book.id or (@times_read.get(book.id) else 0) < 2
+  if @choice == book.id { @choice = none }
   missed = @read_aloud(words, is_check: false)
   @progress.record_reading(book, missed, @share)
   @pupil.by_sight.retain(word => not missed.has(word))
@@ -199,10 +218,11 @@ fn School.sit_check(edit self, check: Check) {
 fn School.follow_guide(edit self, steps: Int) -> Bool {
   (language, books) = @press()
   for _ in 0..steps {
-    match next_step(language, books, @progress) {
+    step = next_step(language, books, @progress, @choice)
+    expect @respects_choice(step)
+    match step {
       :out_of_stories => {
         expect @library.all((id, _) => @times_read.has(id))
-        expect @times_read.all((_, times) => times <= 2)
         return true
       }
       :story(book) => @read_story(book)
@@ -258,6 +278,7 @@ type Change =
   | share(Percent)
   | correct(u8)
   | reorder(Few)
+  | choose(u8)
 
 type Term = List<(StepCount, Change)> where it.size <= 12
 
@@ -266,10 +287,12 @@ fn School.apply(edit self, change: Change) {
     :publish(words) => @publish(words)
     :withdraw_oldest => if @library.keys().first() is some(oldest) {
       @library.retain((id, _) => id != oldest)
+      if @choice == oldest { @choice = none }
     }
     :add_or_drop_gb => @has_gb = not @has_gb
     :share(share) => @share = share
     :reorder(order) => @order = order
+    :choose(pick) => if not @library.is_empty() { @choice = @library.keys()[pick % @library.size] }
     :correct(pick) => if not @pupil.credited.is_empty() {
       sound = @pupil.credited.keys()[pick % @pupil.credited.size]
       @progress.correct(knowing(sound))
@@ -278,7 +301,7 @@ fn School.apply(edit self, change: Change) {
   }
 }
 
-test "the same holds if she guesses or is helped, while her library, alphabet and order change" (
+test "the same holds if she guesses or is helped, as her library, alphabet, order and choice change" (
   library: Library,
   really_knows: Few,
   said_to_know: Few,

@@ -33,12 +33,13 @@ pub data StoryOffer {
   word_count: Int,
   unreadable: List<Text>,  // The adult helps with these. Each is listed as often as it's printed.
   stumbles: List<Text>,
+  chosen: Bool,
 }
 
 pub data SoundLesson { sound: Text, examples: List<Text> }
 pub data WordLesson { word: Text }
 
-fn story_offer(book: Book, progress: Progress) -> StoryOffer {
+fn story_offer(book: Book, progress: Progress, choice: Text?) -> StoryOffer {
   words = book.story.words
   StoryOffer {
     story: book.id,
@@ -47,14 +48,15 @@ fn story_offer(book: Book, progress: Progress) -> StoryOffer {
     word_count: words.size,
     unreadable: words.filter(word => not progress.knows.can_read(word)).map(word => word.text),
     stumbles: offers.stumbles_in(book.story, Set.of(progress.stumbles)).keys(),
+    chosen: choice == book.id,
   }
 }
 
-fn step_reply(step: Step, books: [Book], progress: Progress) -> StepReply {
+fn step_reply(step: Step, books: [Book], progress: Progress, choice: Text?) -> StepReply {
   match step {
     :check(check) =>
       :check(WordList { sound: check.sound, words: check.words.map(word => word.text) })
-    :story(book) => :story(story_offer(book, progress))
+    :story(book) => :story(story_offer(book, progress, choice))
     :teach(:sound(sound)) =>
       :teach_sound(SoundLesson { sound, examples: lessons.examples(sound, books, progress.knows) })
     :teach(:sight_word(word)) => :teach_sight_word(WordLesson { word })
@@ -85,6 +87,7 @@ pub fn next_for(state: State, adult: Adult, id: Str) -> StepReply {
 
   child = adult.child(state, id)
   books = state.books(child.language)
-  step = guide.next_step(state.language_of(child), books, child.progress)
-  step_reply(step, books, child.progress)
+  choice = state.choice_of(child)
+  step = guide.next_step(state.language_of(child), books, child.progress, choice)
+  step_reply(step, books, child.progress, choice)
 }

@@ -1067,6 +1067,109 @@ test "whatever fails, an acknowledged choice is kept" with scenarios {
   })
 }
 
+fn Pupil.is_offered(self, story: Int, chosen: Bool) -> Bool {
+  step = @ann.get("{@path}/next")
+  step.text_at("story") == @stories[story] and step.json_at("chosen") == "{chosen}"
+}
+
+fn Pupil.is_out_of_stories(self) -> Bool {
+  @ann.get("{@path}/next").body == `{"step":"out_of_stories"}`
+}
+
+test "the chosen story is offered until she reads it, even across a restart" with scenarios {
+  with_server(() => {
+    pupil = Press.of_three_stages().placed_at(3)
+    expect pupil.is_offered(2, chosen: false)
+    pupil.choose(0)
+    for _ in 0..2 { expect pupil.is_offered(0, chosen: true) }
+
+    kill()
+    start([])
+    expect pupil.is_offered(0, chosen: true)
+    pupil.reads(0)
+    expect pupil.chosen() is none and pupil.is_offered(2, chosen: false)
+  })
+}
+
+test "the latest choice is offered until it's cleared" with scenarios {
+  with_server(() => {
+    pupil = Press.of_three_stages().placed_at(3)
+    pupil.choose(0)
+    pupil.choose(3)
+    pupil.reads(2)
+    expect pupil.is_offered(3, chosen: true)
+    expect pupil.clear_choice().status() == 200 and pupil.is_offered(1, chosen: false)
+    expect pupil.clear_choice().status() == 200
+  })
+}
+
+test "a finished story can be chosen, stays finished and leaves her in her gap" with scenarios {
+  with_server(() => {
+    pupil = Press.of_three_stages().placed_at(3)
+    for story in 0..4 { pupil.reads(story) }
+    report = pupil.editor.get("/gaps/yo")
+    expect pupil.is_out_of_stories() and report.int_at("out_of_stories") == 1
+
+    pupil.choose(2)
+    expect pupil.is_offered(2, chosen: true)
+    expect pupil.editor.get("/gaps/yo").body == report.body
+    expect pupil.finishes(2, missed: "àbá") and pupil.is_out_of_stories()
+  })
+}
+
+test "checks come before the chosen story" with scenarios {
+  with_server(() => {
+    pupil = Press.of_three_stages().placed_at(3)
+    pupil.choose(0)
+    pupil.reads(3, missed: "ọba ọmọ")
+    for sound in list("ọ a b m") {
+      words = json.decode<List<Text>>(pupil.ann.get("{pupil.path}/next").json_at("words"))
+      expect pupil.sits(sound, words.join(" "), missed: "") == "known"
+    }
+
+    expect pupil.is_offered(0, chosen: true)
+  })
+}
+
+test "a lost sound comes before the chosen story, even if the story doesn't have it"
+    with scenarios {
+  with_server(() => {
+    pupil = Press.of_three_stages().placed_at(3)
+    pupil.choose(2)
+    pupil.reads(3, missed: "ọba ọmọ")
+    expect pupil.misses_all("ọ", "ọmọ ọba") == "lost"
+    pupil.reads(1)  // This clears the other suspects.
+    expect pupil.next_lesson() == "ọ"
+    pupil.learns("ọ")
+    expect pupil.is_offered(2, chosen: true)
+  })
+}
+
+test "a choice that's over the share waits until she can read it" with scenarios {
+  with_server(() => {
+    pupil = Press.of_three_stages().placed_at(1)
+    pupil.choose(0)
+    expect pupil.is_offered(2, chosen: false)
+    pupil.reads(2)
+    expect pupil.next_lesson() == "m" and pupil.chosen() == 0
+    _ = pupil.is_taught(`{"through_stage": 3}`)
+    expect pupil.is_offered(0, chosen: true)
+  })
+}
+
+test "a chosen story follows the present share and her present sounds" with scenarios {
+  with_server(() => {
+    press = Press.of_three_stages()
+    pupil = press.placed_at(3)
+    for story in 0..4 { pupil.reads(story) }
+    pupil.choose(0)
+    _ = pupil.ann.post("{pupil.path}/corrections", lesson("gb"))
+    expect pupil.is_out_of_stories() and pupil.chosen() == 0
+    _ = press.supply(with_stages(three_stages, share: 34))
+    expect pupil.is_offered(0, chosen: true)
+  })
+}
+
 test "the chief appoints and dismisses editors, and nobody else does" with scenarios {
   with_server(() => {
     (chief, _) = open_press([])

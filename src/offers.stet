@@ -5,13 +5,14 @@ import ./progress { Progress }
 import ./stages
 import ./story { Book, Story }
 
+// `choice` is the id of the story that her adult chose, which comes first if she's ready for it.
 // Among the unfinished stories that she's ready for, a new one comes before a second reading. Then
 // comes the one with the most of her stumbles, then the lowest stage, then the fewest unreadable
 // words, and then the earliest.
-pub fn choose(books: [Book], progress: Progress, share: Percent) -> Book? {
+pub fn choose(books: [Book], progress: Progress, share: Percent, choice: Text?) -> Book? {
   claim if result is some(book) {
     books.has(book)
-      and not progress.has_finished(book.id)
+      and (choice == book.id or not progress.has_finished(book.id))
       and is_within_share(book.story, progress.knows, share)
   }
 
@@ -21,6 +22,10 @@ pub fn choose(books: [Book], progress: Progress, share: Percent) -> Book? {
       progress.has_finished(book.id) or not is_within_share(book.story, progress.knows, share)
     }
   }
+
+  chosen =
+    books.first_where(book => choice == book.id and progress.knows.is_ready_for(book.story, share))
+  if chosen is some(book) { return book }
 
   stumbles = Set.of(progress.stumbles)
   ready = books.filter(book => {

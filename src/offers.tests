@@ -1,8 +1,8 @@
 import ./language { Language }
 import ./samples { book, list, stage, taught, yoruba_language }
 
-fn offered(progress: Progress, texts: [Str]) -> Text? {
-  choose(texts.map(text => book(text)), progress, 25)?.id
+fn offered(progress: Progress, texts: [Str], choice: Text? = none) -> Text? {
+  choose(texts.map(text => book(text)), progress, 25, choice)?.id
 }
 
 test "the easiest story is offered, and the earliest of equals" {
@@ -40,7 +40,17 @@ test "a lower stage comes before fewer unreadable words, and no stage comes last
   // She misses "baba", so that's to be read again.
   var progress = taught("a b d m")
   for at in [3, 2, 1, 0, 3] {
-    expect choose(books, progress, 25) == books[at]
+    expect choose(books, progress, 25, none) == books[at]
     progress.record_reading(books[at], Set.of(list("baba")), 25)
   }
+}
+
+test "the chosen story comes first, even if she has finished it, but only within the share" {
+  var progress = taught("a b m")
+  progress.record_reading(book("baba ama"), Set.of(list("ama")), 100)
+  texts = ["ama", "baba ama", "aba aba aba ọmọ", "aba aba ọmọ"]
+  expect offered(progress, texts, choice: "baba ama") == "baba ama"
+  expect offered(progress, texts, choice: "aba aba aba ọmọ") == "aba aba aba ọmọ"
+  expect offered(progress, texts, choice: "aba aba ọmọ") == "ama"
+  expect offered(progress, ["ọmọ"], choice: "ọmọ") is none
 }
