@@ -37,6 +37,10 @@ pub data ChildReply is Json {
 }
 
 fn child_reply(state: State, id: Str, child: Child) -> ChildReply {
+  claim if result.chosen_story is some(story) {
+    state.stories.row((child.language, story)) is not none
+  }
+
   (progress, language) = (child.progress, state.language_of(child))
   all_sounds = language.alphabet.sounds()
   ChildReply {
@@ -182,6 +186,14 @@ fn choose(caller: SignedIn<Text>, request: Request, id: Str, form: ChoiceForm) -
 }
 
 pub fn choose_story(edit state: State, adult: Adult, id: Str, form: ChoiceForm) -> ChildReply {
+  claim succeeds
+    == (adult.child(old state, id) returns was
+      and (old state).stories.row((was.language, form.story)) is not none)
+  claim if fails { identical(state, old state) }
+  claim if succeeds {
+    identical(adult.child(state, id), Child { ..adult.child(old state, id), chosen_id: form.story })
+  }
+
   var child = adult.child(state, id)
   if not state.stories.has((child.language, form.story)) { fail refusals.unknown_story() }
   child.chosen_id = form.story
@@ -196,6 +208,12 @@ fn clear(caller: SignedIn<Text>, request: Request, id: Str) -> Response {
 }
 
 pub fn clear_choice(edit state: State, adult: Adult, id: Str) -> ChildReply {
+  claim succeeds == (adult.child(old state, id) returns _)
+  claim if fails { identical(state, old state) }
+  claim if succeeds {
+    identical(adult.child(state, id), Child { ..adult.child(old state, id), chosen_id: none })
+  }
+
   var child = adult.child(state, id)
   child.chosen_id = none
   adult.save(edit state, id, child)

@@ -51,6 +51,16 @@ pub fn next_step(language: Language, books: [Book], progress: Progress, choice: 
     every book in books { progress.has_finished(book.id) }
   }
 
+  // Only a check or a lost sound comes before a chosen story that's within the share.
+  claim every chosen in books {
+    if choice == chosen.id
+        and is_within_share(chosen.story, progress.knows, language.max_unreadable_percent) {
+      result is :check(_)
+        or (result is :teach(:sound(sound)) and progress.lost.has(sound))
+        or (result is :story(book) and book.id == chosen.id)
+    }
+  }
+
   if checks.next(language, books, progress) is some(check) { return :check(check) }
   if language.alphabet.sounds().first_where(sound => progress.lost.has(sound)) is some(sound) {
     return :teach(:sound(sound))

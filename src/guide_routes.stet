@@ -78,6 +78,21 @@ pub fn next_for(state: State, adult: Adult, id: Str) -> StepReply {
       and is_within_share(story, reader.progress.knows, language.max_unreadable_percent)
   }
 
+  claim if succeeds and result is :story(offer) {
+    offer.chosen == (state.choice_of(adult.child(state, id)) == offer.story)
+  }
+
+  // No other story is offered while the chosen one is within the share.
+  claim if succeeds
+      and result is :story(offer)
+      and adult.child(state, id) returns reader
+      and reader.chosen_id is some(chosen_id)
+      and state.languages.row(reader.language) is some(language)
+      and state.stories.row((reader.language, chosen_id)) is some(chosen)
+      and is_within_share(chosen, reader.progress.knows, language.max_unreadable_percent) {
+    offer.story == chosen_id
+  }
+
   claim if succeeds and result is :out_of_stories {
     adult.child(state, id) returns reader and every story_id: Text {
       state.stories.row((reader.language, story_id)) is none

@@ -23,6 +23,12 @@ pub fn choose(books: [Book], progress: Progress, share: Percent, choice: Text?) 
     }
   }
 
+  claim every book in books {
+    if choice == book.id and is_within_share(book.story, progress.knows, share) {
+      result?.id == choice
+    }
+  }
+
   chosen =
     books.first_where(book => choice == book.id and progress.knows.is_ready_for(book.story, share))
   if chosen is some(book) { return book }

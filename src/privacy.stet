@@ -15,8 +15,8 @@ fn outcome<T, E>(answer: fn() -> T fails E) -> Outcome<T, E> {
   :replied(answer() catch failure { return :refused(failure) })
 }
 
-// Giving any child another name makes no difference to any gap report.
-pub fn gaps_hide_names(
+// Giving any child another name or another choice makes no difference to any gap report.
+pub fn gaps_hide_names_and_choices(
   edit state: State,
   editor: Staff<Text>,
   code: Str,
@@ -24,6 +24,7 @@ pub fn gaps_hide_names(
   adult: Adult,
   id: Str,
   other_name: Text,
+  other_choice: Text?,
 ) -> ProofOnly<Bool> fails nothing {
   claim result
 
@@ -31,6 +32,7 @@ pub fn gaps_hide_names(
   before = outcome(() => gap_routes.gaps_reply(state, editor, code, limit))
   was = copy state
   child.name = other_name
+  child.chosen_id = other_choice
   adult.save(edit state, id, child)
 
   // The report finds the same children in the same order, with the same progress.

@@ -74,6 +74,12 @@ pub fn mark_reading(edit state: State, adult: Adult, id: Str, form: ReadingForm)
     adult.child(state, id).progress.has_finished(form.story)
   }
 
+  // It ends a choice of this story, and leaves any other.
+  claim if succeeds {
+    choice = (old state).choice_of(adult.child(old state, id))
+    state.choice_of(adult.child(state, id)) == if choice == form.story { none } else { choice }
+  }
+
   var child = adult.child(state, id)
   language = state.language_of(child)
   story = state.stories.get((child.language, form.story)) else fail refusals.unknown_story()

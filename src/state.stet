@@ -67,6 +67,10 @@ pub fn State.language_of(self, child: Child) -> Language {
 // The id of the story that her adult chose for her. An editor can't change her record, so this is
 // where withdrawing the story ends the choice. That's final, since no id is used twice.
 pub fn State.choice_of(self, child: Child) -> Text? {
+  claim every id: Text {
+    (result == id) == (child.chosen_id == id and @stories.row((child.language, id)) is not none)
+  }
+
   id = try child.chosen_id
   if @stories.has((child.language, id)) { id } else { none }
 }
