@@ -36,7 +36,8 @@ try:
     for text in texts:
         call(editor, "POST", "/languages/big/stories", {"title": "A story", "text": text}, 201)
     call(editor, "POST", "/languages/big/stories", {"title": "One too many", "text": "a"}, 409)
-    assert len(timed("list stories", adult, "GET", "/languages/big/stories")["stories"]) == 500
+    stories = timed("list stories", adult, "GET", "/languages/big/stories")["stories"]
+    assert len(stories) == 500
 
     language["letters"] = singles + letters[len(singles) :: 2]
     timed("drop half of the pairs", editor, "PUT", "/languages/big", language)
@@ -50,12 +51,21 @@ try:
         return f"/children/{child['id']}"
 
     beginner = enrol([])
-    assert timed("a first lesson", adult, "GET", f"{beginner}/next")["step"] == "teach_sound"
+    lesson = timed("a first lesson", adult, "GET", f"{beginner}/next")
+    assert lesson["step"] == "teach_sound"
+
+    last = stories[-1]["id"]
+    timed("choose a story", adult, "PUT", f"{beginner}/choice", {"story": last})
+    call(adult, "PUT", f"{beginner}/choice", {"story": "a" * 262_000}, 422)
+    assert timed("pass over a hard choice", adult, "GET", f"{beginner}/next") == lesson
 
     # She's said to know everything, and misses every word.
     child = enrol(sounds)
     offer = timed("offer a story", adult, "GET", f"{child}/next")
     assert offer["word_count"] == 1000 and offer["unreadable"] == []
+    call(adult, "PUT", f"{child}/choice", {"story": last})
+    chosen = timed("offer a chosen story", adult, "GET", f"{child}/next")
+    assert chosen["story"] == last and chosen["chosen"] and not offer["chosen"]
     reading = {"story": offer["story"], "missed": offer["text"].split()}
     timed("mark a reading", adult, "POST", f"{child}/readings", reading)
     check = timed("make a check", adult, "GET", f"{child}/next")
@@ -75,6 +85,8 @@ try:
     server = start()
     assert call(adult, "GET", child) == record and record["to_teach_again"] == [check["sound"]]
     assert call(editor, "GET", "/gaps/big?limit=1")["gaps"] == gaps["gaps"][:1]
+    assert record.pop("chosen_story") == last
+    assert timed("clear a choice", adult, "DELETE", f"{child}/choice") == record
 
     server.terminate()
     assert server.wait(20) == 0, "the server didn't stop cleanly"
