@@ -8,6 +8,7 @@ import ./stages
 import ./story { Book }
 
 // A child has run out just when there's no story to offer her, even if a check or a lesson is due.
+// A finished story doesn't count, even if her adult has chosen it.
 pub fn has_run_out(books: [Book], progress: Progress, share: Percent) -> Bool {
   claim result == every book in books {
     progress.has_finished(book.id) or not is_within_share(book.story, progress.knows, share)
