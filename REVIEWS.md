@@ -42,3 +42,43 @@ in NOTES.md. They use the language, stories and child of the choice ticket.
    server warn of such stories?
 8. **Anyone can skew and slow the gap report.** One new account's 500 made-up children are all counted,
    and with the largest library the report took 16 s. Should accounts need approval?
+
+## 2027-01-08, second review, at 9df632f
+**One bug was found.** This review looked at accounts, storage and load, all through the built server:
+- Account names with tone marks, apostrophes, spaces and "@". Changing a password, taking the name of
+  someone who has left, replacing the chief, and deleting an account with 500 large records just before
+  a kill. An `Idempotency-Key` reused by another adult, for another child and after a kill.
+- Eight kills among eight writers, a second server on the same data, and a limit on file size. Each data
+  file was cut short, changed by a bit and removed. Nothing acknowledged was lost, or it refused to start.
+- Each Unicode mark, sign, space and cased letter inside a word, and marks on punctuation. None of the
+  marks was dropped. Reordering a language's lists, the codes "yo" and "yo-ng", and 1,001 languages.
+- The largest library with the suspected sound in every word, also in Ajami. Marking a check took up to
+  0.6 s, and 30 at once took 17 s, with none refused. Two new alphabets raced 20 withdrawals and stories.
+
+### Bugs
+1. **Someone who joins with an email address as their name can never be made an editor.**
+   - Input: `POST /join` with `{"name": "ada@example.com", "password": "her long password"}`, which gets
+     200. She can log in and enrol children. The chief then sends `PUT /editors/ada@example.com`.
+   - Right answer: 204, and she can publish. README.md says that this route appoints "someone who has
+     joined", and neither it nor NOTES.md leaves any name out.
+   - What it did: 404 `not_found`, as if she had never joined, and her story got 403. It's the same with
+     "%40" for the "@", with her id in place of her name, and for the name "Ade@School". The reply to
+     joining has `"unconfirmed": true`, but no route confirms or renames an account. She has to make
+     another, and her children's records can't move to it.
+
+### For the owner to decide
+The docs allow each of these, or don't speak of it. The numbers go on from the last review's.
+
+9. **A chief can't be dismissed, even by a new one.** Restarting with another `ADMIN_PASSWORD` doesn't
+   change the password. With another `ADMIN_NAME`, the new chief gets 403 `outranked` from
+   `DELETE /editors/chief`, and the old one can still withdraw stories. How should the press shut out
+   a chief who has left, or whose password was stolen?
+10. **Dismissing a look-alike name succeeds, and leaves the editor in place.** "Sa'adatu" and "Sa’adatu"
+    can both join. With the second as an editor, dismissing the first gets 204. No route lists the
+    editors, so the chief can't see the slip. Should such names count as one, or editors be listed?
+11. **Leaving out `breaks` splits published stories wrongly, with no warning.** With the letter "ọn" and
+    the break "ọ̀|nà", a child who lacks only "n" is given a lesson on it before "Ọ̀nà bàbá." An editor
+    sends the language without `breaks`, and gets 200. She's then offered the story, with nothing
+    `unreadable`. README.md warns of this only for `stages`. Should the reply name the stories it changed?
+12. **Mending a misprint makes a story new to every child.** A child has finished "baba". It's withdrawn
+    and published as "Baba.", and she's offered it again. Should a mended story keep its readers?
