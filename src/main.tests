@@ -1214,6 +1214,63 @@ test "an editor can say that two letters of a word aren't a pair" with scenarios
   })
 }
 
+// Yoruba with all of its letters, and "ọn".
+fn with_nasal_vowel(breaks: Str) -> Text {
+  json.object()
+    .put("name", "Yorùbá")
+    .put("letters", list("{yoruba_letters} ọn"))
+    .put("tone_marks", list("◌̀ ◌́"))
+    .put("breaks", list(breaks))
+    .finish()
+}
+
+fn sounds_of(client: TestClient, word: Str, code: Str = "yo") -> Text {
+  split = client.get("/languages/{code}/letters?word={word.percent_encode()}")
+  json.decode<List<Text>>(split.json_at("sounds")).join(" ")
+}
+
+test "a break applies to each part of a joined word, unless the whole word has its own"
+    with scenarios {
+  with_server(() => {
+    editor = log_in("chief")
+    _ = editor.put("/languages/yo", with_nasal_vowel("ọ̀|nà"))
+    expect sounds_of(editor, "Ojú-ọ̀nà") == "o j u ◌́ ọ ◌̀ n a"
+    expect sounds_of(editor, "l'ọ̀nà") == "l ọ ◌̀ n a"
+    expect sounds_of(editor, "ìbọn-ọ̀nà") == "i ◌̀ b ọn ọ n a"
+    expect sounds_of(editor, "ojúọ̀nà") == "o j u ◌́ ọn ◌̀ a"
+
+    refused = publish(editor, "Ọ̀nà-ca")
+    expect refused.text_at("word") == "ọ̀nà-ca" and refused.text_at("letter") == "c"
+
+    _ = editor.put("/languages/yo", with_nasal_vowel("ọ̀|nà o|jú-ọ̀nà"))
+    expect sounds_of(editor, "ojú-ọ̀nà") == "o j u ◌́ ọn ◌̀ a"
+    expect sounds_of(editor, "ojú-ọ̀nà-oko") == "o j u ◌́ ọ ◌̀ n a k"
+  })
+}
+
+test "an apostrophe that's a letter doesn't begin a new part of a word" with scenarios {
+  with_server(() => {
+    editor = log_in("chief")
+    hausa = `{"name":"Hausa","letters":["a","b","h","s","sh","'"],"breaks":["s|ha"]}`
+    _ = editor.put("/languages/ha", hausa)
+    expect sounds_of(editor, "ba-sha", "ha") == "b a s h"
+    expect sounds_of(editor, "ba'sha", "ha") == "b a ' sh"
+  })
+}
+
+test "she's taught the letter that a joined word needs before it's offered" with scenarios {
+  with_server(() => {
+    (editor, ann) = (log_in("chief"), sign_up("ann"))
+    _ = editor.put("/languages/yo", with_nasal_vowel("ọ̀|nà"))
+    story = publish(editor, "Ojú-ọ̀nà").text_at("id")
+    pupil = Pupil { editor, ann, path: enrol(ann), stories: [story] }
+    pupil.learns("{yoruba_letters.replace(" n ", " ")} ọn ◌̀ ◌́")
+    expect pupil.next_lesson() == "n"
+    pupil.learns("n")
+    expect pupil.next_story() == 0
+  })
+}
+
 test "an old session needs the password to delete the account" with scenarios {
   with_server(() => {
     ann = sign_up("ann")
