@@ -25,3 +25,39 @@ test "a break has to fall between two letters of one word" {
   expect language.add_break(each("ọ|\u{300}na", "ọ|ba")) fails NotInAlphabet { .. }
   expect language.breaks.is_empty()
 }
+
+// Each bar is inside what would otherwise be a letter pair.
+table Stem | barred: Str {
+  road     | "ọ̀|nà"
+  gun      | "ìbọ|n"
+  drink    | "s|ha"
+  both     | "s|họ|n"
+}
+
+table Joiner | written: Str {
+  hyphen     | "-"
+  apostrophe | "'"
+  both       | "-'"
+}
+
+type Joints = List<(Joiner, Stem)> where 1 <= it.size <= 5
+
+test "joining words changes none of the letters that a child needs for them" (
+  first: Stem,
+  joints: Joints,
+  with_breaks: Set<Stem>,
+) {
+  alphabet = Alphabet(list("a b h i n ọ ọn s sh"), list("◌̀"))
+  var language = Language { ..with_nasal_vowel(), alphabet }
+  for stem in with_breaks { language.add_break(stem.barred) }
+
+  var parts: List<Text> = [first.barred.replace("|", "")]
+  for (joiner, stem) in joints {
+    parts.push(joiner.written)
+    parts.push(stem.barred.replace("|", ""))
+  }
+
+  // A break for its first two words together isn't one for a longer word.
+  if joints.size > 1 { language.add_break("{parts[0]}|{parts[1]}{parts[2]}") }
+  expect language.split(parts.join("")) == parts.flat_map(part => language.split(part))
+}
