@@ -31,6 +31,7 @@ These were decided without the press.
 10. A draft changes nothing. Its text gets the same stage, or the same refusal, as in publishing.
 11. Making or clearing a choice changes nothing else in her record, and nothing in the gap report.
 12. A choice always names a published story of her language.
+13. A part of a joined word is split as it would be alone, unless the whole word has its own break.
 
 ## Other rules that a user would notice
 **Words**
@@ -53,11 +54,12 @@ These were decided without the press.
 - Editors set each language's allowed share, and it's 10% if they don't. It counts running words, so a
   word counts each time that it's printed.
 - The service never withdraws a story by itself, even one that an earlier version split wrongly. Rules
-  1 and 2 cover those stories once README.md's upgrade steps are done.
+  1, 2 and 13 cover those stories once README.md's upgrade steps are done.
 - A story can't be edited. One that's withdrawn and published again is new to every child.
 - A new alphabet is refused if it couldn't spell a published story. A language is never removed.
 - Sending a language replaces all of it, so a list that's left out is emptied, and the share is 10%.
-- A break is for that one word. It doesn't apply where a hyphen or an apostrophe joins it to another.
+- A break that's listed for a joined word is for that whole word only, and not for a longer one that
+  contains it. It's used instead of the breaks of its parts.
 - A child keeps a sight word that the editors no longer list.
 
 **Stages**

@@ -90,6 +90,16 @@ fn not_in_alphabet(word: [Char], at: Size) -> NotInAlphabet {
 
 fn Alphabet.is_joiner(self, c: Char) -> Bool { c == '-' or (c == '\'' and not @has_apostrophe()) }
 
+// The parts of a joined word and what joins them, such as "ojú", "-" and "ọ̀nà".
+pub fn Alphabet.cut_at_joiners(self, word: Str) -> List<Text> {
+  // Asking about an apostrophe searches the alphabet, so it's done once for the word.
+  apostrophe_joins = word.has('\'') and @is_joiner('\'')
+  if not apostrophe_joins and not word.has('-') { return [word] }
+
+  runs = word.char_list().chunks_by(c => c == '-' or (c == '\'' and apostrophe_joins))
+  runs.map(run => Text.from_chars(run))
+}
+
 // A word is never cut between a letter and a mark on it.
 fn can_cut(word: [Char], at: Size) -> Bool { at >= word.size or not words.is_mark(word[at]) }
 

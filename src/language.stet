@@ -1,5 +1,5 @@
 // What the editors supply for each language.
-import ./alphabet { Alphabet, Piece, decomposed }
+import ./alphabet { Alphabet, NotInAlphabet, Piece, decomposed }
 import ./words
 
 // A short name for paths, such as "yo" or "ha".
@@ -88,6 +88,24 @@ pub fn Language.add_break(edit self, typed: Str) {
   @breaks[word] = parts
 }
 
+// The parts of `word` that no letter reaches out of, or none if no break applies to it. A joined
+// word without a break of its own has those of the words that it joins.
+fn Language.break_for(self, word: Str) -> List<Text>? {
+  claim if result is some(parts) and @has_whole_breaks() { are_parts_of(word, parts) }
+  claim if @breaks.has(word) { result == @breaks.get(word) }
+  claim (result is none)
+    == (not @breaks.has(word)
+      and every run in @alphabet.cut_at_joiners(word) { not @breaks.has(run) })
+
+  if @breaks.get(word) is some(parts) { return parts }
+  runs = @alphabet.cut_at_joiners(word)
+  if not runs.any(run => @breaks.has(run)) { return none }
+
+  parts = runs.flat_map(run => @breaks.get(run) else [run])
+  if not are_parts_of(word, parts) { panic("a word decomposes as its parts do") }
+  parts
+}
+
 pub fn Language.split(self, word: Str) -> List<Piece> {
   claim if succeeds and @has_whole_breaks() { @alphabet.spells(decomposed(word), result) }
   claim if succeeds {
@@ -95,19 +113,19 @@ pub fn Language.split(self, word: Str) -> List<Piece> {
   }
 
   // A letter pair is only parted by a break, and no letter reaches across one.
-  claim if succeeds and not @breaks.has(word) { result == @alphabet.split(word) }
-  claim if succeeds and @breaks.get(word) is some(parts) {
+  claim if succeeds and @break_for(word) is none { result == @alphabet.split(word) }
+  claim if succeeds and @break_for(word) is some(parts) {
     result == parts.flat_map(part => @alphabet.split(part))
   }
 
-  parts = @breaks.get(word) else return @alphabet.split(word)
+  parts = @break_for(word) else return @alphabet.split(word)
   var pieces = List<Piece>()
   for at, part in parts {
     invariant pieces.flat_map(piece => piece.chars)
       == parts[..at].flat_map(done => decomposed(done))
     invariant every piece in pieces { @alphabet.explains(piece) }
 
-    pieces.append(@alphabet.split(part))
+    pieces.append(@alphabet.split(part) catch e { fail NotInAlphabet { ..e, word } })
   }
 
   pieces

@@ -61,3 +61,19 @@ test "joining words changes none of the letters that a child needs for them" (
   if joints.size > 1 { language.add_break("{parts[0]}|{parts[1]}{parts[2]}") }
   expect language.split(parts.join("")) == parts.flat_map(part => language.split(part))
 }
+
+test "whatever is joined to a word with a break, it's all kept or all refused" (
+  left: Text,
+  right: Text,
+) {
+  var language = with_nasal_vowel()
+  language.add_break("ọ̀|nà")
+  for word in language.words_in("{left}-ọ̀nà'{right}") {
+    pieces = language.split(word) catch e {
+      expect e.word == word
+      continue
+    }
+
+    expect pieces.flat_map(piece => piece.chars) == decomposed(word)
+  }
+}
