@@ -444,6 +444,8 @@ fn Pupil.withdraw(self, story: Int) {
   expect @editor.delete("/languages/yo/stories/{@stories[story]}").status() == 204
 }
 
+fn Pupil.next(self) -> Reply { @ann.get("{@path}/next") }
+
 // Her next step has to be this check. Returns the verdict.
 fn Pupil.sits(self, sound: Str, words: Str, missed: Str) -> Text {
   check = json.object().put("step", "check").put("sound", sound).put("words", list(words))
@@ -548,6 +550,25 @@ test "tone marks that trouble her are checked before the letters under them" wit
     expect pupil.misses_all("◌́", "mọ́ dé bá") == "lost"
     expect pupil.next_lesson() == "◌̀"
     expect pupil.ann.get(pupil.path).json_at("sounds") == json.encode(list("a b d e f l m o ọ u"))
+  })
+}
+
+test "a suspected sound that can't have a check is named for her adult to revise" with scenarios {
+  with_server(() => {
+    pupil = Pupil(["ba gbe", "gbe gbe gbe"], knows: "a b e gb")
+    for (story, to_revise) in [(0, ""), (1, "e gb"), (0, "e gb"), (1, "e gb")] {
+      expect pupil.next_story() == story
+      expect pupil.next().json_at("to_revise") == json.encode(list(to_revise))
+      pupil.reads(story, missed: "gbe")
+    }
+
+    expect pupil.next().body == `{"step":"out_of_stories","to_revise":["e","gb"]}`
+    expect pupil.record().json_at("sounds") == `["a","b","e","gb"]`
+    expect pupil.record().json_at("suspected") == `["e","gb"]`
+
+    _ = publish(pupil.editor, "gba")
+    expect pupil.sits("gb", "gba gbe", missed: "") == "known"
+    expect pupil.next().text_at("text") == "gba" and pupil.next().json_at("to_revise") == `["e"]`
   })
 }
 
