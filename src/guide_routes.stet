@@ -1,4 +1,5 @@
 // The route that tells an adult what to do next with a child.
+import format { Flat }
 import json { Json }
 import server/http { Request, SignedIn }
 import server/verbs { Verbs }
@@ -13,6 +14,11 @@ import ./story { Book }
 
 pub fn add_routes(edit router: http.Router<Text>) {
   router.read("GET /children/:id/next", show_next)
+}
+
+pub data NextReply is Json {
+  step: Flat<StepReply>,
+  to_revise: List<Text>?,  // It's left out of a check.
 }
 
 pub type StepReply =
@@ -64,13 +70,13 @@ fn step_reply(step: Step, books: [Book], progress: Progress, choice: Text?) -> S
   }
 }
 
-fn show_next(caller: SignedIn<Text>, request: Request, id: Str) -> StepReply {
+fn show_next(caller: SignedIn<Text>, request: Request, id: Str) -> NextReply {
   database.read(request, state => next_for(state, access.reader_for(caller), id))
 }
 
-pub fn next_for(state: State, adult: Adult, id: Str) -> StepReply {
+pub fn next_for(state: State, adult: Adult, id: Str) -> NextReply {
   // The text that's sent is that of a story in her language, and is within its share for her.
-  claim if succeeds and result is :story(offer) {
+  claim if succeeds and result.step.value is :story(offer) {
     adult.child(state, id) returns reader
       and state.languages.row(reader.language) is some(language)
       and state.stories.row((reader.language, offer.story)) is some(story)
@@ -78,13 +84,13 @@ pub fn next_for(state: State, adult: Adult, id: Str) -> StepReply {
       and is_within_share(story, reader.progress.knows, language.max_unreadable_percent)
   }
 
-  claim if succeeds and result is :story(offer) {
+  claim if succeeds and result.step.value is :story(offer) {
     offer.chosen == (state.choice_of(adult.child(state, id)) == offer.story)
   }
 
   // No other story is offered while the chosen one is within the share.
   claim if succeeds
-      and result is :story(offer)
+      and result.step.value is :story(offer)
       and adult.child(state, id) returns reader
       and reader.chosen_id is some(chosen_id)
       and state.languages.row(reader.language) is some(language)
@@ -93,16 +99,27 @@ pub fn next_for(state: State, adult: Adult, id: Str) -> StepReply {
     offer.story == chosen_id
   }
 
-  claim if succeeds and result is :out_of_stories {
+  claim if succeeds and result.step.value is :out_of_stories {
     adult.child(state, id) returns reader and every story_id: Text {
       state.stories.row((reader.language, story_id)) is none
         or reader.progress.has_finished(story_id)
     }
   }
 
+  // No suspected sound of her alphabet is passed over.
+  claim if succeeds and result.step.value is not :check(_) {
+    adult.child(state, id) returns reader
+      and state.languages.row(reader.language) is some(language)
+      and result.to_revise is some(named)
+      and every sound: Text {
+        named.has(sound)
+          == (language.alphabet.has_sound(sound) and reader.progress.suspected.has(sound))
+      }
+  }
+
   child = adult.child(state, id)
   books = state.books(child.language)
   choice = state.choice_of(child)
   step = guide.next_step(state.language_of(child), books, child.progress, choice)
-  step_reply(step, books, child.progress, choice)
+  NextReply { step: Flat(step_reply(step, books, child.progress, choice)), to_revise: none }
 }
