@@ -32,6 +32,7 @@ These were decided without the press.
 11. Making or clearing a choice changes nothing else in her record, and nothing in the gap report.
 12. A choice always names a published story of her language.
 13. A part of a joined word is split as it would be alone, unless the whole word has its own break.
+14. While a sound of her alphabet is suspected, `next` gives a check or names that sound in `to_revise`.
 
 ## Other rules that a user would notice
 **Words**
@@ -112,8 +113,8 @@ These were decided without the press.
   Ties go by the alphabet's order.
 - A check begins with the words on record that she can be asked, latest first, published or not. The
   rest are from the stories. It has two to five words, and more only if rule 3 needs them. A suspect
-  without two such words stays suspected, and she goes on reading. Marks for a list that has changed
-  since it was fetched get 409.
+  without two such words stays suspected and known, and is named in `to_revise` while she goes on. Marks
+  for a list that has changed since it was fetched get 409.
 - Among the stories within the share, her adult's choice comes first, even if she has finished it. Then
   come unread ones, the most stumbles, the lowest stage (those with none last), the fewest unreadable
   words, and the earliest published. A story above her stage is offered if it's within the share for her.

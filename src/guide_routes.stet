@@ -118,8 +118,15 @@ pub fn next_for(state: State, adult: Adult, id: Str) -> NextReply {
   }
 
   child = adult.child(state, id)
+  language = state.language_of(child)
   books = state.books(child.language)
   choice = state.choice_of(child)
-  step = guide.next_step(state.language_of(child), books, child.progress, choice)
-  NextReply { step: Flat(step_reply(step, books, child.progress, choice)), to_revise: none }
+  step = guide.next_step(language, books, child.progress, choice)
+
+  // Checks come first, so with any other step, none of her suspects can have one.
+  suspects = language.alphabet.sounds().filter(sound => child.progress.suspected.has(sound))
+  NextReply {
+    step: Flat(step_reply(step, books, child.progress, choice)),
+    to_revise: if step is :check(_) { none } else { suspects },
+  }
 }

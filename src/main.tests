@@ -264,7 +264,7 @@ test "the offered story follows the language's share and its alphabet" with scen
 
     _ = editor.delete("/languages/yo/stories/{ids[1]}")
     expect ann.post("{child}/readings", reading(ids[0], "ọmọ")).json_at("is_finished") == "true"
-    expect ann.get("{child}/next").body == `{"step":"out_of_stories"}`
+    expect ann.get("{child}/next").body == `{"step":"out_of_stories","to_revise":[]}`
   })
 }
 
@@ -306,11 +306,13 @@ test "a beginner is taught what the first story needs, and is then offered it" w
     (_, ids) = open_press(["Ọmọ àti ọmọ"])
     ann = sign_up("ann")
     child = enrol(ann)
-    expect ann.get("{child}/next").body == `{"step":"teach_sound","sound":"m","examples":[]}`
+    expect ann.get("{child}/next").body
+      == `{"step":"teach_sound","to_revise":[],"sound":"m","examples":[]}`
     _ = ann.post("{child}/lessons", lesson("m"))
-    expect ann.get("{child}/next").body == `{"step":"teach_sound","sound":"ọ","examples":["ọmọ"]}`
+    expect ann.get("{child}/next").body
+      == `{"step":"teach_sound","to_revise":[],"sound":"ọ","examples":["ọmọ"]}`
     _ = ann.post("{child}/lessons", lesson("ọ"))
-    expect ann.get("{child}/next").body == `{"step":"teach_sight_word","word":"àti"}`
+    expect ann.get("{child}/next").body == `{"step":"teach_sight_word","to_revise":[],"word":"àti"}`
     _ = ann.post("{child}/lessons", lesson("", "àti"))
     expect ann.get("{child}/next").text_at("story") == ids[0]
   })
@@ -825,7 +827,7 @@ test "a child who does each step is taught in the editors' order, and reads as s
       pupil.reads(story)
     }
 
-    expect pupil.ann.get("{pupil.path}/next").body == `{"step":"out_of_stories"}`
+    expect pupil.ann.get("{pupil.path}/next").body == `{"step":"out_of_stories","to_revise":[]}`
   })
 }
 
@@ -1094,7 +1096,7 @@ fn Pupil.is_offered(self, story: Int, chosen: Bool) -> Bool {
 }
 
 fn Pupil.is_out_of_stories(self) -> Bool {
-  @ann.get("{@path}/next").body == `{"step":"out_of_stories"}`
+  @ann.get("{@path}/next").body == `{"step":"out_of_stories","to_revise":[]}`
 }
 
 test "the chosen story is offered until she reads it, even across a restart" with scenarios {
