@@ -1210,6 +1210,39 @@ test "the chief appoints and dismisses editors, and nobody else does" with scena
   })
 }
 
+fn restart_with_chief(name: Str) {
+  start(["ADMIN_NAME={name}", "ADMIN_PASSWORD={name} password"])
+}
+
+fn new_chief(name: Str) -> TestClient {
+  restart_with_chief(name)
+  log_in(name)
+}
+
+test "a new chief dismisses the last, whose children and editors stay" with scenarios {
+  with_server(() => {
+    (chief, _) = open_press([])
+    (child, ann) = (enrol(chief), sign_up("ann"))
+    expect chief.put("/editors/ann", "").status() == 204
+
+    second = new_chief("second")
+    for caller in [chief, second] {
+      expect caller.delete("/editors/second").status() == 403
+      expect caller.put("/editors/second", "").status() == 403
+    }
+
+    expect ann.delete("/editors/chief").status() == 403
+    expect second.delete("/editors/chief").status() == 204
+    for restarts in [false, true] {
+      if restarts { restart_with_chief("chief") }
+      expect chief.put("/languages/yo", yoruba).status() == 403
+      expect chief.put("/editors/ann", "").status() == 403 and chief.get(child).status() == 200
+      expect ann.put("/languages/yo", yoruba).status() == 200
+      expect second.put("/editors/ann", "").status() == 204
+    }
+  })
+}
+
 test "a new password ends the old sessions" with scenarios {
   with_server(() => {
     ann = sign_up("ann")
