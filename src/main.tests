@@ -1243,6 +1243,60 @@ test "a new chief dismisses the last, whose children and editors stay" with scen
   })
 }
 
+type Standing = adult | editor | chief
+
+// Each pair picks the caller, and then the person who is named.
+type StaffChange = add_chief | restart_as(u8) | appoint(u8, u8) | dismiss(u8, u8)
+type StaffChanges = List<StaffChange> where it.size <= 8
+
+// Everyone, in the order that they came, with the standing that each should have.
+data Roster { people: List<TestClient>, standings: List<Standing> }
+
+fn Roster.give(edit self, standing: Standing, caller_pick: u8, named_pick: u8) {
+  (caller, named) = (caller_pick % @people.size, named_pick % @people.size)
+  is_allowed = @standings[caller] is :chief and (@standings[named] is not :chief or named < caller)
+  method = if standing is :editor { "PUT" } else { "DELETE" }
+  reply = @people[caller].call(method, "/editors/{@people[named].name}", "")
+  expect reply.status() == if is_allowed { 204 } else { 403 }
+  if is_allowed { @standings[named] = standing }
+}
+
+fn Roster.apply(edit self, change: StaffChange) {
+  match change {
+    :add_chief => {
+      @people.push(new_chief("chief{@people.size}"))
+      @standings.push(:chief)
+    }
+    :restart_as(pick) => restart_with_chief(@people[pick % @people.size].name)
+    :appoint(caller, named) => @give(:editor, caller, named)
+    :dismiss(caller, named) => @give(:adult, caller, named)
+  }
+}
+
+fn standing_of(person: TestClient) -> Standing {
+  match (person.get("/gaps/yo").status(), person.put("/editors/nobody", "").status()) {
+    (403, 403) => :adult
+    (404, 403) => :editor
+    (404, 404) => :chief
+    else => panic("there's no such standing")
+  }
+}
+
+test "only a chief changes anyone's standing, and never their own or a later chief's" (
+  changes: StaffChanges,
+) with scenarios {
+  set_time_limit(120s)
+
+  with_server(() => {
+    var roster = Roster { people: [log_in("chief"), sign_up("ann")], standings: [:chief, :adult] }
+    for _ in 0..2 { roster.apply(:add_chief) }
+    for change in changes {
+      roster.apply(change)
+      expect roster.people.map(person => standing_of(person)) == roster.standings
+    }
+  })
+}
+
 test "a new password ends the old sessions" with scenarios {
   with_server(() => {
     ann = sign_up("ann")
