@@ -33,6 +33,7 @@ These were decided without the press.
 12. A choice always names a published story of her language.
 13. A part of a joined word is split as it would be alone, unless the whole word has its own break.
 14. While a sound of her alphabet is suspected, `next` gives a check or names that sound in `to_revise`.
+15. Only a chief appoints or dismisses anyone, and nobody can dismiss a later chief.
 
 ## Other rules that a user would notice
 **Words**
@@ -131,10 +132,14 @@ These were decided without the press.
   in a language with no stories. A gap without one needs a new story.
 - Editors see a gap even if it has only one child. It shows sounds and sight words, and no name.
 
+**Editors and chiefs**
+- A chief who has been dismissed, or made an ordinary editor, keeps no rank. Any chief who is left, even
+  an earlier one, can then appoint or dismiss them.
+
 **Limits**
 - The press has up to 1,000 languages. Each has up to 200 letters, 20 tone marks, 1,000 sight words,
   1,000 breaks, 100 stages and 500 stories. A story has up to 1,000 words and 16,000 bytes.
 - Anyone may sign up as an adult, and can then fetch any story. A child has one adult, so a parent and
   a teacher can't share her record.
 - An adult has up to 500 children, whose records are deleted with the adult's account.
-- The chief editor may delete their own account. A new chief then takes a new `ADMIN_NAME`.
+- A chief may delete their own account. A new chief then takes a new `ADMIN_NAME`.

@@ -57,6 +57,14 @@ fn leave(caller: SignedIn<Text>, request: Request) -> Response {
   members.delete_account(request, caller, password, database, password_grace: 600s)
 }
 
+// Adds the chief whom the settings name, unless that name has been used. They outrank everyone so
+// far, since `members.as_staff` only lets a chief change a role that's lower than their own.
+pub fn add_chief() {
+  var role = chief_role
+  for member in database.members().list().items { role = max(role, member.role + 1) }
+  members.add_admin_from_env("ADMIN_NAME", "ADMIN_PASSWORD", database, role)
+}
+
 fn appoint(caller: Staff<Text>, request: Request, name: Str) -> Response {
   give_role(caller, request, name, editor_role)
 }

@@ -1243,6 +1243,27 @@ test "a new chief dismisses the last, whose children and editors stay" with scen
   })
 }
 
+test "when two chiefs dismiss each other at once, the later one stays" with scenarios {
+  with_server(() => {
+    chiefs = [log_in("chief"), new_chief("second")]
+    statuses = simulate(
+      only: [],
+      () => tasks.map_index(2, i => chiefs[i].delete("/editors/{chiefs[1 - i].name}").status()),
+    )
+    expect statuses == [403, 204]
+    expect standing_of(chiefs[0]) is :adult and standing_of(chiefs[1]) is :chief
+  })
+}
+
+test "a new chief can dismiss the last even if one before them has left" with scenarios {
+  with_server(() => {
+    (first, second) = (log_in("chief"), new_chief("second"))
+    expect first.delete("/me").status() == 204
+    expect new_chief("third").delete("/editors/second").status() == 204
+    expect standing_of(second) is :adult
+  })
+}
+
 type Standing = adult | editor | chief
 
 // Each pair picks the caller, and then the person who is named.
@@ -1273,6 +1294,7 @@ fn Roster.apply(edit self, change: StaffChange) {
   }
 }
 
+// The press has no language and no such member, so 404 shows that the caller was let in.
 fn standing_of(person: TestClient) -> Standing {
   match (person.get("/gaps/yo").status(), person.put("/editors/nobody", "").status()) {
     (403, 403) => :adult

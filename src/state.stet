@@ -8,7 +8,9 @@ import ./story { Book, Story }
 
 // Everyone who signs up has role 0, and can guide children.
 pub const editor_role = 1
-pub const chief_role = 2  // An editor who appoints and dismisses the others.
+
+// A chief is an editor who appoints and dismisses the others. Each later chief has a higher role.
+pub const chief_role = 2
 
 pub const max_languages = 1_000
 pub const max_stories = 500   // in each language
@@ -109,6 +111,9 @@ pub State is saved_state.Stored {
     by_editors = languages.all_changes(before.languages, (_, _, _) => is_editor)
       and stories.all_changes(before.stories, (_, _, _) => is_editor)
     tx.guard_rule("only editors change what the press supplies", by_editors)
+
+    by_chief = tx.members.new_roles().is_empty() or tx.role >= chief_role
+    tx.guard_rule("only a chief appoints or dismisses anyone", by_chief)
 
     none_removed = languages.all_changes(before.languages, (_, _, now) => now is not none)
     kept_languages =

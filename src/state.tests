@@ -1,6 +1,7 @@
 // These tests break each rule in `State.rules` on purpose. The routes never do, so nothing else
 // would notice if a rule were weakened or removed.
 
+import server/members
 import ./alphabet { Alphabet }
 import ./samples { list }
 
@@ -37,6 +38,15 @@ test "only editors change a language" {
   expect is_allowed("editor", state => state.languages.put("ha", yoruba))
   expect not is_allowed("ann", state => state.languages.put("ha", yoruba))
   expect not is_allowed("", state => state.languages.put("yo", Language { ..yoruba, name: "x" }))
+}
+
+test "only a chief appoints or dismisses anyone" {
+  (role, is_chief) = each((0, false), (1, false), (2, true), (3, true))
+  var tx = saved_state.fake_tx("caller", Moment.epoch(), role)
+  ann = members.add_account(edit tx, "ann", members.no_password(), database)
+  members.set_role(edit tx, ann.id, each(0, editor_role), members.allowed_by_app(), database)
+  saved_state.run_rules(State {}, State {}, edit tx)
+  expect (tx.broken_rule is none) == is_chief
 }
 
 test "a language is never removed" {
