@@ -1210,6 +1210,29 @@ test "the chief appoints and dismisses editors, and nobody else does" with scena
   })
 }
 
+test "anyone who has joined can be appointed and dismissed, whatever their name" with scenarios {
+  with_server(() => {
+    (chief, _) = open_press([])
+    for name in ["ada@example.com", "Ade@School", "a+b@example.com", "Ọlá Sa’adu", "a%40b?#"] {
+      login = json.object().put("name", name).put("password", "a long password").finish()
+      member = as_user(name).with_login(anonymous().post("/join", login))
+      path = "/editors/{name.percent_encode()}"
+      expect chief.put(path.replace("%40", "@"), "").status() == 204
+      expect publish(member, "baba").status() == 201
+      expect chief.delete(path).status() == 204
+      expect publish(member, "baba").status() == 403
+    }
+
+    expect chief.put("/editors/nobody@example.com", "").status() == 404
+
+    // A path couldn't name these.
+    for name in ["a/b@example.com", ".."] {
+      expect anonymous().post("/join", "name={name}&password=a+long+password", :form).status()
+        == 400
+    }
+  })
+}
+
 fn restart_with_chief(name: Str) {
   start(["ADMIN_NAME={name}", "ADMIN_PASSWORD={name} password"])
 }
