@@ -76,7 +76,9 @@ fn dismiss(caller: Staff<Text>, request: Request, name: Str) -> Response {
 fn give_role(caller: Staff<Text>, request: Request, name: Str, role: Int) -> Response {
   database.write(request, caller, (_, tx) => {
     if tx.role < chief_role { fail error.forbidden("Only the chief editor can do that.") }
-    id = error.found(tx.members.by_name(name)).id
+
+    // No address is ever confirmed here, so it's for the chief to make sure who holds the account.
+    id = error.found(tx.members.any_by_name(name)).id
     members.set_role(edit tx, id, role, members.as_staff(caller), database)
     http.empty(204)
   })
