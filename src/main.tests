@@ -1193,6 +1193,62 @@ test "a chosen story follows the present share and her present sounds" with scen
   })
 }
 
+// The words that her record and her next step both list, or none if both leave that field out.
+fn Pupil.waits_for(self) -> Text? {
+  lists = [@record(), @next()].map(reply => waiting_words(reply))
+  expect lists[0] == lists[1]
+  lists[0]
+}
+
+fn waiting_words(reply: Reply) -> Text? {
+  expect reply.status() == 200
+  if not reply.body.contains("choice_waits_for") { return none }
+  json.decode<List<Text>>(reply.json_at("choice_waits_for")).join(" ")
+}
+
+test "a choice that's over the share lists the words that it waits for" with scenarios {
+  with_server(() => {
+    pupil = Press.of_three_stages().placed_at(1)
+    expect pupil.waits_for() is none
+    pupil.choose(3)
+    expect pupil.waits_for() == "ọba ọmọ"
+    pupil.choose(0)
+    expect pupil.waits_for() == "gbé ọmọ" and pupil.is_offered(2, chosen: false)
+    expect waiting_words(pupil.is_taught(`{"through_stage": 2}`)) == "gbé"
+    expect pupil.waits_for() == "gbé"
+    _ = pupil.is_taught(`{"through_stage": 3}`)
+    expect pupil.waits_for() is none and pupil.is_offered(0, chosen: true)
+  })
+}
+
+test "a child who has run out is told of the sight word that would open her choice" with scenarios {
+  with_server(() => {
+    pupil = Press.of_three_stages().placed_at(3)
+    for story in 0..4 { pupil.reads(story) }
+    pupil.reads(1, missed: "àti")
+    pupil.choose(1)
+    expect pupil.next().text_at("step") == "out_of_stories" and pupil.waits_for() == "àti"
+    pupil.learns("", sight_words: "àti")
+    expect pupil.is_offered(1, chosen: true) and pupil.waits_for() is none
+  })
+}
+
+test "checks and lessons list those words too, until the choice ends" with scenarios {
+  is_withdrawn = each(false, true)
+  with_server(() => {
+    pupil = Press.of_three_stages().placed_at(2)
+    pupil.choose(0)
+    pupil.reads(3, missed: "ọba ọmọ")
+    expect pupil.next().text_at("step") == "check" and pupil.waits_for() == "gbé"
+    _ = pupil.ann.post("{pupil.path}/checks", marked_check("ọ", "ọmọ ọba", "ọmọ ọba"))
+    pupil.reads(1)  // This clears the other suspects.
+    expect pupil.next_lesson() == "ọ" and pupil.waits_for() == "gbé ọmọ"
+
+    if is_withdrawn { pupil.withdraw(0) } else { _ = pupil.clear_choice() }
+    expect pupil.waits_for() is none
+  })
+}
+
 test "the chief appoints and dismisses editors, and nobody else does" with scenarios {
   with_server(() => {
     (chief, _) = open_press([])
