@@ -34,12 +34,15 @@ pub data ChildReply is Json {
   sight_words: List<Text>,
   stumbles: List<Text>,
   chosen_story: Text?,
+  choice_waits_for: List<Text>?,
 }
 
 fn child_reply(state: State, id: Str, child: Child) -> ChildReply {
   claim if result.chosen_story is some(story) {
     state.stories.row((child.language, story)) is not none
   }
+
+  claim state.explains_wait(child, result.choice_waits_for)
 
   (progress, language) = (child.progress, state.language_of(child))
   all_sounds = language.alphabet.sounds()
@@ -54,6 +57,7 @@ fn child_reply(state: State, id: Str, child: Child) -> ChildReply {
     sight_words: progress.knows.sight_words.keys(),
     stumbles: progress.stumbles,
     chosen_story: state.choice_of(child),
+    choice_waits_for: none,
   }
 }
 

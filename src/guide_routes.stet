@@ -19,6 +19,7 @@ pub fn add_routes(edit router: http.Router<Text>) {
 pub data NextReply is Json {
   step: Flat<StepReply>,
   to_revise: List<Text>?,  // It's left out of a check.
+  choice_waits_for: List<Text>?,
 }
 
 pub type StepReply =
@@ -117,6 +118,10 @@ pub fn next_for(state: State, adult: Adult, id: Str) -> NextReply {
       }
   }
 
+  claim if succeeds {
+    state.explains_wait(adult.child(state, id), result.choice_waits_for)
+  }
+
   child = adult.child(state, id)
   language = state.language_of(child)
   books = state.books(child.language)
@@ -128,5 +133,6 @@ pub fn next_for(state: State, adult: Adult, id: Str) -> NextReply {
   NextReply {
     step: Flat(step_reply(step, books, child.progress, choice)),
     to_revise: if step is :check(_) { none } else { suspects },
+    choice_waits_for: none,
   }
 }
