@@ -1,12 +1,7 @@
 # Notes
 
 ## Open questions
-These were decided without the press.
-- **Should a chosen story be offered even if it's over the share for her?** Here it isn't, since SPEC.md
-  and rule 2 forbid that. The choice is accepted and waits, and she's guided as if there were none until
-  the story is within the share. Nothing tells her adult why. The press might rather refuse such a choice.
-- **Should her lessons lead to a chosen story that's too hard?** Here a choice never changes a lesson.
-  So if she has finished every story and the chosen one is over the share, she gets `out_of_stories`.
+None.
 
 ## Rules that must always hold
 1. No letter pair, underdot or tone mark is silently dropped. A word is split as its language's
@@ -121,6 +116,8 @@ These were decided without the press.
   words, and the earliest published. A story above her stage is offered if it's within the share for her.
 - A choice lasts until it's replaced or cleared, a reading of that story is marked, or the story is
   withdrawn. Marks that are refused don't end it, and publishing the text again doesn't bring it back.
+- A choice that's over the share is accepted and waits, and never changes a lesson. So if she has
+  finished every story, she gets `out_of_stories`, with `choice_waits_for`.
 - A new lesson is the first thing in the order that she lacks, even if no story needs it: each stage's
   sounds, and then its sight words. There's none once she has finished every story.
 - If she knows the whole order, a lesson is the sound or sight word that opens the most stories. If none

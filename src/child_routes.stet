@@ -57,7 +57,7 @@ fn child_reply(state: State, id: Str, child: Child) -> ChildReply {
     sight_words: progress.knows.sight_words.keys(),
     stumbles: progress.stumbles,
     chosen_story: state.choice_of(child),
-    choice_waits_for: none,
+    choice_waits_for: state.choice_waits_for(child),
   }
 }
 

@@ -133,6 +133,6 @@ pub fn next_for(state: State, adult: Adult, id: Str) -> NextReply {
   NextReply {
     step: Flat(step_reply(step, books, child.progress, choice)),
     to_revise: if step is :check(_) { none } else { suspects },
-    choice_waits_for: none,
+    choice_waits_for: state.choice_waits_for(child),
   }
 }

@@ -966,10 +966,12 @@ test "making, replacing and clearing a choice change nothing else in her record"
     pupil.reads(3, missed: "ọba ọmọ")
     expect pupil.misses_all("ọ", "ọmọ ọba") == "lost" and pupil.chosen() is none
     before = pupil.record().body
-    for story in [0, 3] {
+    for (story, waits_for) in [(0, "ọmọ"), (3, "ọba ọmọ")] {
       pupil.choose(story)
-      with_choice = before.replace("}", ",\"chosen_story\":\"{pupil.stories[story]}\"}")
-      expect pupil.record().body == with_choice
+      added = json.object()
+        .put("chosen_story", pupil.stories[story])
+        .put("choice_waits_for", list(waits_for))
+      expect pupil.record().body == before.replace("}", added.finish().replace("\{", ","))
     }
 
     for _ in 0..2 {
@@ -1187,9 +1189,11 @@ test "a chosen story follows the present share and her present sounds" with scen
     for story in 0..4 { pupil.reads(story) }
     pupil.choose(0)
     _ = pupil.ann.post("{pupil.path}/corrections", lesson("gb"))
-    expect pupil.is_out_of_stories() and pupil.chosen() == 0
+    expect pupil.next().body
+      == `{"step":"out_of_stories","to_revise":[],"choice_waits_for":["gbé"]}`
+    expect pupil.chosen() == 0
     _ = press.supply(with_stages(three_stages, share: 34))
-    expect pupil.is_offered(0, chosen: true)
+    expect pupil.is_offered(0, chosen: true) and pupil.waits_for() is none
   })
 }
 

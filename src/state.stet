@@ -95,6 +95,16 @@ pub spec fn State.explains_wait(self, child: Child, waits_for: List<Text>?) -> B
   }
 }
 
+// Each word is listed once, where it's first printed.
+pub fn State.choice_waits_for(self, child: Child) -> List<Text>? {
+  claim @explains_wait(child, result)
+
+  chosen = try @stories.get((child.language, try child.chosen_id))
+  knows = child.progress.knows
+  if knows.is_ready_for(chosen, @language_of(child).max_unreadable_percent) { return none }
+  story.distinct(chosen.words.filter(word => not knows.can_read(word))).map(word => word.text)
+}
+
 // A language's stories, in the order that they were published.
 pub fn State.books(self, code: Str) -> List<Book> {
   claim every book in result { @stories.row((code, book.id)) == some(book.story) }

@@ -40,6 +40,7 @@ try:
     assert timed("mark a check", editor, "POST", f"{child}/checks", marked)["verdict"] == "lost"
 
     # No word is left that she could be asked, so each of the other suspects is tried in vain.
-    assert timed("find no check", editor, "GET", f"{child}/next")["step"] == "teach_sound"
+    step = timed("find no check", editor, "GET", f"{child}/next")
+    assert step["step"] == "teach_sound" and len(step["to_revise"]) == 219
 finally:
     server.kill()

@@ -1,6 +1,7 @@
 #!/usr/bin/env python3
 """Runs the built server, for what a simulation can't show: real sockets, files and sizes."""
 import random
+import unicodedata
 
 from server import CHIEF, call, start, timed
 
@@ -55,9 +56,12 @@ try:
     assert lesson["step"] == "teach_sound"
 
     last = stories[-1]["id"]
-    timed("choose a story", adult, "PUT", f"{beginner}/choice", {"story": last})
+    waiting = timed("choose a story", adult, "PUT", f"{beginner}/choice", {"story": last})
+    last_words = list(dict.fromkeys(unicodedata.normalize("NFC", texts[-1]).split()))
+    assert waiting["choice_waits_for"] == last_words
     call(adult, "PUT", f"{beginner}/choice", {"story": "a" * 262_000}, 422)
-    assert timed("pass over a hard choice", adult, "GET", f"{beginner}/next") == lesson
+    step = timed("pass over a hard choice", adult, "GET", f"{beginner}/next")
+    assert step == dict(lesson, choice_waits_for=last_words)
 
     # She's said to know everything, and misses every word.
     child = enrol(sounds)
@@ -86,6 +90,7 @@ try:
     assert call(adult, "GET", child) == record and record["to_teach_again"] == [check["sound"]]
     assert call(editor, "GET", "/gaps/big?limit=1")["gaps"] == gaps["gaps"][:1]
     assert record.pop("chosen_story") == last
+    assert 100 < len(record.pop("choice_waits_for")) < 1000  # These have the sound that she lost.
     assert timed("clear a choice", adult, "DELETE", f"{child}/choice") == record
 
     server.terminate()
