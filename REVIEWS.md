@@ -1,4 +1,6 @@
 # Reviews
+These describe the program as it was. A ticket has since dealt with the bug, points 1, 2, 4 and 9, and the
+joined word in point 5. The owner chose to leave the rest as built.
 
 ## 2027-01-08, at 6f86f8c
 **No bug was found.** All of this was tried through the built server:
