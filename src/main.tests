@@ -6,18 +6,10 @@ import server/request_search
 import server/scenarios { Reply, TestClient, anonymous, as_user, day, kill, start, wait }
 import server/two_worlds
 import ./samples { list, yoruba_letters }
+import ./scenes/helpers { log_in, sign_up }
 
-fn with_server(scene: fn()) {
+pub fn with_server(scene: fn()) {
   scenarios.run(main, settings: ["ADMIN_NAME=chief", "ADMIN_PASSWORD=chief password"], scene)
-}
-
-fn sign_up(name: Str) -> TestClient {
-  as_user(name).with_login(anonymous().post("/join", "name={name}&password={name}+password", :form))
-}
-
-fn log_in(name: Str) -> TestClient {
-  as_user(name)
-    .with_login(anonymous().post("/login", "name={name}&password={name}+password", :form))
 }
 
 const yoruba = """
@@ -33,49 +25,6 @@ fn with_breaks(words: Str) -> Text {
   yoruba.replace("}", ", \"breaks\": {json.encode(list(words))}}")
 }
 
-test "an editor supplies a language, which survives a crash" with scenarios {
-  with_server(() => {
-    editor = log_in("chief")
-    expect anonymous().put("/languages/yo", yoruba).status() == 401
-    expect sign_up("ann").put("/languages/yo", yoruba).status() == 403
-    added = editor.put("/languages/yo", yoruba)
-    expect added.status() == 201 and added.int_at("max_unreadable_percent") == 10
-
-    kill()
-    start([])
-    expect editor.get("/languages").json_at("languages") == `[{"code":"yo","name":"Yorùbá"}]`
-    shown = editor.get("/languages/yo")
-    expect shown.body == added.body and shown.json_at("sight_words") == `["àti","ni"]`
-    expect editor.put("/languages/yo", shown.body).status() == 200
-    expect editor.get("/languages/ha").status() == 404
-  })
-}
-
-test "a bad alphabet or sight word is refused, and quoted" with scenarios {
-  with_server(() => {
-    editor = log_in("chief")
-    twice = editor.put("/languages/yo", `{"name":"Y","letters":["gb","GB"]}`)
-    expect twice.status() == 422 and twice.text_at("message") == "“GB” is listed twice."
-    phrase = editor.put("/languages/yo", `{"name":"Y","letters":["a"],"sight_words":["a a"]}`)
-    expect phrase.status() == 422 and phrase.text_at("error") == "not_one_word"
-    expect editor.get("/languages/yo").status() == 404
-  })
-}
-
-test "anyone who's signed in can see how a word splits" with scenarios {
-  with_server(() => {
-    _ = log_in("chief").put("/languages/yo", yoruba)
-    ann = sign_up("ann")
-    split = ann.get("/languages/yo/letters?word={"Ẹ̀gbà".percent_encode()}")
-    expect split.json_at("letters") == `["ẹ̀","gb","à"]`
-    expect split.json_at("sounds") == `["ẹ","◌̀","gb","a"]`
-
-    refused = ann.get("/languages/yo/letters?word={"bạba".percent_encode()}")
-    expect refused.status() == 422
-    expect refused.text_at("message") == "“bạba” has “ạ” (U+1EA1), which isn't in the alphabet."
-  })
-}
-
 fn publish(editor: TestClient, text: Str) -> Reply {
   editor.post(
     "/languages/yo/stories",
@@ -88,60 +37,6 @@ fn open_press(texts: [Str]) -> (TestClient, List<Text>) {
   editor = log_in("chief")
   _ = editor.put("/languages/yo", yoruba)
   (editor, texts.map(text => publish(editor, text).text_at("id")))
-}
-
-test "an editor publishes and withdraws stories, which keep their order and their text"
-    with scenarios {
-  with_server(() => {
-    (editor, ids) = open_press(["Ọmọ, o\u{323}mo\u{323}!", "Bàbá", "gbe"])
-    ann = sign_up("ann")
-    expect publish(ann, "ọmọ").status() == 403
-    expect ann.get("/languages/yo/stories/{ids[0]}").text_at("text") == "Ọmọ, o\u{323}mo\u{323}!"
-
-    expect editor.delete("/languages/yo/stories/{ids[1]}").status() == 204
-    expect editor.delete("/languages/yo/stories/{ids[1]}").status() == 404
-    listed = ann.get("/languages/yo/stories")
-    expect listed.int_at("stories.size") == 2 and listed.int_at("stories.0.word_count") == 2
-    expect listed.text_at("stories.0.id") == ids[0] and listed.text_at("stories.1.id") == ids[2]
-  })
-}
-
-test "a story with a mark that the alphabet lacks is refused" with scenarios {
-  with_server(() => {
-    (editor, _) = open_press([])
-    refused = publish(editor, "Ọmọ bǎbá")
-    expect refused.status() == 422 and refused.text_at("word") == "bǎbá"
-    expect publish(editor, "Bàbá & màmá @ ilé # % * /").text_at("letter") == "&"
-    expect publish(editor, "?").text_at("error") == "wrong_length"
-    expect editor.get("/languages/yo/stories").int_at("stories.size") == 0
-  })
-}
-
-test "an alphabet can't lose a letter or a tone mark that a story needs" with scenarios {
-  with_server(() => {
-    (editor, ids) = open_press(["ọmọ", "bàbá"])
-    refused = editor.put("/languages/yo", yoruba.replace(`"◌̀", `, ""))
-    expect refused.status() == 409 and refused.text_at("story") == ids[1]
-    expect editor.get("/languages/yo").int_at("tone_marks.size") == 2
-    expect editor.put("/languages/yo", yoruba.replace(`"ẹ", `, "")).status() == 200
-  })
-}
-
-test "a story and an alphabet that's without its letter aren't both accepted" with scenarios {
-  with_server(() => {
-    (editor, _) = open_press([])
-    statuses = simulate(only: [], () => tasks.map_index(2, i => {
-      reply = if i == 0 {
-        publish(editor, "ẹ")
-      } else {
-        editor.put("/languages/yo", yoruba.replace(`"ẹ", `, ""))
-      }
-
-      reply.status()
-    }))
-
-    expect statuses == [201, 409] or statuses == [422, 200]
-  })
 }
 
 // Returns the child's path.
