@@ -6,7 +6,7 @@ import server/request_search
 import server/scenarios { Reply, TestClient, anonymous, as_user, day, kill, start, wait }
 import server/two_worlds
 import ./samples { list, yoruba_letters }
-import ./scenes/helpers { log_in, sign_up }
+import ./scenes/helpers { lesson, log_in, sign_up }
 
 pub fn with_server(scene: fn()) {
   scenarios.run(main, settings: ["ADMIN_NAME=chief", "ADMIN_PASSWORD=chief password"], scene)
@@ -16,10 +16,6 @@ const yoruba = """
   \{"name": "Yorùbá", "letters": ["a", "b", "e", "ẹ", "g", "gb", "m", "o", "ọ"],
    "tone_marks": ["◌̀", "◌́"], "sight_words": ["Àti", "ni"]}
   """
-
-fn with_share(percent: Int) -> Text {
-  yoruba.replace("}", ", \"max_unreadable_percent\": {percent}}")
-}
 
 fn with_breaks(words: Str) -> Text {
   yoruba.replace("}", ", \"breaks\": {json.encode(list(words))}}")
@@ -45,172 +41,8 @@ fn enrol(adult: TestClient) -> Text {
   "/children/{adult.post("/children", body).text_at("id")}"
 }
 
-test "only the adult who enrolled a child sees her or removes her" with scenarios {
-  with_server(() => {
-    (editor, _) = open_press([])
-    ann = sign_up("ann")
-    child = enrol(ann)
-    for other in [sign_up("bo"), editor] {
-      expect other.get(child).status() == 404 and other.delete(child).status() == 404
-      expect other.get("{child}/next").status() == 404
-      expect other.get("/children").int_at("children.size") == 0
-    }
-
-    expect ann.get("/children").text_at("children.0.name") == "ann's child"
-    expect ann.delete(child).status() == 204 and ann.get(child).status() == 404
-    expect ann.post("/children", `{"name":"Bisi","language":"ha"}`).status() == 422
-  })
-}
-
-fn lesson(sounds: Str, sight_words: Str = "") -> Text {
-  json.object().put("sounds", list(sounds)).put("sight_words", list(sight_words)).finish()
-}
-
-test "an adult records what was taught, and can take back a mistake" with scenarios {
-  with_server(() => {
-    _ = open_press([])
-    ann = sign_up("ann")
-    child = enrol(ann)
-    taught = ann.post("{child}/lessons", lesson("\u{301} GB o\u{323} a", "Àti ni"))
-    expect taught.json_at("sounds") == `["a","gb","ọ","◌́"]`
-
-    // Nothing of a lesson is saved if part of it is refused.
-    expect ann.post("{child}/lessons", lesson("b c")).text_at("error") == "unknown_sound"
-    expect ann.post("{child}/lessons", lesson("b", "ati")).text_at("error") == "unknown_sight_word"
-    expect ann.get(child).body == taught.body
-
-    corrected = ann.post("{child}/corrections", lesson("gb", "ni"))
-    expect corrected.json_at("sounds") == `["a","ọ","◌́"]`
-    expect corrected.json_at("sight_words") == `["àti"]`
-  })
-}
-
-test "lessons that are recorded at the same time are all kept" with scenarios {
-  with_server(() => {
-    _ = open_press([])
-    ann = sign_up("ann")
-    (child, sounds) = (enrol(ann), list("a b e"))
-    _ = simulate(
-      only: [],
-      () => tasks.map_index(3, i => ann.post("{child}/lessons", lesson(sounds[i]))),
-    )
-    expect ann.get(child).json_at("sounds") == `["a","b","e"]`
-  })
-}
-
 fn reading(story: Str, missed: Str = "") -> Text {
   json.object().put("story", story).put("missed", list(missed)).finish()
-}
-
-test "an adult marks the words that a child missed, with their dots and tones" with scenarios {
-  with_server(() => {
-    (_, ids) = open_press(["Ọmọ gbé ẹ̀bà."])
-    ann = sign_up("ann")
-    child = enrol(ann)
-    for typed in ["omo", "gbe", "ẹbà", "baba"] {
-      expect ann.post("{child}/readings", reading(ids[0], typed)).text_at("error") == "not_shown"
-    }
-
-    expect ann.post("{child}/readings", reading("nothing")).text_at("error") == "unknown_story"
-    marked = ann.post("{child}/readings", reading(ids[0], "E\u{300}\u{323}bà. gbé gbé"))
-    expect marked.json_at("is_finished") == "false"
-    expect marked.json_at("missed.0") == `{"word":"gbé","sounds":["gb","e","◌́"]}`
-    expect ann.get(child).json_at("stumbles") == `["gbé","ẹ̀bà"]`
-
-    // Now that she's meant to know the sounds of "gbé", missing it casts doubt on them.
-    _ = ann.post("{child}/lessons", lesson("gb e ◌́"))
-    again = ann.post("{child}/readings", reading(ids[0], "gbé"))
-    expect again.json_at("suspected") == `["e","gb","◌́"]`
-    expect ann.get(child).json_at("suspected") == ann.get(child).json_at("sounds")
-  })
-}
-
-// This runs many times, each with a different fault: a crash, a power loss, a full disk or a failed
-// sync. A reading that was recorded twice would finish the story.
-test "whatever fails, an acknowledged reading is kept and a retry doesn't count twice"
-    with scenarios {
-  with_server(() => {
-    (_, ids) = open_press(["ọmọ"])
-    ann = sign_up("ann")
-    child = enrol(ann)
-    retrying = ann.with_header("idempotency-key", "monday")
-    first = simulate(() => retrying.post("{child}/readings", reading(ids[0], "ọmọ")))
-    if first.end is :status(200) { expect ann.get(child).json_at("stumbles") == `["ọmọ"]` }
-
-    retry = retrying.post("{child}/readings", reading(ids[0], "ọmọ"))
-    expect retry.json_at("is_finished") == "false"
-    expect ann.get(child).json_at("stumbles") == `["ọmọ"]`
-  })
-}
-
-test "the offered story follows the language's share and its alphabet" with scenarios {
-  with_server(() => {
-    (editor, ids) = open_press(["Mama, mama, mama, ọmọ.", "Baba, aba."])
-    ann = sign_up("ann")
-    child = enrol(ann)
-    _ = ann.post("{child}/lessons", lesson("a b m"))
-    expect ann.get("{child}/next").text_at("story") == ids[1]
-
-    // With "ba" as a letter, she no longer knows the second story's letters.
-    _ = editor.put("/languages/yo", with_share(25).replace(`"a", `, `"a", "ba", `))
-    offer = ann.get("{child}/next")
-    expect offer.text_at("step") == "story" and offer.text_at("text") == "Mama, mama, mama, ọmọ."
-    expect offer.int_at("word_count") == 4 and offer.json_at("unreadable") == `["ọmọ"]`
-
-    _ = editor.delete("/languages/yo/stories/{ids[1]}")
-    expect ann.post("{child}/readings", reading(ids[0], "ọmọ")).json_at("is_finished") == "true"
-    expect ann.get("{child}/next").body == `{"step":"out_of_stories","to_revise":[]}`
-  })
-}
-
-test "a story that's published while the alphabet changes is split by the new one" with scenarios {
-  with_server(() => {
-    (editor, _) = open_press([])
-    ann = sign_up("ann")
-    child = enrol(ann)
-    _ = ann.post("{child}/lessons", lesson("a b"))
-    statuses = simulate(only: [], () => tasks.map_index(2, i => {
-      with_pair = yoruba.replace(`"a", `, `"a", "ba", `)
-      (if i == 0 {
-        publish(editor, "baba")
-      } else {
-        editor.put("/languages/yo", with_pair)
-      }).status()
-    }))
-
-    expect statuses == [201, 200] and ann.get("{child}/next").text_at("sound") == "ba"
-  })
-}
-
-test "whatever fails, an alphabet and its stories change together" with scenarios {
-  with_server(() => {
-    (editor, _) = open_press(["baba", "aba"])
-    ann = sign_up("ann")
-    child = enrol(ann)
-    _ = ann.post("{child}/lessons", lesson("a b"))
-    put = simulate(() => editor.put("/languages/yo", yoruba.replace(`"a", `, `"a", "ba", `)))
-
-    has_pair = editor.get("/languages/yo").text_at("letters.1") == "ba"
-    if put.end is :status(200) { expect has_pair }
-    expect ann.get("{child}/next").text_at("step") == if has_pair { "teach_sound" } else { "story" }
-  })
-}
-
-test "a beginner is taught what the first story needs, and is then offered it" with scenarios {
-  with_server(() => {
-    (_, ids) = open_press(["Ọmọ àti ọmọ"])
-    ann = sign_up("ann")
-    child = enrol(ann)
-    expect ann.get("{child}/next").body
-      == `{"step":"teach_sound","to_revise":[],"sound":"m","examples":[]}`
-    _ = ann.post("{child}/lessons", lesson("m"))
-    expect ann.get("{child}/next").body
-      == `{"step":"teach_sound","to_revise":[],"sound":"ọ","examples":["ọmọ"]}`
-    _ = ann.post("{child}/lessons", lesson("ọ"))
-    expect ann.get("{child}/next").body == `{"step":"teach_sight_word","to_revise":[],"word":"àti"}`
-    _ = ann.post("{child}/lessons", lesson("", "àti"))
-    expect ann.get("{child}/next").text_at("story") == ids[0]
-  })
 }
 
 // Returns Ann and the path of her child, who has just missed the only word with "ọ" in a story.

@@ -80,3 +80,58 @@ pub fn Press.supply(self, language: Yoruba) { expect @put_language(language).sta
 pub fn Press.publish(edit self, text: Str) { @stories.push(@post_story(text).text_at("id")) }
 
 pub fn Press.withdraw(self, story: Int) { expect @delete_story(story).status() == 204 }
+
+// The body of a lesson, a correction or a stage.
+pub fn lesson(sounds: Str, sight_words: Str = "") -> Text {
+  json.object().put("sounds", list(sounds)).put("sight_words", list(sight_words)).finish()
+}
+
+pub fn post_child(adult: TestClient, name: Str, language: Str = "yo") -> Reply {
+  adult.post("/children", json.object().put("name", name).put("language", language).finish())
+}
+
+// A child who learns Yoruba, and the adult who sends the requests about her.
+pub data Pupil { press: Press, adult: TestClient, path: Text }
+
+// Enrols her, and teaches her the sounds that she `knows`. Ann signs up if no adult is given.
+pub fn Pupil.new(press: Press, knows: Str = "", adult: TestClient? = none) -> Pupil {
+  her_adult = adult else sign_up("ann")
+  id = post_child(her_adult, "{her_adult.name}'s child").text_at("id")
+  pupil = Pupil { press, adult: her_adult, path: "/children/{id}" }
+  if not knows.is_empty() { pupil.learn(knows) }
+  pupil
+}
+
+// The same child, with someone else sending her adult's requests.
+pub fn Pupil.through(self, caller: TestClient) -> Pupil { Pupil { ..self, adult: caller } }
+
+pub fn Pupil.get_record(self) -> Reply { @adult.get(@path) }
+
+pub fn Pupil.get_next(self) -> Reply { @adult.get("{@path}/next") }
+
+pub fn Pupil.post_lesson(self, body: Str) -> Reply { @adult.post("{@path}/lessons", body) }
+
+pub fn Pupil.post_correction(self, body: Str) -> Reply { @adult.post("{@path}/corrections", body) }
+
+pub fn Pupil.post_reading(self, story: Int, missed: Str = "") -> Reply {
+  body = json.object().put("story", @press.stories[story]).put("missed", list(missed)).finish()
+  @adult.post("{@path}/readings", body)
+}
+
+pub fn Pupil.learn(self, sounds: Str, sight_words: Str = "") {
+  expect @post_lesson(lesson(sounds, sight_words)).status() == 200
+}
+
+// The position of the story that she's offered.
+pub fn Pupil.next_story(self) -> Int? { @press.stories.find(@get_next().text_at("story")) }
+
+// The sound that she's to be taught.
+pub fn Pupil.next_lesson(self) -> Text {
+  step = @get_next()
+  expect step.text_at("step") == "teach_sound"
+  step.text_at("sound")
+}
+
+pub fn Pupil.is_out_of_stories(self) -> Bool {
+  @get_next().body == `{"step":"out_of_stories","to_revise":[]}`
+}

@@ -2,7 +2,8 @@
 import tasks
 import server/scenarios { anonymous }
 import ../main { with_server }
-import ./helpers { Press, Yoruba, crash_and_restart, letters_without, log_in, sign_up }
+import ../samples { yoruba_letters }
+import ./helpers { Press, Pupil, Yoruba, crash_and_restart, letters_without, log_in, sign_up }
 
 with scenarios
 
@@ -67,5 +68,32 @@ test "a story and an alphabet that's without its letter aren't both accepted" {
     }))
 
     expect statuses == [201, 409] or statuses == [422, 200]
+  })
+}
+
+const with_pair = Yoruba { letters: "ba {yoruba_letters}" }
+
+test "a story that's published while the alphabet changes is split by the new one" {
+  with_server(() => {
+    press = Press()
+    pupil = Pupil(press, knows: "a b")
+    statuses = simulate(only: [], () => tasks.map_index(2, i => {
+      reply = if i == 0 { press.post_story("baba") } else { press.put_language(with_pair) }
+      reply.status()
+    }))
+
+    expect statuses == [201, 200] and pupil.next_lesson() == "ba"
+  })
+}
+
+test "whatever fails, an alphabet and its stories change together" {
+  with_server(() => {
+    press = Press(["baba", "aba"])
+    pupil = Pupil(press, knows: "a b")
+    put = simulate(() => press.put_language(with_pair))
+
+    has_pair = press.get_language().text_at("letters.0") == "ba"
+    if put.end is :status(200) { expect has_pair }
+    expect pupil.get_next().text_at("step") == if has_pair { "teach_sound" } else { "story" }
   })
 }

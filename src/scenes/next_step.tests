@@ -1,0 +1,41 @@
+// The story or the lesson that a child is given next.
+import server/scenarios
+import ../main { with_server }
+import ../samples { yoruba_letters }
+import ./helpers { Press, Pupil, Yoruba }
+
+with scenarios
+
+test "a beginner is taught what the first story needs, and is then offered it" {
+  with_server(() => {
+    // These letters can't spell "àti", so it can only be taught by sight.
+    pupil = Pupil(Press(["Ọmọ àti ọmọ"], Yoruba { letters: "a b e ẹ g gb m o ọ" }))
+    expect pupil.get_next().body
+      == `{"step":"teach_sound","to_revise":[],"sound":"m","examples":[]}`
+    pupil.learn("m")
+    expect pupil.get_next().body
+      == `{"step":"teach_sound","to_revise":[],"sound":"ọ","examples":["ọmọ"]}`
+    pupil.learn("ọ")
+    expect pupil.get_next().body == `{"step":"teach_sight_word","to_revise":[],"word":"àti"}`
+    pupil.learn("", sight_words: "àti")
+    expect pupil.next_story() == 0
+  })
+}
+
+test "the offered story follows the language's share and its alphabet" {
+  with_server(() => {
+    press = Press(["Mama, mama, mama, ọmọ.", "Baba, aba."])
+    pupil = Pupil(press, knows: "a b m")
+    expect pupil.next_story() == 1
+
+    // With "ba" as a letter, she no longer knows the second story's letters.
+    press.supply(Yoruba { letters: "ba {yoruba_letters}", share: 25 })
+    offer = pupil.get_next()
+    expect offer.text_at("step") == "story" and offer.text_at("text") == "Mama, mama, mama, ọmọ."
+    expect offer.int_at("word_count") == 4 and offer.json_at("unreadable") == `["ọmọ"]`
+
+    press.withdraw(1)
+    expect pupil.post_reading(0, missed: "ọmọ").json_at("is_finished") == "true"
+    expect pupil.is_out_of_stories()
+  })
+}
