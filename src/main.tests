@@ -45,101 +45,8 @@ fn reading(story: Str, missed: Str = "") -> Text {
   json.object().put("story", story).put("missed", list(missed)).finish()
 }
 
-// Returns Ann and the path of her child, who has just missed the only word with "ọ" in a story.
-fn suspect_underdot() -> (TestClient, Text) {
-  (_, ids) = open_press(["Baba mama ọba mo", "Ọmọ bọ mọ", "Mama mo"])
-  ann = sign_up("ann")
-  child = enrol(ann)
-  _ = ann.post("{child}/lessons", lesson("a b m o ọ"))
-  _ = ann.post("{child}/readings", reading(ids[0], "ọba"))
-  (ann, child)
-}
-
-test "a suspected sound is checked before the next story" with scenarios {
-  with_server(() => {
-    (ann, child) = suspect_underdot()
-    expect ann.get("{child}/next").body
-      == `{"step":"check","sound":"ọ","words":["bọ","mọ","ọba","ọmọ"]}`
-  })
-}
-
 fn marked_check(sound: Str, words: Str, missed: Str = "") -> Text {
   json.object().put("sound", sound).put("words", list(words)).put("missed", list(missed)).finish()
-}
-
-test "she keeps a sound that she reads in any word of its check" with scenarios {
-  (missed, verdict) = each(("", "known"), ("mọ", "revise"), ("bọ mọ ọba", "revise"))
-  with_server(() => {
-    (ann, child) = suspect_underdot()
-    marked = ann.post("{child}/checks", marked_check("Ọ", "ọmọ Ọba mọ bọ", missed))
-    expect marked.text_at("verdict") == verdict
-    expect ann.get(child).json_at("sounds") == `["a","b","m","o","ọ"]`
-    expect ann.get("{child}/next").text_at("step") == "story"
-  })
-}
-
-test "a sound that she misses in every word of its check is taught again" with scenarios {
-  with_server(() => {
-    (ann, child) = suspect_underdot()
-    marked = ann.post("{child}/checks", marked_check("ọ", "bọ mọ ọba ọmọ", "bọ mọ ọba ọmọ"))
-    expect marked.text_at("verdict") == "lost"
-    expect ann.get(child).json_at("sounds") == `["a","b","m","o"]`
-    expect ann.get(child).json_at("to_teach_again") == `["ọ"]`
-    expect ann.get("{child}/next").text_at("sound") == "ọ"
-
-    // The adult can teach it now, or put it off and go on without it.
-    (route, next_story) = each(("lessons", "Ọmọ bọ mọ"), ("corrections", "Mama mo"))
-    _ = ann.post("{child}/{route}", lesson("ọ"))
-    expect ann.get("{child}/next").text_at("text") == next_story
-  })
-}
-
-test "a word that she wasn't taught to read is in no check, and isn't held against her"
-    with scenarios {
-  with_server(() => {
-    (editor, ids) = open_press(["ama ".repeat(9) + "ọba", "ama baba"])
-    ann = sign_up("ann")
-    child = enrol(ann)
-    _ = ann.post("{child}/lessons", lesson("a m b"))
-    _ = ann.post("{child}/readings", reading(ids[0]))
-    expect ann.post("{child}/readings", reading(ids[1], "baba")).json_at("suspected") == `["b"]`
-    expect ann.get("{child}/next").text_at("step") == "story"
-    expect ann.post("{child}/checks", marked_check("b", "ọba baba", "ọba baba")).status() == 409
-
-    // Now there are two fair words. She misses both, but has yet to miss "ọba".
-    _ = publish(editor, "aba")
-    expect ann.get("{child}/next").json_at("words") == `["aba","baba"]`
-    marked = ann.post("{child}/checks", marked_check("b", "aba baba", "aba baba"))
-    expect marked.text_at("verdict") == "revise"
-    expect ann.get(child).json_at("sounds") == `["a","b","m"]`
-  })
-}
-
-test "a check counts only for the list that she's due to read" with scenarios {
-  with_server(() => {
-    (ann, child) = suspect_underdot()
-    before = ann.get(child).body
-    expect ann.post("{child}/checks", marked_check("ọ", "ọba", "ọba")).status() == 409
-    expect ann.post("{child}/checks", marked_check("b", "bọ ọba baba")).status() == 409
-    expect ann.post("{child}/checks", marked_check("ọ", "bọ mọ ọba ọmọ", "mo")).status() == 422
-
-    _ = publish(log_in("chief"), "ọ")
-    expect ann.post("{child}/checks", marked_check("ọ", "bọ mọ ọba ọmọ")).status() == 409
-    expect ann.get(child).body == before
-  })
-}
-
-test "when a check is marked twice at once, only one counts" with scenarios {
-  with_server(() => {
-    (ann, child) = suspect_underdot()
-    words = "bọ mọ ọba ọmọ"
-    statuses = simulate(only: [], () => tasks.map_index(2, i => {
-      ann.post("{child}/checks", marked_check("ọ", words, if i == 0 { "" } else { words })).status()
-    }))
-
-    expect statuses.sorted() == [200, 409]
-    expect ann.get(child).int_at("sounds.size") == if statuses[0] == 200 { 5 } else { 4 }
-  })
 }
 
 // Ann's child, in a language with all of Yoruba's letters.
@@ -188,117 +95,6 @@ fn Pupil.next_lesson(self) -> Text {
   step = @ann.get("{@path}/next")
   expect step.text_at("step") == "teach_sound"
   step.text_at("sound")
-}
-
-test "she keeps a letter that she can still read in a withdrawn story" with scenarios {
-  with_server(() => {
-    pupil = Pupil(["baba", "bo", "bo obo"], knows: "a b o")
-    pupil.reads(0)
-    pupil.reads(1)
-    pupil.withdraw(0)
-    pupil.reads(2, missed: "bo obo")
-    expect pupil.sits("b", "bo baba obo", missed: "bo obo") == "revise"
-    expect pupil.misses_all("o", "bo obo") == "lost"
-    expect pupil.next_lesson() == "o"
-  })
-}
-
-test "trouble with two other letters doesn't cost her one that she still reads" with scenarios {
-  with_server(() => {
-    pupil = Pupil(["bimimi bo", "be obo ebe bob bemi"], knows: "b e i m o")
-    pupil.reads(0)
-    pupil.reads(1, missed: "be obo ebe bob bemi")
-    expect pupil.sits("b", "bo bimimi be obo ebe", missed: "bo be obo ebe") == "revise"
-  })
-}
-
-test "only the three latest words in which she read a sound are on record" with scenarios {
-  with_server(() => {
-    pupil = Pupil(["ba be bi bo", "bu ub"], knows: "a b e i o u")
-    pupil.reads(0)
-    pupil.withdraw(0)
-    pupil.reads(1, missed: "bu ub")
-    expect pupil.misses_all("b", "bo bi be bu ub") == "lost"
-  })
-}
-
-test "a word that she was told saves a sound only once, even across a restart" with scenarios {
-  restarts = each(false, true)
-  with_server(() => {
-    pupil = Pupil(["ba ọmọ", "ba bọ aba ọba"], knows: "a b")
-    pupil.reads(0)
-    pupil.learns("ọ")
-    pupil.reads(1, missed: "bọ ọba")
-    expect pupil.misses_all("ọ", "bọ ọba") == "revise"
-    if restarts {
-      kill()
-      start([])
-    }
-
-    pupil.reads(1, missed: "bọ ọba")
-    expect pupil.misses_all("ọ", "bọ ọba") == "lost"
-    expect pupil.next_lesson() == "ọ"
-  })
-}
-
-// She sounded out "ni" and then learned it by sight. She has just missed a whole check of "n".
-fn saved_by_sight_word() -> Pupil {
-  pupil = Pupil(["ni", "ba aba na ana"], knows: "a b i n")
-  pupil.reads(0)
-  pupil.learns("", sight_words: "ni")
-  pupil.reads(1, missed: "na ana")
-  expect pupil.misses_all("n", "na ana") == "revise"
-  pupil
-}
-
-test "a word that she now knows by sight isn't asked, and saves a sound only once" with scenarios {
-  with_server(() => {
-    pupil = saved_by_sight_word()
-    pupil.reads(1, missed: "na ana")
-    expect pupil.misses_all("n", "na ana") == "lost"
-  })
-}
-
-test "a sound can be saved again once she has sounded out a word with it" with scenarios {
-  with_server(() => {
-    var pupil = saved_by_sight_word()
-    pupil.stories.push(publish(pupil.editor, "nab").text_at("id"))
-    pupil.reads(2)
-    for verdict in ["revise", "lost"] {
-      pupil.reads(1, missed: "na ana")
-      expect pupil.misses_all("n", "nab na ana") == verdict
-    }
-  })
-}
-
-test "tone marks that trouble her are checked before the letters under them" with scenarios {
-  with_server(() => {
-    pupil = Pupil(["dé dà bá mọ́ fò lù ba me lo fu mọ"], knows: "a b d e f l m o ọ u ◌̀ ◌́")
-    pupil.reads(0, missed: "dé dà bá mọ́ fò lù")
-    expect pupil.misses_all("◌̀", "fò lù dà") == "lost"
-    expect pupil.misses_all("◌́", "mọ́ dé bá") == "lost"
-    expect pupil.next_lesson() == "◌̀"
-    expect pupil.ann.get(pupil.path).json_at("sounds") == json.encode(list("a b d e f l m o ọ u"))
-  })
-}
-
-test "a suspected sound that can't have a check is named for her adult to revise" with scenarios {
-  with_server(() => {
-    pupil = Pupil(["ba gbe", "gbe gbe gbe"], knows: "a b e gb")
-    for (story, to_revise) in [(0, ""), (1, "e gb"), (0, "e gb"), (1, "e gb")] {
-      expect pupil.next_story() == story
-      expect pupil.next().json_at("to_revise") == json.encode(list(to_revise))
-      pupil.reads(story, missed: "gbe")
-    }
-
-    expect pupil.next().body == `{"step":"out_of_stories","to_revise":["e","gb"]}`
-    expect pupil.record().json_at("sounds") == `["a","b","e","gb"]`
-    expect pupil.record().json_at("suspected") == `["e","gb"]`
-
-    _ = publish(pupil.editor, "gba")
-    expect pupil.sits("gb", "gba gbe", missed: "") == "known"
-    expect pupil.next().text_at("text") == "gba" and pupil.next().json_at("to_revise") == `["e"]`
-  })
 }
 
 test "editors see where children run out, until a new story fills the gap" with scenarios {

@@ -118,8 +118,28 @@ pub fn Pupil.post_reading(self, story: Int, missed: Str = "") -> Reply {
   @adult.post("{@path}/readings", body)
 }
 
+pub fn Pupil.post_check(self, sound: Str, words: Str, missed: Str = "") -> Reply {
+  body = json.object().put("sound", sound).put("words", list(words)).put("missed", list(missed))
+  @adult.post("{@path}/checks", body.finish())
+}
+
 pub fn Pupil.learn(self, sounds: Str, sight_words: Str = "") {
   expect @post_lesson(lesson(sounds, sight_words)).status() == 200
+}
+
+pub fn Pupil.read(self, story: Int, missed: Str = "") {
+  expect @post_reading(story, missed).status() == 200
+}
+
+// Her next step has to be this check. Returns the verdict.
+pub fn Pupil.sit_check(self, sound: Str, words: Str, missed: Str = "") -> Text {
+  check = json.object().put("step", "check").put("sound", sound).put("words", list(words))
+  expect @get_next().body == check.finish()
+  @post_check(sound, words, missed).text_at("verdict")
+}
+
+pub fn Pupil.miss_check(self, sound: Str, words: Str) -> Text {
+  @sit_check(sound, words, missed: words)
 }
 
 // The position of the story that she's offered.
