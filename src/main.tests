@@ -173,53 +173,6 @@ fn Pupil.record(self) -> Reply { @ann.get(@path) }
 // The position of the story that she's offered.
 fn Pupil.next_story(self) -> Int? { @stories.find(@ann.get("{@path}/next").text_at("story")) }
 
-test "a language's stages keep the editors' order, and can be sent back" with scenarios {
-  with_server(() => {
-    press = Press()
-    typed = [lesson("GB \u{301} o\u{323}"), `{"sight_words": ["Àti.", "ni"]}`]
-    supplied = press.supply(with_stages(typed))
-    expect supplied.json_at("stages") == "[{lesson("gb ◌́ ọ")},{lesson("", "àti ni")}]"
-    expect press.ann.get("/languages/yo").body == supplied.body
-    expect press.supply(supplied.body).body == supplied.body
-  })
-}
-
-test "a bad stage is refused, and leaves the language as it was" with scenarios {
-  with_server(() => {
-    press = Press()
-    before = press.editor.get("/languages/yo").body
-    for (fifth, code) in [
-      (`{"sounds": ["GB"]}`, "bad_stages"),
-      (`{"sight_words": ["Àti"]}`, "bad_stages"),
-      (`{}`, "bad_stages"),
-      (`{"sounds": ["d", "D"]}`, "bad_stages"),
-      (`{"sight_words": ["ni", "Ni."]}`, "bad_stages"),
-      (`{"sounds": ["c"]}`, "unknown_sound"),
-      (`{"sight_words": ["bàbá"]}`, "unknown_sight_word"),
-      (`{"sight_words": ["ni ni"]}`, "not_one_word"),
-    ] {
-      refused = press.supply(with_stages(four_stages + [fifth]))
-      expect refused.status() == 422 and refused.text_at("error") == code
-    }
-
-    without_gb = press.supply(with_stages(four_stages).replace(`"gb","h"`, `"h"`))
-    expect without_gb.status() == 422 and without_gb.text_at("error") == "unknown_sound"
-    expect press.editor.get("/languages/yo").body == before
-  })
-}
-
-test "a language has up to 100 stages, in which a letter may also be a sight word" with scenarios {
-  (count, status) = each((100, 201), (101, 400))
-  words = List.filled_by(count - 1, at => "a".repeat(at + 1))
-  stages = [lesson("a")] + words.map(word => lesson("", word))
-  language = """
-    \{"name": "A", "letters": ["a"], "sight_words": {json.encode(words)}, "stages": [{stages.join(",")}]}
-    """
-  with_server(() => {
-    expect log_in("chief").put("/languages/aa", language).status() == status
-  })
-}
-
 // The stage of each story, with "-" for one that's left out.
 fn Press.story_stages(self) -> Text {
   listed = json.parse(@ann.get("/languages/yo/stories").body)
@@ -236,139 +189,6 @@ fn Press.story_stages(self) -> Text {
   }
 
   stages.join(" ")
-}
-
-test "a story has its stage when it's published, listed or fetched" with scenarios {
-  with_server(() => {
-    press = Press()
-    expect press.story_stages() == "4 2 1 -"
-    expect publish(press.editor, "Igi ọba.").int_at("stage") == 3
-    expect not publish(press.editor, "Ẹja.").body.contains("stage")
-  })
-}
-
-test "stages follow the present language, even across a restart" with scenarios {
-  restarts = each(false, true)
-  with_server(() => {
-    press = Press()
-    pupil = press.placed_at(1)
-    sounds = pupil.record().json_at("sounds")
-    _ = press.supply(with_stages(four_stages, share: 34))
-    expect press.story_stages() == "2 2 1 -"
-
-    _ = press.supply(with_stages([1, 0, 2, 3].map(at => copy four_stages[at])))
-    if restarts {
-      kill()
-      start([])
-    }
-
-    expect press.story_stages() == "4 2 2 -"
-    expect pupil.record().json_at("sounds") == sounds and pupil.record().int_at("stage") == 0
-    expect pupil.next_story() == 2
-
-    without = with_stages([]).replace(`, "stages": []`, "")
-    expect not without.contains("stages") and press.supply(without).json_at("stages") == "[]"
-    expect press.story_stages() == "- - - -"
-  })
-}
-
-test "a story that's published while the order changes gets its stage from the new one"
-    with scenarios {
-  with_server(() => {
-    press = Press()
-    _ = simulate(only: [], () => tasks.map_index(2, i => {
-      if i == 0 { publish(press.editor, "igi") } else { press.supply(with_stages([lesson("g i")])) }
-    }))
-
-    expect press.story_stages() == "- - - - 1"
-  })
-}
-
-test "a child's stage counts from the first, and she can't be placed at one that isn't there"
-    with scenarios {
-  with_server(() => {
-    pupil = Press().new_pupil()
-    before = pupil.is_taught(lesson("m ọ", "àti"))
-    expect before.int_at("stage") == 0
-    for body in [
-      `{"through_stage": 5, "sounds": ["b"]}`,
-      `{"through_stage": 0}`,
-      `{"through_stage": -1}`,
-      `{"through_stage": 18446744073709551617}`,
-    ] {
-      refused = pupil.is_taught(body)
-      expect refused.status() == 422 and refused.text_at("error") == "unknown_stage"
-    }
-
-    expect pupil.is_taught(`{"through_stage": 1.5}`).status() == 400
-    expect pupil.is_taught(`{"through_stage": "1"}`).status() == 400
-    expect pupil.is_taught(`{"through_stage": 1, "sounds": ["c"]}`).status() == 422
-    expect pupil.ann.post("{pupil.path}/corrections", `{"through_stage": 2}`).status() == 400
-    expect pupil.record().body == before.body
-    expect pupil.is_taught(`{"through_stage": 1}`).int_at("stage") == 2
-  })
-}
-
-test "placing a child leaves out a sound that she has lost, unless it's named" with scenarios {
-  with_server(() => {
-    var press = Press()
-    press.stories.push(publish(press.editor, "Ọba, ọmọ ọba.").text_at("id"))
-    pupil = press.placed_at(2)
-    pupil.reads(4, missed: "ọba ọmọ")
-    expect pupil.misses_all("ọ", "ọmọ ọba") == "lost" and pupil.record().int_at("stage") == 1
-
-    placed = pupil.is_taught(`{"through_stage": 3}`)
-    expect placed.json_at("sounds") == json.encode(list("a b g i m ◌̀ ◌́"))
-    expect placed.json_at("to_teach_again") == `["ọ"]` and placed.int_at("stage") == 1
-
-    named = pupil.is_taught(`{"through_stage": 3, "sounds": ["ọ"]}`)
-    expect named.json_at("to_teach_again") == "[]" and named.int_at("stage") == 3
-  })
-}
-
-test "a child who does each step is taught in the editors' order, and reads as soon as she can"
-    with scenarios {
-  with_server(() => {
-    pupil = Press().new_pupil()
-    for (sounds, sight_words, story) in [
-      ("b a ◌̀ ◌́", "", 2),
-      ("m ọ", "àti", 1),
-      ("g i gb e", "", 0),
-      ("d j u", "", 3),
-    ] {
-      for sound in list(sounds) {
-        expect pupil.next_lesson() == sound
-        pupil.learns(sound)
-      }
-
-      for word in list(sight_words) {
-        expect pupil.ann.get("{pupil.path}/next").text_at("word") == word
-        pupil.learns("", word)
-      }
-
-      expect pupil.next_story() == story
-      pupil.reads(story)
-    }
-
-    expect pupil.ann.get("{pupil.path}/next").body == `{"step":"out_of_stories","to_revise":[]}`
-  })
-}
-
-test "the story of the lowest stage is offered first, unless another has her stumbles"
-    with scenarios {
-  with_server(() => {
-    var press = Press()
-    pupil = press.placed_at(4)
-    for story in [2, 1, 0] {
-      expect pupil.next_story() == story
-      pupil.reads(story)
-    }
-
-    press.stories.push(publish(press.editor, "Gbé e, gba bébà.").text_at("id"))
-    other = press.placed_at(4)
-    other.reads(4, missed: "gbé")
-    expect other.next_story() == 0
-  })
 }
 
 fn draft(text: Str, stage: Int) -> Text {

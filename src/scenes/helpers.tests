@@ -57,6 +57,19 @@ pub fn Press.new(texts: [Str] = [], language: Yoruba = Yoruba {}) -> Press {
   press
 }
 
+pub const four_stages: List<Text> = [
+  `{"sounds": ["b", "a", "◌̀", "◌́"]}`,
+  `{"sounds": ["m", "ọ"], "sight_words": ["àti"]}`,
+  `{"sounds": ["g", "i"]}`,
+  `{"sounds": ["gb", "e"]}`,
+]
+
+// Its first three stories are at stages 4, 2 and 1, and no stage is enough for the last.
+pub fn press_of_four_stages() -> Press {
+  texts = ["Bàbá gbé ọmọ.", "Bàbá àti màmá.", "Àbá bàbá.", "Ajá dúdú."]
+  Press(texts, Yoruba { stages: four_stages })
+}
+
 // The same press, with someone else sending the editor's requests.
 pub fn Press.through(self, caller: TestClient) -> Press { Press { ..self, editor: caller } }
 
@@ -75,11 +88,36 @@ pub fn Press.delete_story(self, story: Int) -> Reply {
   @editor.delete("/languages/yo/stories/{@stories[story]}")
 }
 
+pub fn Press.post_draft(self, text: Str, stage: Int, code: Str = "yo") -> Reply {
+  body = json.object().put("text", text).put("for_stage", stage).finish()
+  @editor.post("/languages/{code}/drafts", body)
+}
+
+pub fn Press.get_gaps(self, query: Str = "") -> Reply { @editor.get("/gaps/yo{query}") }
+
 pub fn Press.supply(self, language: Yoruba) { expect @put_language(language).status() == 200 }
 
 pub fn Press.publish(edit self, text: Str) { @stories.push(@post_story(text).text_at("id")) }
 
 pub fn Press.withdraw(self, story: Int) { expect @delete_story(story).status() == 204 }
+
+// The stage of each story, with "-" for one that's left out. The list and the story have to agree.
+pub fn Press.story_stages(self) -> Text {
+  listed = json.parse(@editor.get("/languages/yo/stories").body)
+  var stages = List<Text>()
+  for story in listed.at("stories").items() {
+    shown = @editor.get("/languages/yo/stories/{story.at("id").text()}")
+    if story.at("stage").opt_int() is some(stage) {
+      expect shown.int_at("stage") == stage
+      stages.push("{stage}")
+    } else {
+      expect not shown.body.contains("stage") and not story.json().contains("stage")
+      stages.push("-")
+    }
+  }
+
+  stages.join(" ")
+}
 
 // The body of a lesson, a correction or a stage.
 pub fn lesson(sounds: Str, sight_words: Str = "") -> Text {
@@ -99,6 +137,12 @@ pub fn Pupil.new(press: Press, knows: Str = "", adult: TestClient? = none) -> Pu
   id = post_child(her_adult, "{her_adult.name}'s child").text_at("id")
   pupil = Pupil { press, adult: her_adult, path: "/children/{id}" }
   if not knows.is_empty() { pupil.learn(knows) }
+  pupil
+}
+
+pub fn pupil_at_stage(press: Press, stage: Int, adult: TestClient? = none) -> Pupil {
+  pupil = Pupil(press, adult: adult)
+  expect pupil.post_lesson("\{\"through_stage\": {stage}}").int_at("stage") == stage
   pupil
 }
 

@@ -1,8 +1,8 @@
 // The story or the lesson that a child is given next.
 import server/scenarios
 import ../main { with_server }
-import ../samples { yoruba_letters }
-import ./helpers { Press, Pupil, Yoruba }
+import ../samples { list, yoruba_letters }
+import ./helpers { Press, Pupil, Yoruba, press_of_four_stages, pupil_at_stage }
 
 with scenarios
 
@@ -37,5 +37,48 @@ test "the offered story follows the language's share and its alphabet" {
     press.withdraw(1)
     expect pupil.post_reading(0, missed: "ọmọ").json_at("is_finished") == "true"
     expect pupil.is_out_of_stories()
+  })
+}
+
+test "a child who does each step is taught in the editors' order, and reads as soon as she can" {
+  with_server(() => {
+    pupil = Pupil(press_of_four_stages())
+    for (sounds, sight_words, story) in [
+      ("b a ◌̀ ◌́", "", 2),
+      ("m ọ", "àti", 1),
+      ("g i gb e", "", 0),
+      ("d j u", "", 3),
+    ] {
+      for sound in list(sounds) {
+        expect pupil.next_lesson() == sound
+        pupil.learn(sound)
+      }
+
+      for word in list(sight_words) {
+        expect pupil.get_next().text_at("word") == word
+        pupil.learn("", sight_words: word)
+      }
+
+      expect pupil.next_story() == story
+      pupil.read(story)
+    }
+
+    expect pupil.is_out_of_stories()
+  })
+}
+
+test "the story of the lowest stage is offered first, unless another has her stumbles" {
+  with_server(() => {
+    var press = press_of_four_stages()
+    pupil = pupil_at_stage(press, 4)
+    for story in [2, 1, 0] {
+      expect pupil.next_story() == story
+      pupil.read(story)
+    }
+
+    press.publish("Gbé e, gba bébà.")
+    classmate = pupil_at_stage(press, 4, pupil.adult)
+    classmate.read(4, missed: "gbé")
+    expect classmate.next_story() == 0
   })
 }
