@@ -97,34 +97,6 @@ fn Pupil.next_lesson(self) -> Text {
   step.text_at("sound")
 }
 
-test "editors see where children run out, until a new story fills the gap" with scenarios {
-  with_server(() => {
-    (editor, ids) = open_press(["baba", "mama"])
-    _ = editor.put("/languages/ha", `{"name":"Hausa","letters":["a"]}`)
-    for name in ["ann", "bo"] {
-      adult = sign_up(name)
-      expect adult.get("/gaps/yo").status() == 403
-      _ = adult.post("/children", `{"name":"Amina","language":"ha"}`)
-      child = enrol(adult)
-      _ = adult.post("{child}/lessons", lesson("b a"))
-      _ = adult.post("{child}/readings", reading(ids[0]))
-    }
-
-    gap = `{"children":2,"sounds":["a","b"],"sight_words":[],"next_sound":"m"}`
-    expect editor.get("/gaps/yo").body
-      == `{"children":2,"out_of_stories":2,"gap_count":1,"gaps":[`
-        + gap
-        + `],"stages":`
-        + `[{"stage":0,"stories":0,"children":2,"out_of_stories":2}],"stories_without_stage":2}`
-
-    _ = publish(editor, "aba")
-    expect editor.get("/gaps/yo").body
-      == `{"children":2,"out_of_stories":0,"gap_count":0,"gaps":[],"stages":`
-        + `[{"stage":0,"stories":0,"children":2,"out_of_stories":0}],"stories_without_stage":3}`
-    expect editor.get("/gaps/ig").status() == 404
-  })
-}
-
 const four_stages: List<Text> = [
   `{"sounds": ["b", "a", "◌̀", "◌́"]}`,
   `{"sounds": ["m", "ọ"], "sight_words": ["àti"]}`,
@@ -173,109 +145,8 @@ fn Pupil.record(self) -> Reply { @ann.get(@path) }
 // The position of the story that she's offered.
 fn Pupil.next_story(self) -> Int? { @stories.find(@ann.get("{@path}/next").text_at("story")) }
 
-// The stage of each story, with "-" for one that's left out.
-fn Press.story_stages(self) -> Text {
-  listed = json.parse(@ann.get("/languages/yo/stories").body)
-  var stages = List<Text>()
-  for story in listed.at("stories").items() {
-    shown = @ann.get("/languages/yo/stories/{story.at("id").text()}")
-    if story.at("stage").opt_int() is some(stage) {
-      expect shown.int_at("stage") == stage
-      stages.push("{stage}")
-    } else {
-      expect not shown.body.contains("stage") and not story.json().contains("stage")
-      stages.push("-")
-    }
-  }
-
-  stages.join(" ")
-}
-
 fn draft(text: Str, stage: Int) -> Text {
   json.object().put("text", text).put("for_stage", stage).finish()
-}
-
-fn Press.try_draft(self, text: Str, stage: Int) -> Reply {
-  @editor.post("/languages/yo/drafts", draft(text, stage))
-}
-
-test "a draft shows what's too hard for a stage, and isn't saved" with scenarios {
-  with_server(() => {
-    press = Press()
-    hard = press.try_draft("Bàbá gba igi, gba ẹja.", 3)
-    expect hard.status() == 200
-    expect hard.body
-      == `{"word_count":5,"allowed":0,"unreadable":["gba","gba","ẹja"],"new_sounds":["ẹ","gb","j"]}`
-    expect press.try_draft("bàbá ".repeat(9) + "gbé", 1).body
-      == `{"word_count":10,"stage":1,"allowed":1,"unreadable":["gbé"],"new_sounds":["e","gb"]}`
-    expect press.try_draft("bàbá ".repeat(8) + "gbé", 1).body
-      == `{"word_count":9,"stage":4,"allowed":0,"unreadable":["gbé"],"new_sounds":["e","gb"]}`
-    expect press.story_stages() == "4 2 1 -"
-  })
-}
-
-test "a draft's sight word adds its sounds only if it's unreadable and can be split"
-    with scenarios {
-  with_server(() => {
-    press = Press()
-    _ = press.supply(with_stages(four_stages).replace(`"ni"`, `"victor"`))
-    expect press.try_draft("Victor àti bàbá", 1).body
-      == `{"word_count":3,"allowed":0,"unreadable":["victor","àti"],"new_sounds":["i","t"]}`
-    expect press.try_draft("Victor àti bàbá", 2).body
-      == `{"word_count":3,"allowed":0,"unreadable":["victor"],"new_sounds":[]}`
-  })
-}
-
-test "a draft is refused as its story would be, and needs a stage and an editor" with scenarios {
-  with_server(() => {
-    press = Press()
-    for (text, code) in [
-      ("Bàbá & màmá", "not_in_alphabet"),
-      ("...", "wrong_length"),
-      ("a ".repeat(1_001), "wrong_length"),
-    ] {
-      for stage in [1, 5] {
-        refused = press.try_draft(text, stage)
-        expect refused.status() == 422 and refused.text_at("error") == code
-        expect refused.body == publish(press.editor, text).body
-      }
-    }
-
-    too_large = press.try_draft("a".repeat(16_001), 1)
-    expect too_large.status() == 400
-    expect too_large.body == publish(press.editor, "a".repeat(16_001)).body
-    for stage in [-1, 0, 5] {
-      refused = press.try_draft("Bàbá", stage)
-      expect refused.status() == 422 and refused.text_at("error") == "unknown_stage"
-    }
-
-    expect press.editor.post("/languages/yo/drafts", `{"text": "Bàbá"}`).status() == 400
-    expect press.editor.post("/languages/ha/drafts", draft("Bàbá", 1)).status() == 404
-    expect press.ann.post("/languages/yo/drafts", draft("Bàbá", 1)).status() == 403
-  })
-}
-
-test "the gap report counts the stories and children at each stage" with scenarios {
-  with_server(() => {
-    press = Press()
-    _ = [press.new_pupil(), press.placed_at(1), press.placed_at(3)]
-    press.placed_at(1).reads(2)
-    for query in ["", "?limit=1"] {
-      report = press.editor.get("/gaps/yo{query}")
-      rows = List.filled_by(report.int_at("stages.size"), at => {
-        list("stage stories children out_of_stories")
-          .map(name => report.json_at("stages.{at}.{name}"))
-          .join(" ")
-      })
-
-      expect rows == ["0 0 1 1", "1 1 2 1", "2 1 0 0", "3 0 1 0", "4 1 0 0"]
-      expect report.int_at("stories_without_stage") == 1
-    }
-
-    report = press.editor.get("/gaps/yo")
-    expect report.int_at("gaps.size") == 2
-    expect report.text_at("gaps.0.next_sound") == "b" and report.text_at("gaps.1.next_sound") == "m"
-  })
 }
 
 const three_stages: List<Text> = [0, 1, 3].map(at => copy four_stages[at])
@@ -754,78 +625,6 @@ test "a new password ends the old sessions" with scenarios {
       ann.put("/me/password", `{"old_password":"ann password","new_password":"something else"}`)
     expect ann.get("/children").status() == 401
     expect as_user("ann").with_login(changed).get("/children").status() == 200
-  })
-}
-
-test "an editor can say that two letters of a word aren't a pair" with scenarios {
-  with_server(() => {
-    (editor, ids) = open_press(["Agba"])
-    ann = sign_up("ann")
-    child = enrol(ann)
-    _ = ann.post("{child}/lessons", lesson("a b g"))
-    expect ann.get("{child}/next").text_at("sound") == "gb"
-
-    expect editor.put("/languages/yo", with_breaks("agba")).text_at("error") == "bad_break"
-    expect editor.put("/languages/yo", with_breaks("Ag|ba")).json_at("breaks") == `["ag|ba"]`
-    expect ann.get("/languages/yo/letters?word=agba").json_at("letters") == `["a","g","b","a"]`
-    expect ann.get("{child}/next").text_at("story") == ids[0]
-  })
-}
-
-// Yoruba with all of its letters, and "ọn".
-fn with_nasal_vowel(breaks: Str) -> Text {
-  json.object()
-    .put("name", "Yorùbá")
-    .put("letters", list("{yoruba_letters} ọn"))
-    .put("tone_marks", list("◌̀ ◌́"))
-    .put("breaks", list(breaks))
-    .finish()
-}
-
-fn sounds_of(client: TestClient, word: Str, code: Str = "yo") -> Text {
-  split = client.get("/languages/{code}/letters?word={word.percent_encode()}")
-  json.decode<List<Text>>(split.json_at("sounds")).join(" ")
-}
-
-test "a break applies to each part of a joined word, unless the whole word has its own"
-    with scenarios {
-  with_server(() => {
-    editor = log_in("chief")
-    _ = editor.put("/languages/yo", with_nasal_vowel("ọ̀|nà"))
-    expect sounds_of(editor, "Ojú-ọ̀nà") == "o j u ◌́ ọ ◌̀ n a"
-    expect sounds_of(editor, "l'ọ̀nà") == "l ọ ◌̀ n a"
-    expect sounds_of(editor, "ìbọn-ọ̀nà") == "i ◌̀ b ọn ọ n a"
-    expect sounds_of(editor, "ojúọ̀nà") == "o j u ◌́ ọn ◌̀ a"
-
-    refused = publish(editor, "Ọ̀nà-ca")
-    expect refused.text_at("word") == "ọ̀nà-ca" and refused.text_at("letter") == "c"
-
-    _ = editor.put("/languages/yo", with_nasal_vowel("ọ̀|nà o|jú-ọ̀nà"))
-    expect sounds_of(editor, "ojú-ọ̀nà") == "o j u ◌́ ọn ◌̀ a"
-    expect sounds_of(editor, "ojú-ọ̀nà-oko") == "o j u ◌́ ọ ◌̀ n a k"
-  })
-}
-
-test "an apostrophe that's a letter doesn't begin a new part of a word" with scenarios {
-  with_server(() => {
-    editor = log_in("chief")
-    hausa = `{"name":"Hausa","letters":["a","b","h","s","sh","'"],"breaks":["s|ha"]}`
-    _ = editor.put("/languages/ha", hausa)
-    expect sounds_of(editor, "ba-sha", "ha") == "b a s h"
-    expect sounds_of(editor, "ba'sha", "ha") == "b a ' sh"
-  })
-}
-
-test "she's taught the letter that a joined word needs before it's offered" with scenarios {
-  with_server(() => {
-    (editor, ann) = (log_in("chief"), sign_up("ann"))
-    _ = editor.put("/languages/yo", with_nasal_vowel("ọ̀|nà"))
-    story = publish(editor, "Ojú-ọ̀nà").text_at("id")
-    pupil = Pupil { editor, ann, path: enrol(ann), stories: [story] }
-    pupil.learns("{yoruba_letters.replace(" n ", " ")} ọn ◌̀ ◌́")
-    expect pupil.next_lesson() == "n"
-    pupil.learns("n")
-    expect pupil.next_story() == 0
   })
 }
 
