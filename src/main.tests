@@ -49,61 +49,6 @@ fn marked_check(sound: Str, words: Str, missed: Str = "") -> Text {
   json.object().put("sound", sound).put("words", list(words)).put("missed", list(missed)).finish()
 }
 
-// Ann's child, in a language with all of Yoruba's letters.
-data Pupil { editor: TestClient, ann: TestClient, path: Text, stories: List<Text> }
-
-fn Pupil.new(texts: [Str], knows: Str) -> Pupil {
-  editor = log_in("chief")
-  language = json.object()
-    .put("name", "Yorùbá")
-    .put("letters", list(yoruba_letters))
-    .put("tone_marks", list("◌̀ ◌́"))
-    .put("sight_words", list("ni"))
-  expect editor.put("/languages/yo", language.finish()).status() == 201
-
-  stories = texts.map(text => publish(editor, text).text_at("id"))
-  ann = sign_up("ann")
-  pupil = Pupil { editor, ann, path: enrol(ann), stories }
-  pupil.learns(knows)
-  pupil
-}
-
-fn Pupil.learns(self, sounds: Str, sight_words: Str = "") {
-  expect @ann.post("{@path}/lessons", lesson(sounds, sight_words)).status() == 200
-}
-
-fn Pupil.reads(self, story: Int, missed: Str = "") {
-  expect @ann.post("{@path}/readings", reading(@stories[story], missed)).status() == 200
-}
-
-fn Pupil.withdraw(self, story: Int) {
-  expect @editor.delete("/languages/yo/stories/{@stories[story]}").status() == 204
-}
-
-fn Pupil.next(self) -> Reply { @ann.get("{@path}/next") }
-
-// Her next step has to be this check. Returns the verdict.
-fn Pupil.sits(self, sound: Str, words: Str, missed: Str) -> Text {
-  check = json.object().put("step", "check").put("sound", sound).put("words", list(words))
-  expect @ann.get("{@path}/next").body == check.finish()
-  @ann.post("{@path}/checks", marked_check(sound, words, missed)).text_at("verdict")
-}
-
-fn Pupil.misses_all(self, sound: Str, words: Str) -> Text { @sits(sound, words, missed: words) }
-
-fn Pupil.next_lesson(self) -> Text {
-  step = @ann.get("{@path}/next")
-  expect step.text_at("step") == "teach_sound"
-  step.text_at("sound")
-}
-
-const four_stages: List<Text> = [
-  `{"sounds": ["b", "a", "◌̀", "◌́"]}`,
-  `{"sounds": ["m", "ọ"], "sight_words": ["àti"]}`,
-  `{"sounds": ["g", "i"]}`,
-  `{"sounds": ["gb", "e"]}`,
-]
-
 // Yoruba with all of its letters. Each of the `stages` is JSON.
 fn with_stages(stages: [Text], share: Int = 10) -> Text {
   """
@@ -112,360 +57,11 @@ fn with_stages(stages: [Text], share: Int = 10) -> Text {
     """
 }
 
-// A language with a teaching order and four stories.
-data Press { editor: TestClient, ann: TestClient, stories: List<Text> }
-
-fn Press.new(stages: [Text] = four_stages, last_story: Str = "Ajá dúdú.") -> Press {
-  editor = log_in("chief")
-  expect editor.put("/languages/yo", with_stages(stages)).status() == 201
-  texts = ["Bàbá gbé ọmọ.", "Bàbá àti màmá.", "Àbá bàbá.", last_story]
-  Press {
-    editor,
-    ann: sign_up("ann"),
-    stories: texts.map(text => publish(editor, text).text_at("id")),
-  }
-}
-
-fn Press.supply(self, language: Str) -> Reply { @editor.put("/languages/yo", language) }
-
-fn Press.new_pupil(self) -> Pupil {
-  Pupil { editor: @editor, ann: @ann, path: enrol(@ann), stories: @stories }
-}
-
-fn Press.placed_at(self, stage: Int) -> Pupil {
-  pupil = @new_pupil()
-  expect pupil.is_taught("\{\"through_stage\": {stage}}").int_at("stage") == stage
-  pupil
-}
-
-fn Pupil.is_taught(self, body: Str) -> Reply { @ann.post("{@path}/lessons", body) }
-
-fn Pupil.record(self) -> Reply { @ann.get(@path) }
-
-// The position of the story that she's offered.
-fn Pupil.next_story(self) -> Int? { @stories.find(@ann.get("{@path}/next").text_at("story")) }
-
 fn draft(text: Str, stage: Int) -> Text {
   json.object().put("text", text).put("for_stage", stage).finish()
 }
 
-const three_stages: List<Text> = [0, 1, 3].map(at => copy four_stages[at])
-
-// Its stories are at stages 3, 2, 1 and 2, so with no choice they're offered as 2, 1, 3 and 0.
-fn Press.of_three_stages() -> Press { Press(three_stages, last_story: "Ọba, ọmọ ọba.") }
-
 fn choice(story: Str) -> Text { json.object().put("story", story).finish() }
-
-fn Pupil.put_choice(self, id: Str) -> Reply { @ann.put("{@path}/choice", choice(id)) }
-
-fn Pupil.clear_choice(self) -> Reply { @ann.delete("{@path}/choice") }
-
-fn Pupil.choose(self, story: Int) {
-  reply = @put_choice(@stories[story])
-  expect reply.status() == 200 and reply.text_at("chosen_story") == @stories[story]
-  expect reply.body == @record().body
-}
-
-// The position of the story that her record names, or none if it leaves that field out.
-fn Pupil.chosen(self) -> Int? {
-  record = @record()
-  expect record.status() == 200
-  if not record.body.contains("chosen_story") { return none }
-  @stories.find(record.text_at("chosen_story")) else panic("her record names an unknown story")
-}
-
-test "making, replacing and clearing a choice change nothing else in her record" with scenarios {
-  with_server(() => {
-    pupil = Press.of_three_stages().placed_at(3)
-    pupil.reads(3, missed: "ọba ọmọ")
-    expect pupil.misses_all("ọ", "ọmọ ọba") == "lost" and pupil.chosen() is none
-    before = pupil.record().body
-    for (story, waits_for) in [(0, "ọmọ"), (3, "ọba ọmọ")] {
-      pupil.choose(story)
-      added = json.object()
-        .put("chosen_story", pupil.stories[story])
-        .put("choice_waits_for", list(waits_for))
-      expect pupil.record().body == before.replace("}", added.finish().replace("\{", ","))
-    }
-
-    for _ in 0..2 {
-      cleared = pupil.clear_choice()
-      expect cleared.status() == 200 and cleared.body == before and pupil.record().body == before
-    }
-  })
-}
-
-test "only her adult chooses, and only among the stories of her language" with scenarios {
-  with_server(() => {
-    pupil = Press.of_three_stages().placed_at(3)
-    _ = pupil.editor.put("/languages/ha", `{"name":"Hausa","letters":["a","b"]}`)
-    hausa = pupil.editor.post("/languages/ha/stories", `{"title":"Baba","text":"Baba."}`)
-    pupil.withdraw(1)
-    pupil.choose(0)
-    before = pupil.record().body
-    for id in [hausa.text_at("id"), pupil.stories[1], "nope", "", "\u{0}", "a".repeat(10_000)] {
-      refused = pupil.put_choice(id)
-      expect refused.status() == 422 and refused.text_at("error") == "unknown_story"
-    }
-
-    path = "{pupil.path}/choice"
-    for body in [`{}`, `{"story":null}`] { expect pupil.ann.put(path, body).status() == 400 }
-    for other in [sign_up("bo"), pupil.editor] {
-      expect other.put(path, choice(pupil.stories[3])).status() == 404
-      expect other.put(path, choice("nope")).status() == 404
-      expect other.delete(path).status() == 404
-    }
-
-    expect pupil.record().body == before and pupil.chosen() == 0
-  })
-}
-
-// Returns whether she has now finished the story.
-fn Pupil.finishes(self, story: Int, missed: Str) -> Bool {
-  @ann.post("{@path}/readings", reading(@stories[story], missed)).json_at("is_finished") == "true"
-}
-
-test "a choice ends when its story is marked, however the reading went" with scenarios {
-  missed = each("", "gbé")
-  with_server(() => {
-    pupil = Press.of_three_stages().placed_at(3)
-    pupil.choose(0)
-    expect pupil.finishes(0, missed) == missed.is_empty()
-    expect pupil.chosen() is none and pupil.next_story() == 2
-  })
-}
-
-test "a choice outlasts another story, another child's reading and marks that are refused"
-    with scenarios {
-  with_server(() => {
-    press = Press.of_three_stages()
-    (pupil, classmate) = (press.placed_at(3), press.placed_at(3))
-    pupil.choose(0)
-    classmate.choose(0)
-    classmate.reads(0)
-    pupil.reads(2)
-    expect pupil.ann.post("{pupil.path}/readings", reading(pupil.stories[0], "gbe")).status() == 422
-    expect pupil.chosen() == 0 and classmate.chosen() is none
-  })
-}
-
-test "a new choice and a reading of the old one are both kept if they come at once" with scenarios {
-  with_server(() => {
-    pupil = Press.of_three_stages().placed_at(3)
-    pupil.choose(0)
-    _ = simulate(only: [], () => tasks.map_index(2, i => {
-      if i == 0 {
-        pupil.put_choice(pupil.stories[3])
-      } else {
-        pupil.ann.post("{pupil.path}/readings", reading(pupil.stories[0], "gbé"))
-      }
-    }))
-
-    expect pupil.chosen() == 3 and pupil.record().json_at("stumbles") == `["gbé"]`
-  })
-}
-
-test "a choice ends for good when its story is withdrawn" with scenarios {
-  with_server(() => {
-    pupil = Press.of_three_stages().placed_at(3)
-    pupil.choose(0)
-    pupil.withdraw(0)
-    expect pupil.chosen() is none and pupil.next_story() == 2
-
-    expect publish(pupil.editor, "Bàbá gbé ọmọ.").status() == 201
-    expect pupil.chosen() is none and pupil.next_story() == 2
-  })
-}
-
-test "a story that's withdrawn as it's chosen isn't left as her choice" with scenarios {
-  with_server(() => {
-    pupil = Press.of_three_stages().placed_at(3)
-    pupil.choose(3)
-    id = pupil.stories[0]
-    statuses = simulate(only: [], () => tasks.map_index(2, i => {
-      reply = if i == 0 {
-        pupil.put_choice(id)
-      } else {
-        pupil.editor.delete("/languages/yo/stories/{id}")
-      }
-
-      reply.status()
-    }))
-
-    expect statuses == [200, 204] or statuses == [422, 204]
-    expect if statuses[0] == 200 { pupil.chosen() is none } else { pupil.chosen() == 3 }
-  })
-}
-
-test "whatever fails, an acknowledged choice is kept" with scenarios {
-  with_server(() => {
-    pupil = Pupil(["baba", "aba"], knows: "a b")
-    pupil.choose(0)
-    put = simulate(() => pupil.put_choice(pupil.stories[1]))
-    expect pupil.chosen() == 1 or (pupil.chosen() == 0 and put.end is not :status(200))
-  })
-}
-
-fn Pupil.is_offered(self, story: Int, chosen: Bool) -> Bool {
-  step = @ann.get("{@path}/next")
-  step.text_at("story") == @stories[story] and step.json_at("chosen") == "{chosen}"
-}
-
-fn Pupil.is_out_of_stories(self) -> Bool {
-  @ann.get("{@path}/next").body == `{"step":"out_of_stories","to_revise":[]}`
-}
-
-test "the chosen story is offered until she reads it, even across a restart" with scenarios {
-  with_server(() => {
-    pupil = Press.of_three_stages().placed_at(3)
-    expect pupil.is_offered(2, chosen: false)
-    pupil.choose(0)
-    for _ in 0..2 { expect pupil.is_offered(0, chosen: true) }
-
-    kill()
-    start([])
-    expect pupil.is_offered(0, chosen: true)
-    pupil.reads(0)
-    expect pupil.chosen() is none and pupil.is_offered(2, chosen: false)
-  })
-}
-
-test "the latest choice is offered until it's cleared" with scenarios {
-  with_server(() => {
-    pupil = Press.of_three_stages().placed_at(3)
-    pupil.choose(0)
-    pupil.choose(3)
-    pupil.reads(2)
-    expect pupil.is_offered(3, chosen: true)
-    expect pupil.clear_choice().status() == 200 and pupil.is_offered(1, chosen: false)
-    expect pupil.clear_choice().status() == 200
-  })
-}
-
-test "a finished story can be chosen, stays finished and leaves her in her gap" with scenarios {
-  with_server(() => {
-    pupil = Press.of_three_stages().placed_at(3)
-    for story in 0..4 { pupil.reads(story) }
-    report = pupil.editor.get("/gaps/yo")
-    expect pupil.is_out_of_stories() and report.int_at("out_of_stories") == 1
-
-    pupil.choose(2)
-    expect pupil.is_offered(2, chosen: true)
-    expect pupil.editor.get("/gaps/yo").body == report.body
-    expect pupil.finishes(2, missed: "àbá") and pupil.is_out_of_stories()
-  })
-}
-
-test "checks come before the chosen story" with scenarios {
-  with_server(() => {
-    pupil = Press.of_three_stages().placed_at(3)
-    pupil.choose(0)
-    pupil.reads(3, missed: "ọba ọmọ")
-    for sound in list("ọ a b m") {
-      words = json.decode<List<Text>>(pupil.ann.get("{pupil.path}/next").json_at("words"))
-      expect pupil.sits(sound, words.join(" "), missed: "") == "known"
-    }
-
-    expect pupil.is_offered(0, chosen: true)
-  })
-}
-
-test "a lost sound comes before the chosen story, even if the story doesn't have it"
-    with scenarios {
-  with_server(() => {
-    pupil = Press.of_three_stages().placed_at(3)
-    pupil.choose(2)
-    pupil.reads(3, missed: "ọba ọmọ")
-    expect pupil.misses_all("ọ", "ọmọ ọba") == "lost"
-    pupil.reads(1)  // This clears the other suspects.
-    expect pupil.next_lesson() == "ọ"
-    pupil.learns("ọ")
-    expect pupil.is_offered(2, chosen: true)
-  })
-}
-
-test "a choice that's over the share waits until she can read it" with scenarios {
-  with_server(() => {
-    pupil = Press.of_three_stages().placed_at(1)
-    pupil.choose(0)
-    expect pupil.is_offered(2, chosen: false)
-    pupil.reads(2)
-    expect pupil.next_lesson() == "m" and pupil.chosen() == 0
-    _ = pupil.is_taught(`{"through_stage": 3}`)
-    expect pupil.is_offered(0, chosen: true)
-  })
-}
-
-test "a chosen story follows the present share and her present sounds" with scenarios {
-  with_server(() => {
-    press = Press.of_three_stages()
-    pupil = press.placed_at(3)
-    for story in 0..4 { pupil.reads(story) }
-    pupil.choose(0)
-    _ = pupil.ann.post("{pupil.path}/corrections", lesson("gb"))
-    expect pupil.next().body
-      == `{"step":"out_of_stories","to_revise":[],"choice_waits_for":["gbé"]}`
-    expect pupil.chosen() == 0
-    _ = press.supply(with_stages(three_stages, share: 34))
-    expect pupil.is_offered(0, chosen: true) and pupil.waits_for() is none
-  })
-}
-
-// The words that her record and her next step both list, or none if both leave that field out.
-fn Pupil.waits_for(self) -> Text? {
-  lists = [@record(), @next()].map(reply => waiting_words(reply))
-  expect lists[0] == lists[1]
-  lists[0]
-}
-
-fn waiting_words(reply: Reply) -> Text? {
-  expect reply.status() == 200
-  if not reply.body.contains("choice_waits_for") { return none }
-  json.decode<List<Text>>(reply.json_at("choice_waits_for")).join(" ")
-}
-
-test "a choice that's over the share lists the words that it waits for" with scenarios {
-  with_server(() => {
-    pupil = Press.of_three_stages().placed_at(1)
-    expect pupil.waits_for() is none
-    pupil.choose(3)
-    expect pupil.waits_for() == "ọba ọmọ"
-    pupil.choose(0)
-    expect pupil.waits_for() == "gbé ọmọ" and pupil.is_offered(2, chosen: false)
-    expect waiting_words(pupil.is_taught(`{"through_stage": 2}`)) == "gbé"
-    expect pupil.waits_for() == "gbé"
-    _ = pupil.is_taught(`{"through_stage": 3}`)
-    expect pupil.waits_for() is none and pupil.is_offered(0, chosen: true)
-  })
-}
-
-test "a child who has run out is told of the sight word that would open her choice" with scenarios {
-  with_server(() => {
-    pupil = Press.of_three_stages().placed_at(3)
-    for story in 0..4 { pupil.reads(story) }
-    pupil.reads(1, missed: "àti")
-    pupil.choose(1)
-    expect pupil.next().text_at("step") == "out_of_stories" and pupil.waits_for() == "àti"
-    pupil.learns("", sight_words: "àti")
-    expect pupil.is_offered(1, chosen: true) and pupil.waits_for() is none
-  })
-}
-
-test "checks and lessons list those words too, until the choice ends" with scenarios {
-  is_withdrawn = each(false, true)
-  with_server(() => {
-    pupil = Press.of_three_stages().placed_at(2)
-    pupil.choose(0)
-    pupil.reads(3, missed: "ọba ọmọ")
-    expect pupil.next().text_at("step") == "check" and pupil.waits_for() == "gbé"
-    _ = pupil.ann.post("{pupil.path}/checks", marked_check("ọ", "ọmọ ọba", "ọmọ ọba"))
-    pupil.reads(1)  // This clears the other suspects.
-    expect pupil.next_lesson() == "ọ" and pupil.waits_for() == "gbé ọmọ"
-
-    if is_withdrawn { pupil.withdraw(0) } else { _ = pupil.clear_choice() }
-    expect pupil.waits_for() is none
-  })
-}
 
 test "the chief appoints and dismisses editors, and nobody else does" with scenarios {
   with_server(() => {

@@ -167,6 +167,12 @@ pub fn Pupil.post_check(self, sound: Str, words: Str, missed: Str = "") -> Reply
   @adult.post("{@path}/checks", body.finish())
 }
 
+pub fn Pupil.put_choice(self, id: Str) -> Reply {
+  @adult.put("{@path}/choice", json.object().put("story", id).finish())
+}
+
+pub fn Pupil.delete_choice(self) -> Reply { @adult.delete("{@path}/choice") }
+
 pub fn Pupil.learn(self, sounds: Str, sight_words: Str = "") {
   expect @post_lesson(lesson(sounds, sight_words)).status() == 200
 }
@@ -186,6 +192,12 @@ pub fn Pupil.miss_check(self, sound: Str, words: Str) -> Text {
   @sit_check(sound, words, missed: words)
 }
 
+pub fn Pupil.choose(self, story: Int) {
+  reply = @put_choice(@press.stories[story])
+  expect reply.status() == 200 and reply.text_at("chosen_story") == @press.stories[story]
+  expect reply.body == @get_record().body
+}
+
 // The position of the story that she's offered.
 pub fn Pupil.next_story(self) -> Int? { @press.stories.find(@get_next().text_at("story")) }
 
@@ -198,4 +210,30 @@ pub fn Pupil.next_lesson(self) -> Text {
 
 pub fn Pupil.is_out_of_stories(self) -> Bool {
   @get_next().body == `{"step":"out_of_stories","to_revise":[]}`
+}
+
+pub fn Pupil.is_offered(self, story: Int, chosen: Bool) -> Bool {
+  step = @get_next()
+  step.text_at("story") == @press.stories[story] and step.json_at("chosen") == "{chosen}"
+}
+
+// The position of the story that her record names, or none if it leaves that field out.
+pub fn Pupil.chosen(self) -> Int? {
+  record = @get_record()
+  expect record.status() == 200
+  if not record.body.contains("chosen_story") { return none }
+  @press.stories.find(record.text_at("chosen_story")) else panic("her record names no known story")
+}
+
+// The words that her record and her next step both list, or none if both leave that field out.
+pub fn Pupil.waits_for(self) -> Text? {
+  lists = [@get_record(), @get_next()].map(reply => waiting_words(reply))
+  expect lists[0] == lists[1]
+  lists[0]
+}
+
+pub fn waiting_words(reply: Reply) -> Text? {
+  expect reply.status() == 200
+  if not reply.body.contains("choice_waits_for") { return none }
+  json.decode<List<Text>>(reply.json_at("choice_waits_for")).join(" ")
 }
