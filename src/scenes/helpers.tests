@@ -42,6 +42,9 @@ pub fn Yoruba.body(self) -> Text {
   body.finish()
 }
 
+// These can't spell "àti" or "ni", which can then only be taught by sight.
+pub const few_letters = "a b e ẹ g gb m o ọ"
+
 pub fn letters_without(letter: Str) -> Text {
   list(yoruba_letters).filter(other => other != letter).join(" ")
 }
@@ -131,11 +134,15 @@ pub fn post_child(adult: TestClient, name: Str, language: Str = "yo") -> Reply {
 // A child who learns Yoruba, and the adult who sends the requests about her.
 pub data Pupil { press: Press, adult: TestClient, path: Text }
 
+// The child whose `record` this is, with `adult` sending the requests about her.
+pub fn pupil_in(record: Reply, press: Press, adult: TestClient) -> Pupil {
+  Pupil { press, adult, path: "/children/{record.text_at("id")}" }
+}
+
 // Enrols her, and teaches her the sounds that she `knows`. Ann signs up if no adult is given.
 pub fn Pupil.new(press: Press, knows: Str = "", adult: TestClient? = none) -> Pupil {
   her_adult = adult else sign_up("ann")
-  id = post_child(her_adult, "{her_adult.name}'s child").text_at("id")
-  pupil = Pupil { press, adult: her_adult, path: "/children/{id}" }
+  pupil = pupil_in(post_child(her_adult, "{her_adult.name}'s child"), press, her_adult)
   if not knows.is_empty() { pupil.learn(knows) }
   pupil
 }

@@ -2,14 +2,13 @@
 import server/scenarios
 import ../main { with_server }
 import ../samples { list, yoruba_letters }
-import ./helpers { Press, Pupil, Yoruba, press_of_four_stages, pupil_at_stage }
+import ./helpers { Press, Pupil, Yoruba, few_letters, press_of_four_stages, pupil_at_stage }
 
 with scenarios
 
 test "a beginner is taught what the first story needs, and is then offered it" {
   with_server(() => {
-    // These letters can't spell "àti", so it can only be taught by sight.
-    pupil = Pupil(Press(["Ọmọ àti ọmọ"], Yoruba { letters: "a b e ẹ g gb m o ọ" }))
+    pupil = Pupil(Press(["Ọmọ àti ọmọ"], Yoruba { letters: few_letters }))
     expect pupil.get_next().body
       == `{"step":"teach_sound","to_revise":[],"sound":"m","examples":[]}`
     pupil.learn("m")
