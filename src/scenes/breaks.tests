@@ -3,12 +3,12 @@ import json
 import server/scenarios { TestClient }
 import ../main { with_server }
 import ../samples { yoruba_letters }
-import ./helpers { Press, Pupil, Yoruba, letters_without, log_in }
+import ./helpers { Press, Pupil, Yoruba, letters_without, log_in, with_victor }
 
 with scenarios
 
 // Without the break, "ọ̀nà" would start with the letter "ọn".
-const with_nasal_vowel = Yoruba { letters: "{yoruba_letters} ọn", breaks: "ọ̀|nà" }
+const with_nasal_vowel = Yoruba { ..with_victor, letters: "{yoruba_letters} ọn", breaks: "ọ̀|nà" }
 
 fn sounds_of(client: TestClient, word: Str, code: Str = "yo") -> Text {
   split = client.get("/languages/{code}/letters?word={word.percent_encode()}")
@@ -62,5 +62,17 @@ test "she's taught the letter that a joined word needs before it's offered" {
     expect pupil.next_lesson() == "n"
     pupil.learn("n")
     expect pupil.next_story() == 0
+  })
+}
+
+test "a language that's sent without its breaks loses them, and its stories are split afresh" {
+  with_server(() => {
+    press = Press(["Ọ̀nà bàbá."], with_nasal_vowel)
+    pupil = Pupil(press, knows: "{letters_without("n")} ọn ◌̀ ◌́")
+    expect pupil.next_lesson() == "n"
+
+    supplied = press.put_language(Yoruba { ..with_nasal_vowel, breaks: "" })
+    expect supplied.status() == 200 and supplied.json_at("breaks") == "[]"
+    expect pupil.next_story() == 0 and pupil.get_next().json_at("unreadable") == "[]"
   })
 }

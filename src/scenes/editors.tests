@@ -1,9 +1,8 @@
 // Appointing and dismissing editors, and replacing a chief.
-import json
 import tasks
-import server/scenarios { TestClient, anonymous, as_user, start }
+import server/scenarios { TestClient, anonymous, start }
 import ../main { with_server }
-import ./helpers { Press, Pupil, Yoruba, log_in, sign_up }
+import ./helpers { Press, Pupil, Yoruba, log_in, sign_up, with_victor }
 
 with scenarios
 
@@ -31,8 +30,7 @@ test "anyone who has joined can be appointed and dismissed, whatever their name"
     press = Press()
     chief = press.editor
     for name in ["ada@example.com", "Ade@School", "a+b@example.com", "Ọlá Sa’adu", "a%40b?#"] {
-      login = json.object().put("name", name).put("password", "a long password").finish()
-      member = as_user(name).with_login(anonymous().post("/join", login))
+      member = sign_up(name)
       path = "/editors/{name.percent_encode()}"
       expect chief.put(path.replace("%40", "@"), "").status() == 204
       expect press.through(member).post_story("baba").status() == 201
@@ -47,6 +45,17 @@ test "anyone who has joined can be appointed and dismissed, whatever their name"
       expect anonymous().post("/join", "name={name}&password=a+long+password", :form).status()
         == 400
     }
+  })
+}
+
+test "names that only look alike are different accounts" {
+  with_server(() => {
+    press = Press([], with_victor)
+    (straight, curly) = (sign_up("Sa'adatu"), sign_up("Sa’adatu"))
+    expect press.editor.put("/editors/{curly.name.percent_encode()}", "").status() == 204
+    expect press.editor.delete("/editors/{straight.name.percent_encode()}").status() == 204
+    expect press.through(curly).post_story("baba").status() == 201
+    expect press.through(straight).post_story("baba").status() == 403
   })
 }
 

@@ -2,7 +2,9 @@
 import server/scenarios
 import ../main { with_server }
 import ../samples { list }
-import ./helpers { Press, Pupil, post_child, press_of_four_stages, pupil_at_stage, sign_up }
+import ./helpers {
+  Press, Pupil, post_child, press_of_four_stages, pupil_at_stage, sign_up, with_victor,
+}
 
 with scenarios
 
@@ -52,5 +54,15 @@ test "the gap report counts the stories and children at each stage" {
     report = press.get_gaps()
     expect report.int_at("gaps.size") == 2
     expect report.text_at("gaps.0.next_sound") == "b" and report.text_at("gaps.1.next_sound") == "m"
+  })
+}
+
+test "the report's limit is 1 to 100" {
+  with_server(() => {
+    press = Press(["Baba, Victor."], with_victor)
+    _ = Pupil(press, knows: "a b")
+    for (limit, status) in [(0, 400), (1, 200), (100, 200), (101, 400)] {
+      expect press.get_gaps("?limit={limit}").status() == status
+    }
   })
 }

@@ -7,8 +7,10 @@ import json
 import server/scenarios { Reply, TestClient, anonymous, as_user, kill, start }
 import ../samples { list, yoruba_letters }
 
+// Everyone's password is their name and " password".
 pub fn sign_up(name: Str) -> TestClient {
-  as_user(name).with_login(anonymous().post("/join", "name={name}&password={name}+password", :form))
+  form = "name={name.percent_encode()}&password={name.percent_encode()}+password"
+  as_user(name).with_login(anonymous().post("/join", form, :form))
 }
 
 pub fn log_in(name: Str) -> TestClient {
@@ -44,6 +46,9 @@ pub fn Yoruba.body(self) -> Text {
 
 // These can't spell "àti" or "ni", which can then only be taught by sight.
 pub const few_letters = "a b e ẹ g gb m o ọ"
+
+// Yoruba has no "v" or "c", so this sight word can't be spelled even with all of its letters.
+pub const with_victor = Yoruba { sight_words: "àti victor" }
 
 pub fn letters_without(letter: Str) -> Text {
   list(yoruba_letters).filter(other => other != letter).join(" ")

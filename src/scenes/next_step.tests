@@ -2,7 +2,9 @@
 import server/scenarios
 import ../main { with_server }
 import ../samples { list, yoruba_letters }
-import ./helpers { Press, Pupil, Yoruba, few_letters, press_of_four_stages, pupil_at_stage }
+import ./helpers {
+  Press, Pupil, Yoruba, few_letters, press_of_four_stages, pupil_at_stage, with_victor,
+}
 
 with scenarios
 
@@ -79,5 +81,17 @@ test "the story of the lowest stage is offered first, unless another has her stu
     classmate = pupil_at_stage(press, 4, pupil.adult)
     classmate.read(4, missed: "gbé")
     expect classmate.next_story() == 0
+  })
+}
+
+test "an offer lists an unreadable word each time that it's printed, and a stumble once" {
+  with_server(() => {
+    press = Press(["Ọba, baba, ọba, aba.", "baba ọba"], Yoruba { ..with_victor, share: 50 })
+    pupil = Pupil(press, knows: "a b")
+    pupil.read(1, missed: "ọba")
+    offer = pupil.get_next()
+    expect offer.text_at("story") == press.stories[0] and offer.text_at("title") == "A story"
+    expect offer.int_at("word_count") == 4 and offer.json_at("unreadable") == `["ọba","ọba"]`
+    expect offer.json_at("stumbles") == `["ọba"]` and offer.json_at("to_revise") == "[]"
   })
 }

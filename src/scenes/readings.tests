@@ -1,7 +1,8 @@
 // Marking the words that a child missed in a story.
 import server/scenarios
 import ../main { with_server }
-import ./helpers { Press, Pupil }
+import ../samples { list, yoruba_letters }
+import ./helpers { Press, Pupil, Yoruba, with_victor }
 
 with scenarios
 
@@ -37,5 +38,31 @@ test "whatever fails, an acknowledged reading is kept and a retry doesn't count 
 
     expect retrying.post_reading(0, missed: "ọmọ").json_at("is_finished") == "false"
     expect pupil.get_record().json_at("stumbles") == `["ọmọ"]`
+  })
+}
+
+test "her sounds and suspects are listed in the present alphabet's order" {
+  with_server(() => {
+    press = Press(["Gbé"], with_victor)
+    pupil = Pupil(press, knows: "◌́ gb e")
+    expect pupil.post_reading(0, missed: "gbé").json_at("suspected") == `["e","gb","◌́"]`
+    expect pupil.next_story() == 0 and pupil.get_next().json_at("to_revise") == `["e","gb","◌́"]`
+
+    press.supply(Yoruba { ..with_victor, letters: list(yoruba_letters).reversed().join(" ") })
+    (record, reordered) = (pupil.get_record(), `["gb","e","◌́"]`)
+    expect pupil.get_next().json_at("to_revise") == reordered
+    expect record.json_at("sounds") == reordered and record.json_at("suspected") == reordered
+  })
+}
+
+test "a missed sight word that can't be spelled casts no doubt, and is taught again" {
+  with_server(() => {
+    pupil = Pupil(Press(["Baba, Victor."], with_victor))
+    pupil.learn("a b", sight_words: "victor")
+    expect pupil.post_reading(0, missed: "Victor").body
+      == `{"is_finished":false,"missed":[{"word":"victor"}],"suspected":[]}`
+    expect pupil.get_next().body == `{"step":"teach_sight_word","to_revise":[],"word":"victor"}`
+    expect pupil.press.get_gaps().json_at("gaps")
+      == `[{"children":1,"sounds":["a","b"],"sight_words":[],"next_sight_word":"victor"}]`
   })
 }
