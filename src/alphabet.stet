@@ -62,6 +62,16 @@ pub fn Alphabet.tone_names(self) -> List<Text> { @tones.values() }
 // The letters in the editors' order, and then the tone marks.
 pub fn Alphabet.sounds(self) -> List<Text> { @letter_names() + @tone_names() }
 
+// Those of `sounds` that this alphabet has, in its order.
+pub fn Alphabet.in_order(self, sounds: Set<Text>) -> List<Text> {
+  claim every sound: Text {
+    result.has(sound) == (@has_sound(sound) and sounds.has(sound))
+  }
+
+  @letters.filter_map((_, name) => if sounds.has(name) { copy name } else { none })
+    + @tones.filter_map((_, name) => if sounds.has(name) { copy name } else { none })
+}
+
 // The name of the sound that someone typed, or none if this alphabet doesn't have it.
 pub fn Alphabet.sound_named(self, typed: Str) -> Text? {
   if decomposed(typed.trim_prefix(mark_holder)) is [mark] and @tones.get(mark) is some(name) {

@@ -64,6 +64,11 @@ test "a sound is found however it's typed" {
   expect yoruba().sound_named(each("á", "◌a", "c", "")) is none
 }
 
+test "sounds are put in the editors' order, without any that the alphabet lacks" {
+  alphabet = Alphabet(list("gb a ọ"), list("◌́ ◌̀"))
+  expect alphabet.in_order(Set.of(list("◌̀ ọ c gb"))) == list("gb ọ ◌̀")
+}
+
 test "letters and tones that are written together are found again" (picks: List<(u8, u8)>) {
   alphabet = igbo()
   (letters, tones) = (alphabet.letter_names(), alphabet.tone_names())

@@ -170,7 +170,7 @@ fn likeliest_first(language: Language, progress: Progress) -> List<Text> {
     }
   }
 
-  suspects = language.alphabet.sounds().filter(sound => progress.suspected.has(sound))
+  suspects = language.alphabet.in_order(progress.suspected)
   if suspects.size < 2 { return suspects }
 
   stumbles = progress.stumbles.map(text => split_now(language, text))

@@ -45,15 +45,14 @@ fn child_reply(state: State, id: Str, child: Child) -> ChildReply {
   claim state.explains_wait(child, result.choice_waits_for)
 
   (progress, language) = (child.progress, state.language_of(child))
-  all_sounds = language.alphabet.sounds()
   ChildReply {
     id,
     name: child.name,
     language: child.language,
     stage: stages.of_child(language.stages, progress.knows),
-    sounds: all_sounds.filter(sound => progress.knows.sounds.has(sound)),
-    suspected: all_sounds.filter(sound => progress.suspected.has(sound)),
-    to_teach_again: all_sounds.filter(sound => progress.lost.has(sound)),
+    sounds: language.alphabet.in_order(progress.knows.sounds),
+    suspected: language.alphabet.in_order(progress.suspected),
+    to_teach_again: language.alphabet.in_order(progress.lost),
     sight_words: progress.knows.sight_words.keys(),
     stumbles: progress.stumbles,
     chosen_story: state.choice_of(child),

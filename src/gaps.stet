@@ -3,6 +3,7 @@ import bitset { BitSet }
 import ./knowledge { Knowledge, is_within_share }
 import ./language { Language, Percent }
 import ./lessons { Lesson }
+import ./offers
 import ./progress { Progress }
 import ./stages
 import ./story { Book }
@@ -14,9 +15,7 @@ pub fn has_run_out(books: [Book], progress: Progress, share: Percent) -> Bool {
     progress.has_finished(book.id) or not is_within_share(book.story, progress.knows, share)
   }
 
-  books.all(
-    book => progress.has_finished(book.id) or not progress.knows.is_ready_for(book.story, share)
-  )
+  not books.any(book => offers.is_open_to(progress, book, share))
 }
 
 // The children who have run out, and know just the same sounds. `knows` has the sight words that

@@ -53,7 +53,7 @@ fn story_offer(book: Book, progress: Progress, choice: Text?) -> StoryOffer {
     title: book.story.title,
     text: book.story.text,
     word_count: words.size,
-    unreadable: words.filter(word => not progress.knows.can_read(word)).map(word => word.text),
+    unreadable: progress.knows.unreadable_in(words).map(word => word.text),
     stumbles: offers.stumbles_in(book.story, Set.of(progress.stumbles)).keys(),
     chosen: choice == book.id,
   }
@@ -129,7 +129,7 @@ pub fn next_for(state: State, adult: Adult, id: Str) -> NextReply {
   step = guide.next_step(language, books, child.progress, choice)
 
   // Checks come first, so with any other step, none of her suspects can have one.
-  suspects = language.alphabet.sounds().filter(sound => child.progress.suspected.has(sound))
+  suspects = language.alphabet.in_order(child.progress.suspected)
   NextReply {
     step: Flat(step_reply(step, books, child.progress, choice)),
     to_revise: if step is :check(_) { none } else { suspects },

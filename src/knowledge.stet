@@ -25,6 +25,16 @@ pub fn Knowledge.can_read(self, word: Word) -> Bool {
   @can_sound_out(word) or @sight_words.has(word.text)
 }
 
+// The words that she can't read, in order and with their repeats.
+pub fn Knowledge.unreadable_in(self, words: [Word]) -> List<read Word> {
+  var unreadable = List<read Word>()
+  for word in words {
+    if not @can_read(word) { unreadable.push(word) }
+  }
+
+  unreadable
+}
+
 // She wasn't taught it by sight, and it has a sound that she doesn't know or can't be spelled.
 pub spec fn is_unreadable(word: Word, knows: Knowledge) -> Bool {
   not knows.sight_words.has(word.text) and match word.sounds {

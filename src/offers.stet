@@ -5,8 +5,13 @@ import ./progress { Progress }
 import ./stages
 import ./story { Book, Story }
 
+// She has yet to finish the story, and is ready for it.
+pub fn is_open_to(progress: Progress, book: Book, share: Percent) -> Bool {
+  not progress.has_finished(book.id) and progress.knows.is_ready_for(book.story, share)
+}
+
 // `choice` is the id of the story that her adult chose, which comes first if she's ready for it.
-// Among the unfinished stories that she's ready for, a new one comes before a second reading. Then
+// Among the stories that are open to her, a new one comes before a second reading. Then
 // comes the one with the most of her stumbles, then the lowest stage, then the fewest unreadable
 // words, and then the earliest.
 pub fn choose(books: [Book], progress: Progress, share: Percent, choice: Text?) -> Book? {
@@ -34,16 +39,13 @@ pub fn choose(books: [Book], progress: Progress, share: Percent, choice: Text?) 
   if chosen is some(book) { return book }
 
   stumbles = Set.of(progress.stumbles)
-  ready = books.filter(book => {
-    not progress.has_finished(book.id) and progress.knows.is_ready_for(book.story, share)
-  })
-
-  ready.min_by(
+  open = books.filter(book => is_open_to(progress, book, share))
+  open.min_by(
     book => (
       progress.has_read(book.id),
       -stumbles_in(book.story, stumbles).size,
       book.story.stage else stages.past_the_last,
-      book.story.words.count(word => not progress.knows.can_read(word)),
+      progress.knows.unreadable_in(book.story.words).size,
     )
   )
 }

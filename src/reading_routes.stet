@@ -48,7 +48,7 @@ fn reading_reply(
   ReadingReply {
     is_finished: progress.has_finished(book.id),
     missed: missed_words.map(word => MissedWord { word: word.text, sounds: word.sounds }),
-    suspected: language.alphabet.sounds().filter(sound => progress.suspected.has(sound)),
+    suspected: language.alphabet.in_order(progress.suspected),
   }
 }
 

@@ -102,7 +102,7 @@ pub fn State.choice_waits_for(self, child: Child) -> List<Text>? {
   chosen = try @stories.get((child.language, try child.chosen_id))
   knows = child.progress.knows
   if knows.is_ready_for(chosen, @language_of(child).max_unreadable_percent) { return none }
-  story.distinct(chosen.words.filter(word => not knows.can_read(word))).map(word => word.text)
+  Set.of(knows.unreadable_in(chosen.words).map(word => word.text)).keys()
 }
 
 // A language's stories, in the order that they were published.

@@ -77,7 +77,7 @@ fn draft_reply(language: Language, form: DraftForm) -> DraftReply {
   story = story_or_refusal(language, "", form.text)
   covered = language.stages_through(form.for_stage) else fail refusals.unknown_stage()
   knows = stages.taught_by(covered)
-  unreadable = story.words.filter(word => not knows.can_read(word))
+  unreadable = knows.unreadable_in(story.words)
   DraftReply {
     word_count: story.words.size,
     stage: story.stage,
