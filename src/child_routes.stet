@@ -6,6 +6,7 @@ import server/http { Created, Reply, Request, Response, SignedIn }
 import server/private_rows { Private }
 import server/verbs { Verbs }
 import ./access { Adult }
+import ./inputs
 import ./knowledge { Knowledge }
 import ./language { Language, LanguageCode, StageNumber }
 import ./refusals
@@ -125,12 +126,9 @@ pub data KnowledgeForm is Json { sounds: List<Text> = [], sight_words: List<Text
 // `known` is what she knows already, which may have words that the editors no longer list.
 fn KnowledgeForm.read(self, language: Language, known: Knowledge) -> Knowledge {
   var named = Knowledge {}
-  for typed in @sounds {
-    named.sounds.add(language.alphabet.sound_named(typed) else fail refusals.unknown_sound(typed))
-  }
-
+  for typed in @sounds { named.sounds.add(inputs.sound(language, typed)) }
   for typed in @sight_words {
-    word = language.word(typed) catch e { fail refusals.not_one_word(e) }
+    word = inputs.word(language, typed)
     if not language.sight_words.has(word) and not known.sight_words.has(word) {
       fail refusals.unknown_sight_word(word)
     }

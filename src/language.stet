@@ -37,14 +37,6 @@ pub fn Language.words_in(self, text: Str) -> List<Text> {
   words.find(text, @alphabet.has_apostrophe())
 }
 
-pub data NotOneWord { typed: Text }
-
-// The spelling of a word that someone typed, perhaps with a capital or a full stop.
-pub fn Language.word(self, typed: Str) -> Text {
-  [word] = @words_in(typed) else fail NotOneWord { typed }
-  word
-}
-
 pub type BadBreak = not_in_parts(Text) | repeated(Text)
 
 fn are_parts_of(word: Str, parts: [Text]) -> Bool {

@@ -5,6 +5,7 @@ import server/http { Request, Response, SignedIn, Staff }
 import server/verbs { Verbs }
 import ./alphabet { Alphabet, NotInAlphabet }
 import ./editions { Edition }
+import ./inputs
 import ./language { BadBreak, Language, LanguageCode, Percent, Stage }
 import ./refusals
 import ./state { database }
@@ -47,11 +48,7 @@ fn LanguageForm.language(self) -> Language {
 
   alphabet = Alphabet(@letters, @tone_marks) catch e { fail refusals.bad_alphabet(e) }
   var language = Language { name: @name, alphabet, max_unreadable_percent: @max_unreadable_percent }
-  for typed in @sight_words {
-    word = language.word(typed) catch e { fail refusals.not_one_word(e) }
-    language.sight_words.add(word)
-  }
-
+  for typed in @sight_words { language.sight_words.add(inputs.word(language, typed)) }
   for typed in @breaks {
     language.add_break(typed) catch e {
       match e {
@@ -77,14 +74,14 @@ fn read_stages(forms: [StageForm], language: Language) -> List<Stage> {
 
     var stage = Stage { sounds: [], sight_words: [] }
     for typed in form.sounds {
-      sound = language.alphabet.sound_named(typed) else fail refusals.unknown_sound(typed)
+      sound = inputs.sound(language, typed)
       if listed_sounds.has(sound) { fail refusals.repeated_in_stages(typed) }
       listed_sounds.add(sound)
       stage.sounds.push(sound)
     }
 
     for typed in form.sight_words {
-      word = language.word(typed) catch e { fail refusals.not_one_word(e) }
+      word = inputs.word(language, typed)
       if not language.sight_words.has(word) { fail refusals.unknown_sight_word(word) }
       if listed_words.has(word) { fail refusals.repeated_in_stages(typed) }
       listed_words.add(word)
@@ -164,7 +161,7 @@ data SplitReply is Json { word: Text, letters: List<Text>, sounds: List<Text> }
 
 fn split(_: SignedIn<Text>, code: LanguageCode, query: WordQuery) -> SplitReply {
   language = error.found(database.state().languages.get(code))
-  word = language.word(query.word) catch e { fail refusals.not_one_word(e) }
+  word = inputs.word(language, query.word)
   pieces = language.split(word) catch e { fail refusals.not_in_alphabet(e) }
   SplitReply {
     word,

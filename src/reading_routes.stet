@@ -5,6 +5,7 @@ import server/http { Request, Response, SignedIn }
 import server/verbs { Verbs }
 import ./access { Adult }
 import ./checks
+import ./inputs
 import ./language { Language }
 import ./progress { Progress, Verdict }
 import ./refusals
@@ -23,7 +24,7 @@ fn missed_among(shown: [Word], language: Language, marked: [Text]) -> Set<Text> 
   spellings = Set.of(shown.map(word => word.text))
   var missed = Set<Text>()
   for typed in marked {
-    word = language.word(typed) catch e { fail refusals.not_one_word(e) }
+    word = inputs.word(language, typed)
     if not spellings.has(word) { fail refusals.not_shown(word) }
     missed.add(word)
   }
@@ -128,7 +129,7 @@ pub fn mark_check(edit state: State, adult: Adult, id: Str, form: CheckForm) -> 
 
   var child = adult.child(state, id)
   language = state.language_of(child)
-  sound = language.alphabet.sound_named(form.sound) else fail refusals.unknown_sound(form.sound)
+  sound = inputs.sound(language, form.sound)
   if not child.progress.suspected.has(sound) { fail stale_check() }
   check = checks.for_sound(language, state.books(child.language), child.progress, sound)
     else fail stale_check()

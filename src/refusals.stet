@@ -4,7 +4,7 @@ import error
 import json
 import server/http
 import ./alphabet { BadAlphabet, NotInAlphabet }
-import ./language { BadBreak, NotOneWord }
+import ./language { BadBreak }
 
 fn about(take refusal: error.Error, sentence: Literal, text: Str) -> error.Error {
   error.with_sentence(refusal, sentence, [("text", text)])
@@ -48,8 +48,8 @@ pub fn unknown_story() -> error.Error {
   error.new(422, "Her language has no such story.", "unknown_story")
 }
 
-pub fn not_one_word(problem: NotOneWord) -> error.Error {
-  about(error.new(422, code: "not_one_word"), `“{text}” isn't one word.`, problem.typed)
+pub fn not_one_word(typed: Str) -> error.Error {
+  about(error.new(422, code: "not_one_word"), `“{text}” isn't one word.`, typed)
 }
 
 pub fn unknown_sound(typed: Str) -> error.Error {
