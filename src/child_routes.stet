@@ -6,6 +6,7 @@ import server/http { Created, Reply, Request, Response, SignedIn }
 import server/private_rows { Private }
 import server/verbs { Verbs }
 import ./access { Adult }
+import ./choices
 import ./inputs
 import ./knowledge { Knowledge }
 import ./language { Language, LanguageCode, StageNumber }
@@ -43,7 +44,7 @@ fn child_reply(state: State, id: Str, child: Child) -> ChildReply {
     state.stories.row((child.language, story)) is not none
   }
 
-  claim state.explains_wait(child, result.choice_waits_for)
+  claim choices.explains_wait(state, child, result.choice_waits_for)
 
   (progress, language) = (child.progress, state.language_of(child))
   ChildReply {
@@ -57,7 +58,7 @@ fn child_reply(state: State, id: Str, child: Child) -> ChildReply {
     sight_words: progress.knows.sight_words.keys(),
     stumbles: progress.stumbles,
     chosen_story: state.choice_of(child),
-    choice_waits_for: state.choice_waits_for(child),
+    choice_waits_for: choices.waits_for(state, child),
   }
 }
 

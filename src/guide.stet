@@ -75,6 +75,12 @@ pub fn next_step(language: Language, books: [Book], progress: Progress, choice: 
   :teach(lessons.choose(language, waiting, progress.knows) else no_lesson(language, books))
 }
 
+// The suspects for her adult to go over with her, or none if her `step` is a check. Checks come
+// first, so with any other step, none of her suspects can have one.
+pub fn to_revise(step: Step, language: Language, progress: Progress) -> List<Text>? {
+  if step is :check(_) { none } else { language.alphabet.in_order(progress.suspected) }
+}
+
 // It's proved that this is only reached if a story isn't split by the language, which
 // `State.is_valid` rules out.
 fn no_lesson(language: Language, books: [Book]) -> never {

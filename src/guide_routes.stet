@@ -4,6 +4,7 @@ import json { Json }
 import server/http { Request, SignedIn }
 import server/verbs { Verbs }
 import ./access { Adult }
+import ./choices
 import ./guide { Step }
 import ./knowledge { is_within_share }
 import ./lessons
@@ -119,7 +120,7 @@ pub fn next_for(state: State, adult: Adult, id: Str) -> NextReply {
   }
 
   claim if succeeds {
-    state.explains_wait(adult.child(state, id), result.choice_waits_for)
+    choices.explains_wait(state, adult.child(state, id), result.choice_waits_for)
   }
 
   child = adult.child(state, id)
@@ -127,12 +128,9 @@ pub fn next_for(state: State, adult: Adult, id: Str) -> NextReply {
   books = state.books(child.language)
   choice = state.choice_of(child)
   step = guide.next_step(language, books, child.progress, choice)
-
-  // Checks come first, so with any other step, none of her suspects can have one.
-  suspects = language.alphabet.in_order(child.progress.suspected)
   NextReply {
     step: Flat(step_reply(step, books, child.progress, choice)),
-    to_revise: if step is :check(_) { none } else { suspects },
-    choice_waits_for: state.choice_waits_for(child),
+    to_revise: guide.to_revise(step, language, child.progress),
+    choice_waits_for: choices.waits_for(state, child),
   }
 }

@@ -91,7 +91,7 @@ pub fn mark_reading(edit state: State, adult: Adult, id: Str, form: ReadingForm)
   published = Set.of(state.books(child.language).map(each => each.id))
   prove published.has(form.story)  // So this reading isn't forgotten with the withdrawn stories.
   child.progress.forget_withdrawn(published)
-  if child.chosen_id == form.story { child.chosen_id = none }
+  if state.choice_of(child) == form.story { child.chosen_id = none }
   adult.save(edit state, id, child)
   reading_reply(language, book, missed, child.progress)
 }

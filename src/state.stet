@@ -2,7 +2,6 @@
 import server/private_rows { Private }
 import server/saved_state { Tx }
 import server/store
-import ./knowledge { is_unreadable, is_within_share }
 import ./language { Language }
 import ./progress { Progress }
 import ./story { Book, Story }
@@ -76,33 +75,6 @@ pub fn State.choice_of(self, child: Child) -> Text? {
 
   id = try child.chosen_id
   if @stories.has((child.language, id)) { id } else { none }
-}
-
-// There's a list just while her chosen story is over the share, and it has just the words of that
-// story that she can't read.
-pub spec fn State.explains_wait(self, child: Child, waits_for: List<Text>?) -> Bool {
-  knows = child.progress.knows
-  if child.chosen_id is some(id)
-      and @stories.row((child.language, id)) is some(chosen)
-      and @languages.row(child.language) is some(language)
-      and not is_within_share(chosen, knows, language.max_unreadable_percent) {
-    waits_for is some(listed) and every text: Text {
-      listed.has(text)
-        == any word in chosen.words { word.text == text and is_unreadable(word, knows) }
-    }
-  } else {
-    waits_for is none
-  }
-}
-
-// Each word is listed once, where it's first printed.
-pub fn State.choice_waits_for(self, child: Child) -> List<Text>? {
-  claim @explains_wait(child, result)
-
-  chosen = try @stories.get((child.language, try child.chosen_id))
-  knows = child.progress.knows
-  if knows.is_ready_for(chosen, @language_of(child).max_unreadable_percent) { return none }
-  Set.of(knows.unreadable_in(chosen.words).map(word => word.text)).keys()
 }
 
 // A language's stories, in the order that they were published.
