@@ -5,6 +5,7 @@ import server/account
 import server/http { Anyone, NoLimit, Request, Response, SignedIn, Staff }
 import server/members
 import server/verbs { Verbs }
+import ./refusals
 import ./state { State, chief_role, database, editor_role }
 
 pub fn add_routes(edit router: http.Router<Text>) {
@@ -75,7 +76,7 @@ fn dismiss(caller: Staff<Text>, request: Request, name: Str) -> Response {
 
 fn give_role(caller: Staff<Text>, request: Request, name: Str, role: Int) -> Response {
   database.write(request, caller, (_, tx) => {
-    if tx.role < chief_role { fail error.forbidden("Only the chief editor can do that.") }
+    if tx.role < chief_role { fail refusals.not_a_chief() }
 
     // No address is ever confirmed here, so it's for the chief to make sure who holds the account.
     id = error.found(tx.members.any_by_name(name)).id

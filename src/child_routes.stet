@@ -1,6 +1,5 @@
 // The routes by which an adult keeps the records of the children whom they guide. Each handler
 // only calls a function that privacy.stet makes its proof about, so put any new logic there.
-import error
 import json { Json }
 import server/http { Created, Reply, Request, Response, SignedIn }
 import server/private_rows { Private }
@@ -73,10 +72,7 @@ fn enrol(caller: SignedIn<Text>, request: Request, form: ChildForm) -> Response 
 }
 
 pub fn add_child(edit state: State, adult: Adult, id: Str, form: ChildForm) -> ChildReply {
-  if not state.languages.has(form.language) {
-    fail error.new(422, "The press doesn't have that language.", "unknown_language")
-  }
-
+  if not state.languages.has(form.language) { fail refusals.unknown_language() }
   child = Child { name: form.name, language: form.language }
   adult.save(edit state, id, child)
   child_reply(state, id, child)

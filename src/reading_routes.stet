@@ -1,5 +1,4 @@
 // The routes by which an adult marks what a child read.
-import error
 import json { Json }
 import server/http { Request, Response, SignedIn }
 import server/verbs { Verbs }
@@ -100,15 +99,6 @@ pub fn mark_reading(edit state: State, adult: Adult, id: Str, form: ReadingForm)
 pub data CheckForm is Json { sound: Text, words: List<Text>, missed: List<Text> }
 pub data CheckReply is Json { sound: Text, verdict: Verdict }
 
-// The list may have changed since it was fetched, as when a story is published. She'd then be
-// credited with words that she never saw.
-fn stale_check() -> error.Error {
-  error.conflict(
-    "That isn't her current list for this sound. Ask for her next step again.",
-    "stale_check",
-  )
-}
-
 fn record_check(caller: SignedIn<Text>, request: Request, id: Str, form: CheckForm) -> Response {
   database.write(request, caller, (state, tx) => {
     http.json_of(200, mark_check(edit state, access.writer_for(tx), id, form))
@@ -130,12 +120,14 @@ pub fn mark_check(edit state: State, adult: Adult, id: Str, form: CheckForm) -> 
   var child = adult.child(state, id)
   language = state.language_of(child)
   sound = inputs.sound(language, form.sound)
-  if not child.progress.suspected.has(sound) { fail stale_check() }
+  if not child.progress.suspected.has(sound) { fail refusals.stale_check() }
   check = checks.for_sound(language, state.books(child.language), child.progress, sound)
-    else fail stale_check()
+    else fail refusals.stale_check()
 
+  // The list may have changed since it was fetched, as when a story is published. She'd then be
+  // credited with words that she never saw.
   shown = Set.of(form.words.map(typed => words.spelling(typed)))
-  if shown != Set.of(check.words.map(word => word.text)) { fail stale_check() }
+  if shown != Set.of(check.words.map(word => word.text)) { fail refusals.stale_check() }
 
   verdict = child.progress.record_check(check, missed_among(check.words, language, form.missed))
   adult.save(edit state, id, child)

@@ -1,11 +1,38 @@
-// Refusals that quote what the caller wrote, so that they can find and mend it. What's quoted goes
-// in the reply, and never in the log.
+// The wording of the routes' refusals. Only a plain 404 and the limits in `State.rules` are worded
+// elsewhere.
 import error
 import json
 import server/http
 import ./alphabet { BadAlphabet, NotInAlphabet }
 import ./language { BadBreak }
 
+pub fn not_a_chief() -> error.Error { error.forbidden("Only the chief editor can do that.") }
+
+pub fn unknown_language() -> error.Error {
+  error.new(422, "The press doesn't have that language.", "unknown_language")
+}
+
+pub fn unknown_stage() -> error.Error {
+  error.new(422, "This language has no such stage.", "unknown_stage")
+}
+
+pub fn unknown_story() -> error.Error {
+  error.new(422, "Her language has no such story.", "unknown_story")
+}
+
+pub fn wrong_length() -> error.Error {
+  error.new(422, "A story has 1 to 1,000 words.", "wrong_length")
+}
+
+pub fn stale_check() -> error.Error {
+  error.conflict(
+    "That isn't her current list for this sound. Ask for her next step again.",
+    "stale_check",
+  )
+}
+
+// The refusals from here on quote what's at fault, so that the caller can find and mend it. What's
+// quoted goes in the reply, and never in the log.
 fn about(take refusal: error.Error, sentence: Literal, text: Str) -> error.Error {
   error.with_sentence(refusal, sentence, [("text", text)])
 }
@@ -38,14 +65,6 @@ pub fn empty_stage(number: Int) -> error.Error {
 
 pub fn repeated_in_stages(text: Str) -> error.Error {
   about(error.new(422, code: "bad_stages"), `“{text}” is listed twice in the stages.`, text)
-}
-
-pub fn unknown_stage() -> error.Error {
-  error.new(422, "This language has no such stage.", "unknown_stage")
-}
-
-pub fn unknown_story() -> error.Error {
-  error.new(422, "Her language has no such story.", "unknown_story")
 }
 
 pub fn not_one_word(typed: Str) -> error.Error {

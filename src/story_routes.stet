@@ -42,7 +42,7 @@ fn story_or_refusal(language: Language, title: Str, text: Str) -> Story {
   Story(language, title, text) catch e {
     match e {
       NotInAlphabet(problem) => fail refusals.not_in_alphabet(problem)
-      WrongLength(_) => fail error.new(422, "A story has 1 to 1,000 words.", "wrong_length")
+      WrongLength(_) => fail refusals.wrong_length()
     }
   }
 }
