@@ -89,7 +89,7 @@ pub data Piece { chars: List<Char>, letter: Text?, tones: List<Text> }
 
 pub fn Piece.written(self) -> Text { composed(@chars) }
 
-// `letter` is the first part of `word` at which no letter of the alphabet fits.
+// `letter` is what's printed at the first place in `word` where no letter of the alphabet fits.
 pub data NotInAlphabet { word: Text, letter: Text }
 
 fn not_in_alphabet(word: [Char], at: Size) -> NotInAlphabet {
@@ -98,16 +98,17 @@ fn not_in_alphabet(word: [Char], at: Size) -> NotInAlphabet {
   NotInAlphabet { word: composed(word), letter: unicode.first_graphemes(composed(word[at..]), 1) }
 }
 
-fn Alphabet.is_joiner(self, c: Char) -> Bool { c == '-' or (c == '\'' and not @has_apostrophe()) }
+// `has_apostrophe` searches the alphabet, so these two only call it if they meet an apostrophe.
+fn Alphabet.is_joiner(self, c: Char) -> Bool { words.is_joiner(c, c == '\'' and @has_apostrophe()) }
 
-// The parts of a joined word and what joins them, such as "ojú", "-" and "ọ̀nà".
+// The parts of a joined word and the joiners between them, such as "ojú", "-" and "ọ̀nà". Any other
+// word is left whole.
 pub fn Alphabet.cut_at_joiners(self, word: Str) -> List<Text> {
-  // Asking about an apostrophe searches the alphabet, so it's done once for the word.
-  apostrophe_joins = word.has('\'') and @is_joiner('\'')
-  if not apostrophe_joins and not word.has('-') { return [word] }
+  apostrophe_is_letter = word.has('\'') and @has_apostrophe()
+  if not word.chars.any(c => words.is_joiner(c, apostrophe_is_letter)) { return [word] }
 
-  runs = word.char_list().chunks_by(c => c == '-' or (c == '\'' and apostrophe_joins))
-  runs.map(run => Text.from_chars(run))
+  chunks = word.char_list().chunks_by(c => words.is_joiner(c, apostrophe_is_letter))
+  chunks.map(chunk => Text.from_chars(chunk))
 }
 
 // A word is never cut between a letter and a mark on it.

@@ -21,7 +21,7 @@ test "a break has to fall between two letters of one word" {
   var language = with_nasal_vowel()
   expect language.add_break(
     each("ọna", "|ọna", "ọ||na", "ọ|na na", "-ọ|na")
-  ) fails BadBreak.not_in_parts(_)
+  ) fails BadBreak.malformed(_)
   expect language.add_break(each("ọ|\u{300}na", "ọ|ba")) fails NotInAlphabet { .. }
   expect language.breaks.is_empty()
 }

@@ -111,7 +111,7 @@ fn language_reply(language: Language) -> LanguageReply {
     letters: language.alphabet.letter_names(),
     tone_marks: language.alphabet.tone_names(),
     sight_words: language.sight_words.keys(),
-    breaks: language.breaks.map((_, parts) => parts.join("|")),
+    breaks: language.breaks.map((_, segments) => segments.join("|")),
     max_unreadable_percent: language.max_unreadable_percent,
     stages: language.stages,
   }

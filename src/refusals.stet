@@ -50,7 +50,7 @@ pub fn bad_alphabet(problem: BadAlphabet) -> error.Error {
 pub fn bad_break(problem: BadBreak) -> error.Error {
   refusal = error.new(422, code: "bad_break")
   match problem {
-    :not_in_parts(text) => about(refusal, `“{text}” isn't one word with a bar inside it.`, text)
+    :malformed(text) => about(refusal, `“{text}” isn't one word with a bar inside it.`, text)
     :repeated(text) => about(refusal, `“{text}” is listed twice.`, text)
   }
 }

@@ -41,14 +41,20 @@ fn is_silent(c: Char) -> Bool {
   }
 }
 
+// Whether `c` joins words into one, as in "ojú-ọ̀nà" and "l'ọ̀nà". The words that it joins are the
+// *parts* of that *joined word*.
+pub fn is_joiner(c: Char, apostrophe_is_letter: Bool) -> Bool {
+  c == '-' or (c == '\'' and not apostrophe_is_letter)
+}
+
 // Returns the spelling of each word in `text`, in order. A hyphen or an apostrophe inside a word
 // belongs to it. An apostrophe at either end is a quotation mark, unless the language has it as a
 // letter.
 pub fn find(text: Str, apostrophe_is_letter: Bool) -> List<Text> {
   spelled = spelling(text).replace("--", " ")
   var found = List<Text>()
-  for run in unicode.split_where(spelled, is_gap) {
-    word = unicode.trim_where(run, c => c == '-' or (c == '\'' and not apostrophe_is_letter))
+  for printed in unicode.split_where(spelled, is_gap) {
+    word = unicode.trim_where(printed, c => is_joiner(c, apostrophe_is_letter))
     if word.chars.any(c => c is not '-' | '\'') { found.push(word) }
   }
 
