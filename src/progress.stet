@@ -15,9 +15,7 @@ pub type Progress {
   pub readonly stumbles: List<Text> = [],  // Missed words that she hasn't read since, oldest first.
   pub readonly suspected: Set<Text> = Set(),  // These still count as known.
   pub readonly lost: Set<Text> = Set(),  // Taken away by a check, and not yet taught again.
-  // For each sound, the latest words with it that she sounded out. One that she got right without
-  // having been taught all of its sounds only goes on an empty record.
-  last_read_in: Map<Text, SoundRecord> = Map(),
+  on_record: Map<Text, SoundRecord> = Map(),  // The words on record, by sound.
   stories: Map<Text, Outcome> = Map(),
 }
   claim every sound in @suspected { @knows.sounds.has(sound) }
@@ -27,11 +25,13 @@ pub type Progress {
     every sound in old @knows.sounds { @knows.sounds.has(sound) }
   }
   // Only what she reads changes the words on record, or gives a sound another chance.
-  claim every method except [record_reading, record_check, note_words] {
-    identical(@last_read_in, old @last_read_in)
+  claim every method except [record_reading, record_check, put_on_record] {
+    identical(@on_record, old @on_record)
   }
 
-pub Progress is store.Row, Equal
+// Saved records have this field under its first name.
+pub Progress is store.Row { on_record as "last_read_in" }
+pub Progress is Equal
 
 pub fn Progress.new() -> Progress { Progress {} }
 
@@ -82,13 +82,13 @@ pub fn Progress.correct(edit self, mistaken: Knowledge) {
 
 // The latest comes first.
 pub fn Progress.words_on_record(self, sound: Str) -> [Text] {
-  record = @last_read_in.get(sound) else return []
+  record = @on_record.get(sound) else return []
   record.words
 }
 
 // She missed a whole check of `sound` and kept it, and hasn't sounded out a word with it since.
 spec fn Progress.is_on_last_chance(self, sound: Str) -> Bool {
-  @last_read_in.get(sound) is some(record) and record.is_spent
+  @on_record.get(sound) is some(record) and record.is_on_last_chance
 }
 
 // One of the words has `sound`, and she got it right by sounding it out.
@@ -137,7 +137,8 @@ pub fn Progress.record_reading(edit self, book: Book, missed: Set<Text>, share: 
 
   @knows.sight_words.retain(word => not missed.has(word))
   shown = story.distinct(book.story.words)
-  @note_words(shown, missed)
+  @update_stumbles(shown, missed)
+  @put_on_record(shown, missed)
   for sound, balance in evidence(shown, missed, @knows) {
     if balance < 0 and @knows.sounds.has(sound) { @suspected.add(sound) }
     if balance > 0 { _ = @suspected.swap_remove(sound) }
@@ -205,39 +206,50 @@ pub fn Progress.record_check(edit self, check: Check, missed: Set<Text>) -> Verd
     @suspected.has(sound) == (old @suspected.has(sound) and sound != check.sound)
   }
 
-  @note_words(check.words, missed)
+  @update_stumbles(check.words, missed)
+  @put_on_record(check.words, missed)
   _ = @suspected.swap_remove(check.sound)
   if check.words.any(word => not missed.has(word.text)) {
     return if check.words.any(word => missed.has(word.text)) { :revise } else { :known }
   }
 
-  // The words on record that she couldn't be asked were left off the list. They save the sound
-  // once.
-  if edit @last_read_in.get(check.sound) is some(record)
-      and not record.is_spent
+  // The words on record that she couldn't be asked were left off the list. They save the sound,
+  // unless it's already on its last chance.
+  if edit @on_record.get(check.sound) is some(record)
+      and not record.is_on_last_chance
       and record.words.any(word => not missed.has(word)) {
-    record.spend()
+    record.give_last_chance()
     return :revise
   }
 
   _ = @knows.sounds.swap_remove(check.sound)
-  _ = @last_read_in.swap_remove(check.sound)
+  _ = @on_record.swap_remove(check.sound)
   @lost.add(check.sound)
   :lost
 }
 
-fn Progress.note_words(edit self, shown: [Word], missed: Set<Text>) {
-  claim if every word in shown { missed.has(word.text) } {
-    identical(@last_read_in, old @last_read_in)
+// The words that she missed become her latest stumbles, and those that she read are stumbles no
+// more.
+fn Progress.update_stumbles(edit self, shown: [Word], missed: Set<Text>) {
+  spellings = Set.of(shown.map(word => word.text))
+  @stumbles.retain(word => not spellings.has(word))
+  for word in shown {
+    if missed.has(word.text) { @stumbles.push(word.text) }
   }
+
+  if @stumbles.size > max_stumbles { @stumbles.remove_range(0, @stumbles.size - max_stumbles) }
+}
+
+// Puts each word that she got right, other than by sight, on the record of each of its sounds. Her
+// adult may have helped with one that she can't sound out, so that only goes on an empty record.
+fn Progress.put_on_record(edit self, shown: [Word], missed: Set<Text>) {
+  claim if every word in shown { missed.has(word.text) } { identical(@on_record, old @on_record) }
 
   claim every sound: Text {
     @is_on_last_chance(sound)
       == ((old self).is_on_last_chance(sound) and not sounds_out(sound, shown, missed, @knows))
   }
 
-  spellings = Set.of(shown.map(word => word.text))
-  @stumbles.retain(word => not spellings.has(word))
   for at, word in shown {
     invariant every sound: Text {
       @is_on_last_chance(sound)
@@ -245,26 +257,21 @@ fn Progress.note_words(edit self, shown: [Word], missed: Set<Text>) {
           and not sounds_out(sound, shown[..at], missed, @knows))
     }
 
-    if missed.has(word.text) {
-      @stumbles.push(word.text)
-    } else if word.sounds is some(sounds) and not @knows.sight_words.has(word.text) {
-      // Her adult may have helped with a word that she can't sound out.
-      was_taught = @knows.can_sound_out(word)
-      spec before = self
-      for done, sound in sounds {
-        invariant every other: Text {
-          @is_on_last_chance(other)
-            == (before.is_on_last_chance(other) and not (was_taught and sounds[..done].has(other)))
-        }
+    if missed.has(word.text) or @knows.sight_words.has(word.text) { continue }
+    sounds = word.sounds else continue
+    was_taught = @knows.can_sound_out(word)
+    spec before = self
+    for done, sound in sounds {
+      invariant every other: Text {
+        @is_on_last_chance(other)
+          == (before.is_on_last_chance(other) and not (was_taught and sounds[..done].has(other)))
+      }
 
-        if edit @last_read_in.get(sound) is some(record) {
-          if was_taught { record.add(word.text) }
-        } else {
-          @last_read_in[sound] = SoundRecord(word.text)
-        }
+      if edit @on_record.get(sound) is some(record) {
+        if was_taught { record.add(word.text) }
+      } else {
+        @on_record[sound] = SoundRecord(word.text)
       }
     }
   }
-
-  if @stumbles.size > max_stumbles { @stumbles.remove_range(0, @stumbles.size - max_stumbles) }
 }

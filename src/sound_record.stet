@@ -1,12 +1,16 @@
-// The words that speak for one of a child's sounds when it's in doubt.
+// A sound's *words on record*: the latest in which a child read it. They speak for the sound when
+// it's in doubt, since its check begins with them.
+//
+// If she misses a whole check that had to leave one of them off, she keeps the sound, but it's then
+// on its *last chance*. The next check that she wholly misses takes it away, unless she has sounded
+// out a word with it in between.
 import server/store
 
 const max_words = 3
 
 pub type SoundRecord {
   pub readonly words: List<Text>,  // latest first
-  // Whether they've saved the sound from a wholly missed check, since she last sounded out a word.
-  pub readonly is_spent: Bool = false,
+  pub readonly is_on_last_chance: Bool = false,
 }
   claim 1 <= @words.size <= max_words
   // allow(slow-guard): there are at most three words.
@@ -14,6 +18,7 @@ pub type SoundRecord {
 
 pub SoundRecord is store.Row {
   version = 2
+  is_on_last_chance as "is_spent"  // Saved records have the field under its first name.
 
   // The first version kept one word.
   fn upgrade(take old: Text) -> SoundRecord { SoundRecord(old) }
@@ -22,7 +27,7 @@ pub SoundRecord is store.Row {
 pub SoundRecord is Equal
 
 pub fn SoundRecord.new(take word: Text) -> SoundRecord {
-  claim result.words == [word] and not result.is_spent
+  claim result.words == [word] and not result.is_on_last_chance
 
   SoundRecord { words: [word] }
 }
@@ -32,7 +37,7 @@ pub fn SoundRecord.add(edit self, take word: Text) {
   @words.retain(other => other != word)
   @words.insert(0, word)
   @words.truncate(max_words)
-  @is_spent = false
+  @is_on_last_chance = false
 }
 
-pub fn SoundRecord.spend(edit self) { @is_spent = true }
+pub fn SoundRecord.give_last_chance(edit self) { @is_on_last_chance = true }
