@@ -1,9 +1,9 @@
 // The short word lists that check a suspected sound.
 import ./knowledge { Knowledge }
 import ./language { Language }
-import ./lessons
 import ./progress { Progress }
 import ./story { Book, Word }
+import ./word_lists
 
 pub type Check { pub readonly sound: Text, pub readonly words: List<Word> }
   // One word is never enough to judge a sound by.
@@ -110,7 +110,7 @@ pub fn for_sound(language: Language, books: [Book], progress: Progress, sound: S
   }
 
   for word in ranked {
-    if words.size >= lessons.short_list_size { break }
+    if words.size >= word_lists.usual_size { break }
     if not is_listed(word, words) { words.push(word) }
   }
 
@@ -127,7 +127,7 @@ fn candidates(books: [Book], progress: Progress, sound: Str) -> List<read Word> 
     }
   }
 
-  var words = lessons.words_for(sound, books, progress.knows)
+  var words = word_lists.words_for(sound, books, progress.knows)
   words.retain(word => not progress.knows.sight_words.has(word.text))
   words.sort_by(word => (suspects_in(word, progress), word.length()))
   words

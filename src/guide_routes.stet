@@ -7,11 +7,11 @@ import ./access { Adult }
 import ./choices
 import ./guide { Step }
 import ./knowledge { is_within_share }
-import ./lessons
 import ./offers
 import ./progress { Progress }
 import ./state { State, database }
 import ./story { Book }
+import ./word_lists
 
 pub fn add_routes(edit router: http.Router<Text>) {
   router.read("GET /children/:id/next", show_next)
@@ -65,8 +65,10 @@ fn step_reply(step: Step, books: [Book], progress: Progress, choice: Text?) -> S
     :check(check) =>
       :check(WordList { sound: check.sound, words: check.words.map(word => word.text) })
     :story(book) => :story(story_offer(book, progress, choice))
-    :teach(:sound(sound)) =>
-      :teach_sound(SoundLesson { sound, examples: lessons.examples(sound, books, progress.knows) })
+    :teach(:sound(sound)) => {
+      examples = word_lists.examples(sound, books, progress.knows)
+      :teach_sound(SoundLesson { sound, examples })
+    }
     :teach(:sight_word(word)) => :teach_sight_word(WordLesson { word })
     :out_of_stories => :out_of_stories
   }

@@ -32,11 +32,6 @@ test "a beginner starts on the commonest letter of the nearest story" {
   expect chosen(knowing("b a e o"), stories) == :sound("◌̀")
 }
 
-test "a sound's examples are short, and have no other new sound" {
-  books = [book("mamama ọmọ mama baba"), book("ama mama")]
-  expect examples("m", books, knowing("a b")) == ["ama", "mama", "mamama"]
-}
-
 test "the order is followed while a story is left, even if no story needs it" {
   language = Language { ..yoruba_language(), stages: [stage("o d", "ni àti"), stage("e")] }
   waiting = [book("baba")]
