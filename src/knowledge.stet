@@ -27,6 +27,11 @@ pub fn Knowledge.can_read(self, word: Word) -> Bool {
 
 // The words that she can't read, in order and with their repeats.
 pub fn Knowledge.unreadable_in(self, words: [Word]) -> List<read Word> {
+  claim every word in result { words.has(word) and is_unreadable(word, self) }
+  claim every word in words {
+    if is_unreadable(word, self) { result.has(word) }
+  }
+
   var unreadable = List<read Word>()
   for word in words {
     if not @can_read(word) { unreadable.push(word) }
