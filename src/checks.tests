@@ -1,11 +1,6 @@
 import ./alphabet { Alphabet }
 import ./progress { Verdict }
-import ./samples { book, knowing, list, taught, yoruba_language }
-import ./story { Story }
-
-fn Progress.reads(edit self, text: Str, missed: Str = "") {
-  @record_reading(book(text), Set.of(list(missed)), 10)
-}
+import ./samples { book, knowing, list, read_story, taught, yoruba_language }
 
 fn next_list(progress: Progress, library: Str) -> Text? {
   check = try next(yoruba_language(), [book(library)], progress)
@@ -16,44 +11,44 @@ test "a check has up to five short words that she should be able to sound out" {
   var progress = taught("a b m n i ọ", "ni")
   expect next_list(progress, "nọ na") is none
 
-  progress.reads("mọ aba ni nọ", missed: "nọ")
+  read_story(edit progress, "mọ aba ni nọ", missed: "nọ")
   expect next_list(progress, "nana ni nà nọ ina ina na ne") == "n: nọ na ina nana"
   expect next_list(progress, "nana nini ani ina na nọ ana") == "n: na nọ ani ina ana"
 }
 
 test "words with another suspect come last, unless all the rest share a sound" {
   var progress = taught("a b m ọ")
-  progress.reads("mama bọ", missed: "bọ")
+  read_story(edit progress, "mama bọ", missed: "bọ")
   expect next_list(progress, "bọ baba abama mb") == "b: mb baba abama bọ"
   expect next_list(progress, "bọ baba abama") == "b: baba bọ abama"
 }
 
 test "a check starts with the word in which she last read the sound" {
   var progress = taught("a b m")
-  progress.reads("abama")
-  progress.reads("mama ba", missed: "ba")
+  read_story(edit progress, "abama")
+  read_story(edit progress, "mama ba", missed: "ba")
   expect next_list(progress, "ba") == "b: abama ba"
 }
 
 test "a word that she reads again is the latest, and is on record once" {
   var progress = taught("a b m")
-  progress.reads("ab aba ab abab")
-  progress.reads("aba aba")
-  progress.reads("mama ba", missed: "ba")
+  read_story(edit progress, "ab aba ab abab")
+  read_story(edit progress, "aba aba")
+  read_story(edit progress, "mama ba", missed: "ba")
   expect next_list(progress, "ba aba") == "b: aba abab ab ba"
 }
 
 test "a sound that's in just one word isn't checked, and doesn't hold up the others" {
   var progress = taught("a b m ọ")
-  progress.reads("mama bọ", missed: "bọ")
+  read_story(edit progress, "mama bọ", missed: "bọ")
   expect next_list(progress, "bọ bọ") is none
   expect next_list(progress, "bọ mọ") == "ọ: mọ bọ"
 }
 
 test "a word that a new alphabet splits another way is left off the checks of its old letters" {
   var progress = taught("a b m")
-  progress.reads("aba")
-  progress.reads("mama ab", missed: "ab")
+  read_story(edit progress, "aba")
+  read_story(edit progress, "mama ab", missed: "ab")
 
   letters = each("a b m ba", "b m")
   changed = Language { ..yoruba_language(), alphabet: Alphabet(list(letters), []) }
@@ -62,8 +57,8 @@ test "a word that a new alphabet splits another way is left off the checks of it
 
 test "a word with an untaught sound isn't in a check, though she got past it" {
   var progress = taught("a t b")
-  progress.reads("ata ata ata ata ata ata ata ata ata ọba")
-  progress.reads("ata baba", missed: "baba")
+  read_story(edit progress, "ata ata ata ata ata ata ata ata ata ọba")
+  read_story(edit progress, "ata baba", missed: "baba")
   expect next_list(progress, "ọba baba") is none
   expect next_list(progress, "ọba baba bata") == "b: baba bata"
 
@@ -73,24 +68,23 @@ test "a word with an untaught sound isn't in a check, though she got past it" {
 
 test "a word leaves a check when one of its other sounds is taken back" {
   var progress = taught("a t b ọ")
-  progress.reads("ọba")
-  progress.reads("ata baba", missed: "baba")
+  read_story(edit progress, "ọba")
+  read_story(edit progress, "ata baba", missed: "baba")
   progress.correct(knowing("ọ"))
   expect next_list(progress, "ọba baba") is none
 }
 
 test "a word that she was helped with doesn't take the place of one that she sounded out" {
   var progress = taught("a t b")
-  progress.reads("abata ọba")
-  progress.reads("ata baba", missed: "baba")
+  read_story(edit progress, "abata ọba")
+  read_story(edit progress, "ata baba", missed: "baba")
   expect next_list(progress, "baba") == "b: abata baba"
 }
 
 test "a word that could no longer be marked as missed is left off a check" {
   with_apostrophe = Language { ..yoruba_language(), alphabet: Alphabet(list("a b '"), []) }
   var progress = taught("a b '")
-  story = Frozen.of(Story(with_apostrophe, "", "'ba"))
-  progress.record_reading(Book { id: "1", story }, Set(), 10)
+  progress.record_reading(book("'ba", with_apostrophe), Set(), 10)
   expect askable_on_record(with_apostrophe, progress, "b").map(word => word.text) == ["'ba"]
 
   // Without that letter, an adult who types "'ba" is taken to mean "ba".
@@ -99,8 +93,8 @@ test "a word that could no longer be marked as missed is left off a check" {
 
 test "a child who has forgotten one letter isn't failed on another that she still reads" {
   var progress = taught("a b m o")
-  progress.reads("bamama bo")
-  progress.reads("bomba", missed: "bomba")
+  read_story(edit progress, "bamama bo")
+  read_story(edit progress, "bomba", missed: "bomba")
 
   // She misses each word with "o", and no other.
   library = [book("bamama bo ob obo bob bobo")]
@@ -111,14 +105,14 @@ test "a child who has forgotten one letter isn't failed on another that she stil
 
 test "a lucky guess doesn't keep the word that she really read off a check" {
   var progress = taught("a b m o")
-  progress.reads("mamaba bo")
-  progress.reads("o mo om omo bo ob obo bob", missed: "bo ob obo bob")
+  read_story(edit progress, "mamaba bo")
+  read_story(edit progress, "o mo om omo bo ob obo bob", missed: "bo ob obo bob")
   expect next_list(progress, "mamaba bo ob obo bob bobo") == "b: bo mamaba ob obo bob"
 }
 
 test "a check goes past five words if it takes more to leave no other sound in them all" {
   var progress = taught("a b d e k m")
-  progress.reads("adekm badekm", missed: "badekm")
+  read_story(edit progress, "adekm badekm", missed: "badekm")
   words = "badekm badekk badeee badddd baaaaa bmmmmm"
   check = try for_sound(yoruba_language(), [book("{words} bkkkkk")], progress, "b")
   expect check.words.map(word => word.text) == list(words)
@@ -143,25 +137,25 @@ test "trouble with one letter costs her no other that even one word has without 
 
   // She reads it all once, and then has a bad day.
   var progress = taught("a b d e k m o")
-  progress.reads(text)
-  progress.reads(text, missed: text)
+  read_story(edit progress, text)
+  read_story(edit progress, text, missed: text)
   check = try for_sound(yoruba_language(), [book(text)], progress, kept.name)
   missed = check.words.map(word => word.text).filter(word => hard.has(word))
   expect progress.record_check(check, Set.of(missed)) == :revise
 }
 
 fn Progress.misses_check(edit self, sound: Str, text: Str) -> Verdict {
-  @reads(text, missed: text)
+  read_story(edit self, text, missed: text)
   check = for_sound(yoruba_language(), [book(text)], self, sound) else panic("she has two words")
   @record_check(check, Set.of(check.words.map(word => word.text)))
 }
 
 test "being told a word again, or taught the sound again, doesn't save it a second time" {
   var progress = taught("a b ọ")
-  progress.reads("ọmọ")
+  read_story(edit progress, "ọmọ")
   expect progress.misses_check("ọ", "bọ ọba") == :revise
 
-  progress.reads("ọmọ mọ")
+  read_story(edit progress, "ọmọ mọ")
   if each(false, true) { progress.correct(knowing("ọ")) }
   progress.teach(knowing("ọ"))
   expect progress.misses_check("ọ", "bọ ọba") == :lost
@@ -169,26 +163,26 @@ test "being told a word again, or taught the sound again, doesn't save it a seco
 
 test "a sound that's lost and taught again starts with an empty record" {
   var progress = taught("a b ọ")
-  progress.reads("ọmọ")
+  read_story(edit progress, "ọmọ")
   for verdict in [Verdict.revise, :lost] { expect progress.misses_check("ọ", "bọ ọba") == verdict }
 
   progress.teach(knowing("ọ"))
   is_told = each(false, true)
-  if is_told { progress.reads("mọ") }
+  if is_told { read_story(edit progress, "mọ") }
   expect progress.misses_check("ọ", "bọ ọba") == if is_told { :revise } else { :lost }
 }
 
 test "a stumble counts once for each of its sounds, however often they or it are repeated" {
   var progress = taught("a b m o")
-  progress.reads("ababa ababa ababa mo om", missed: "ababa mo om")
-  progress.reads("ababa", missed: "ababa")
+  read_story(edit progress, "ababa ababa ababa mo om", missed: "ababa mo om")
+  read_story(edit progress, "ababa", missed: "ababa")
   expect next_list(progress, "ab ba mo om") == "m: mo om"
 }
 
 test "a stumble counts as the present alphabet splits it, or not at all" {
   var progress = taught("a b g i m")
-  progress.reads("aba gab gbi gbigbi am im mu", missed: "aba gab gbi gbigbi am im mu")
-  progress.reads("bim", missed: "bim")
+  read_story(edit progress, "aba gab gbi gbigbi am im mu", missed: "aba gab gbi gbigbi am im mu")
+  read_story(edit progress, "bim", missed: "bim")
 
   // Here "gb" is two letters, and "mu" is a sight word or nothing.
   sight_words = Set.of(list(each("", "mu")))

@@ -4,8 +4,8 @@ import ./alphabet { Alphabet }
 import ./checks { Check }
 import ./language { Language }
 import ./progress { Progress, Verdict }
-import ./samples { knowing, list, taught, yoruba_language }
-import ./story { Book, Story }
+import ./samples { book, knowing, list, taught, yoruba_language }
+import ./story { Book }
 
 // There are few, so that her words come up again. "ba" is a letter in some of her alphabets.
 type Sound = a | b | m | o | ba
@@ -40,11 +40,7 @@ fn Diary.language(self) -> Language {
   Language { ..yoruba_language(), alphabet: Alphabet(letters, []) }
 }
 
-fn Diary.book(self, text: Str) -> Book {
-  Book { id: text, story: Frozen.of(Story(@language(), "", text)) }
-}
-
-fn Diary.books(self) -> List<Book> { @library.map(text => @book(text)) }
+fn Diary.books(self) -> List<Book> { @library.map(text => book(text, @language())) }
 
 fn Diary.sounds(self, word: Str) -> Set<Text> {
   spaced = word.replace("a", "a ").replace("b", "b ").replace("m", "m ").replace("o", "o ")
@@ -90,7 +86,7 @@ fn Diary.can_be_asked(self, word: Str, sound: Str) -> Bool {
 }
 
 fn Diary.read_story(edit self, text: Str, missed: Set<Text>) {
-  @progress.record_reading(@book(text), missed, 10)
+  @progress.record_reading(book(text, @language()), missed, 10)
   @note_words(list(text), missed)
 }
 

@@ -1,9 +1,9 @@
 import tasks
 import ./alphabet { Alphabet }
-import ./samples { book, knowing, list, taught, yoruba_language }
+import ./samples { book, knowing, list, read_story, taught, yoruba_language }
 
 fn finished(take progress: Progress, texts: [Str]) -> Progress {
-  for text in texts { progress.record_reading(book(text), Set(), 10) }
+  for text in texts { read_story(edit progress, text) }
   progress
 }
 
@@ -38,7 +38,7 @@ test "a gap's lesson isn't for a story that its children have finished" {
 test "children who have finished every story need a new one, and not a lesson" {
   (language, books) = (yoruba_language(), [book("aba ni")])
   var progress = taught("a b", "ni"), survey = Survey()
-  for _ in 0..2 { progress.record_reading(books[0], Set.of(list("ni")), 10) }
+  for _ in 0..2 { read_story(edit progress, "aba ni", missed: "ni") }
   survey.add(language, books, progress)
   expect survey.largest(100, language)[0].way_on(language, books) is none
 }
@@ -64,7 +64,7 @@ test "each gap has its own children, and a lesson just if one of them has a stor
 ) {
   language = yoruba_language()
   books = List.filled_by(4, at => {
-    Book { ..book(library[at].map(letter => letter.name).join("")), id: "{at}" }
+    book(library[at].map(letter => letter.name).join(""), id: "{at}")
   })
 
   var survey = Survey()
@@ -110,7 +110,7 @@ test "a survey takes about a kilobyte for each gap, however much its children kn
   (sound_count, word_count, story_count) = each((190, 0, 0), (0, 1_000, 0), (0, 0, 500))
   language = Language { ..yoruba_language(), alphabet: Alphabet(pairs, []) }
   by_sight = Set.of(List.filled_by(word_count, at => "word{at}"))
-  books = List.filled_by(story_count, at => Book { ..book("ọmọ"), id: "{at}" })
+  books = List.filled_by(story_count, at => book("ọmọ", id: "{at}"))
   run_out = tasks.isolated(limits: tasks.Limits { memory: 1_500_000 }, () => {
     var survey = Survey()
     for child in 0..1_000 {

@@ -4,7 +4,6 @@ import ./alphabet { Alphabet }
 import ./knowledge { Knowledge }
 import ./language { Percent, Stage }
 import ./samples { knowing, list, yoruba_language }
-import ./story { Story }
 
 table Syllable | written: Str | sounds: Str {
   ba           | "ba"         | "b a"
@@ -88,7 +87,7 @@ fn School.press(self) -> (Language, List<Book>) {
 
   books = @library.map((id, words) => {
     text = words.map(word => word.written()).join(" ")
-    Book { id, story: Frozen.of(Story(language, "", text)) }
+    samples.book(text, language, id)
   })
 
   (language, books)

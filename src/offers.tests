@@ -1,5 +1,5 @@
 import ./language { Language }
-import ./samples { book, list, stage, taught, yoruba_language }
+import ./samples { book, list, read_story, stage, taught, yoruba_language }
 
 fn offered(progress: Progress, texts: [Str], choice: Text? = none) -> Text? {
   choose(texts.map(text => book(text)), progress, 25, choice)?.id
@@ -15,7 +15,7 @@ test "the easiest story is offered, and the earliest of equals" {
 
 test "a story with more of her stumbles comes first, but only within the share" {
   var progress = taught("a b m")
-  progress.record_reading(book("ama aba ọmọ"), Set.of(list("ama aba ọmọ")), 100)
+  read_story(edit progress, "ama aba ọmọ", missed: "ama aba ọmọ", share: 100)
   expect offered(progress, ["baba", "ama ama ama", "ama aba"]) == "ama aba"
   expect offered(progress, ["baba", "baba baba baba ọmọ"]) == "baba baba baba ọmọ"
   expect offered(progress, ["baba", "ọmọ aba ama"]) == "baba"
@@ -23,19 +23,17 @@ test "a story with more of her stumbles comes first, but only within the share" 
 
 test "a second reading waits for the new stories, and a finished story isn't offered" {
   var progress = taught("a b m")
-  progress.record_reading(book("baba"), Set.of(list("baba")), 25)
+  read_story(edit progress, "baba", missed: "baba")
   expect offered(progress, ["baba", "mama"]) == "mama"
-  progress.record_reading(book("mama"), Set(), 25)
+  read_story(edit progress, "mama")
   expect offered(progress, ["baba", "mama"]) == "baba"
-  progress.record_reading(book("baba"), Set(), 25)
+  read_story(edit progress, "baba")
   expect offered(progress, ["baba", "mama"]) is none
 }
 
 test "a lower stage comes before fewer unreadable words, and no stage comes last of the unread" {
   language = Language { ..yoruba_language(25), stages: [stage("a b"), stage("m")] }
-  books = ["dada", "mama", "aba aba aba ọmọ", "baba"].map(text => {
-    Book { id: text, story: Frozen.of(Story(language, "", text)) }
-  })
+  books = ["dada", "mama", "aba aba aba ọmọ", "baba"].map(text => book(text, language))
 
   // She misses "baba", so that's to be read again.
   var progress = taught("a b d m")
@@ -47,7 +45,7 @@ test "a lower stage comes before fewer unreadable words, and no stage comes last
 
 test "the chosen story comes first, even if she has finished it, but only within the share" {
   var progress = taught("a b m")
-  progress.record_reading(book("baba ama"), Set.of(list("ama")), 100)
+  read_story(edit progress, "baba ama", missed: "ama", share: 100)
   texts = ["ama", "baba ama", "aba aba aba ọmọ", "aba aba ọmọ"]
   expect offered(progress, texts, choice: "baba ama") == "baba ama"
   expect offered(progress, texts, choice: "aba aba aba ọmọ") == "aba aba aba ọmọ"

@@ -1,21 +1,20 @@
 import bytes
 import codec
-import ./samples { book, knowing, list, taught }
-
-fn Progress.reads(edit self, text: Str, missed: Str = "") {
-  @record_reading(book(text), Set.of(list(missed)), 25)
-}
+import ./samples { knowing, read_story, taught }
 
 test "a story that was too hard comes back once" {
   var progress = taught("a b m")
+
+  // One word in four may be missed, and "mama" is one of the easy story's and two of the hard
+  // one's.
   (easy, hard) = ("baba baba baba mama", "baba mama mama aba")
-  progress.reads(easy, missed: "mama")
-  progress.reads(hard, missed: "mama")
+  read_story(edit progress, easy, missed: "mama", share: 25)
+  read_story(edit progress, hard, missed: "mama", share: 25)
   expect progress.has_finished(easy) and progress.has_read(hard) and not progress.has_finished(hard)
 
-  progress.reads(hard, missed: "mama")
+  read_story(edit progress, hard, missed: "mama", share: 25)
   expect progress.has_finished(hard)
-  progress.reads(easy, missed: "baba")
+  read_story(edit progress, easy, missed: "baba", share: 25)
   expect progress.has_finished(easy)
 
   progress.forget_withdrawn(Set.of([hard]))
@@ -24,22 +23,25 @@ test "a story that was too hard comes back once" {
 
 test "a stumble is kept until she reads the word" {
   var progress = taught("a b m")
-  progress.reads("baba mama baba aba", missed: "baba mama")
-  progress.reads("ama baba", missed: "baba")
+  read_story(edit progress, "baba mama baba aba", missed: "baba mama")
+  read_story(edit progress, "ama baba", missed: "baba")
   expect progress.stumbles == ["mama", "baba"]
-  progress.reads("mama")
+  read_story(edit progress, "mama")
   expect progress.stumbles == ["baba"]
 }
 
 test "only her latest 200 stumbles are kept" {
   var progress = Progress()
-  for size in 1..=201 { progress.reads("a".repeat(size), missed: "a".repeat(size)) }
+  for size in 1..=201 {
+    read_story(edit progress, "a".repeat(size), missed: "a".repeat(size))
+  }
+
   expect progress.stumbles.size == 200 and progress.stumbles[0] == "aa"
 }
 
 test "a missed sight word has to be taught again" {
   var progress = taught("a", "àti ni")
-  progress.reads("àti ni", missed: "àti")
+  read_story(edit progress, "àti ni", missed: "àti")
   expect progress.knows == knowing("a", "ni")
 }
 
@@ -47,37 +49,37 @@ fn Progress.suspects(self) -> Text { @suspected.keys().sorted().join(" ") }
 
 test "a missed word casts doubt only on the sounds that she didn't read elsewhere" {
   var progress = taught("a b m o ọ ◌̀")
-  progress.reads("baba mama ọba ọba ọba", missed: "ọba")
+  read_story(edit progress, "baba mama ọba ọba ọba", missed: "ọba")
   expect progress.suspects() == "ọ"
-  progress.reads("bàba aba", missed: "bàba")
+  read_story(edit progress, "bàba aba", missed: "bàba")
   expect progress.suspects() == "ọ ◌̀" and progress.knows == knowing("a b m o ọ ◌̀")
 }
 
 test "a slip on sounds that she read elsewhere casts no doubt" {
   var progress = taught("a b m")
-  progress.reads("baba mama bama", missed: "bama")
+  read_story(edit progress, "baba mama bama", missed: "bama")
   expect progress.suspects() == ""
 }
 
 test "a sound that she misses more often than she reads it is suspected" {
   var progress = taught("a b m ọ")
-  progress.reads("baba mama mọ ọba ọmọ", missed: "ọba ọmọ")
+  read_story(edit progress, "baba mama mọ ọba ọmọ", missed: "ọba ọmọ")
   expect progress.suspects() == "ọ"
 }
 
 test "a word with an untaught sound explains its own miss" {
   var progress = taught("a b")
-  progress.reads("ọba", missed: "ọba")
+  read_story(edit progress, "ọba", missed: "ọba")
   expect progress.suspects() == ""
 }
 
 test "reading a word by sight doesn't clear its sounds, and sounding one out does" {
   var progress = taught("a n i", "ni")
-  progress.reads("a ni ina", missed: "ina")
+  read_story(edit progress, "a ni ina", missed: "ina")
   expect progress.suspects() == "i n"
-  progress.reads("nina ani", missed: "nina")
+  read_story(edit progress, "nina ani", missed: "nina")
   expect progress.suspects() == "i n"
-  progress.reads("na")
+  read_story(edit progress, "na")
   expect progress.suspects() == "i"
   progress.correct(knowing("i"))
   expect progress.suspects() == ""
@@ -94,7 +96,7 @@ test "a record that was saved with one word for each sound keeps those words" {
   expect progress.stumbles == ["bọ"] and progress.suspects() == "ọ"
   expect progress.words_on_record("a") == ["aba"] and progress.words_on_record("ọ").is_empty()
 
-  progress.reads("ba")
+  read_story(edit progress, "ba")
   expect progress.words_on_record("b") == ["ba", "aba"]
   expect progress.words_on_record("m") == ["mama"]
 }

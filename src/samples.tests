@@ -1,4 +1,4 @@
-// What the tests share.
+// The languages, stories and children that the tests share.
 import ./alphabet { Alphabet }
 import ./knowledge { Knowledge }
 import ./language { Language, Percent, Stage }
@@ -39,7 +39,12 @@ pub fn taught(sounds: Str, sight_words: Str = "") -> Progress {
   progress
 }
 
-// A Yoruba story, whose id is its text.
-pub fn book(text: Str) -> Book {
-  Book { id: text, story: Frozen.of(Story(yoruba_language(), "", text)) }
+// Its id is its text, unless another is given.
+pub fn book(text: Str, language: Language = yoruba_language(), id: Str? = none) -> Book {
+  Book { id: id else text, story: Frozen.of(Story(language, "", text)) }
+}
+
+// She reads a Yoruba story. The share only decides whether her misses leave it unfinished.
+pub fn read_story(edit progress: Progress, text: Str, missed: Str = "", share: Percent = 10) {
+  progress.record_reading(book(text), Set.of(list(missed)), share)
 }
