@@ -3,7 +3,7 @@
 import random
 import string
 
-from server import CHIEF, call, start, timed
+from server import Server
 
 rng = random.Random(1)
 singles = list(string.ascii_lowercase)
@@ -17,30 +17,25 @@ def longest_word():
     return word + "".join(rng.choices(singles, k=16_000 - len(word.encode())))
 
 
-server = start()
-try:
-    editor = call(None, "POST", "/login", CHIEF)["token"]
+with Server() as server:
+    editor = server.editor
     language = {"name": "Long", "letters": letters, "tone_marks": marks}
-    call(editor, "PUT", "/languages/long", language, 201)
-    child = call(editor, "POST", "/children", {"name": "Bisi", "language": "long"}, 201)
-    child = f"/children/{child['id']}"
-    call(editor, "POST", f"{child}/lessons", {"sounds": letters + marks})
+    editor.call("PUT", "/languages/long", language, 201)
+    child = editor.enrol("long", sounds=letters + marks)
 
     # She reads three stories, which go on the record of each sound, and then misses 200.
     for number in range(203):
         text = longest_word()
-        story = call(editor, "POST", "/languages/long/stories", {"title": "A", "text": text}, 201)
+        story = editor.publish("long", text)
         reading = {"story": story["id"], "missed": [text] if number >= 3 else []}
-        marked = call(editor, "POST", f"{child}/readings", reading)
+        marked = editor.call("POST", f"{child}/readings", reading)
     assert len(marked["suspected"]) == 220
 
-    check = timed("make a check", editor, "GET", f"{child}/next")
+    check = editor.timed("make a check", "GET", f"{child}/next")
     assert check["sound"] == "a" and len(check["words"]) == 5
     marked = {"sound": "a", "words": check["words"], "missed": check["words"]}
-    assert timed("mark a check", editor, "POST", f"{child}/checks", marked)["verdict"] == "lost"
+    assert editor.timed("mark a check", "POST", f"{child}/checks", marked)["verdict"] == "lost"
 
     # No word is left that she could be asked, so each of the other suspects is tried in vain.
-    step = timed("find no check", editor, "GET", f"{child}/next")
+    step = editor.timed("find no check", "GET", f"{child}/next")
     assert step["step"] == "teach_sound" and len(step["to_revise"]) == 219
-finally:
-    server.kill()
