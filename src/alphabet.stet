@@ -62,7 +62,7 @@ pub fn Alphabet.tone_names(self) -> List<Text> { @tones.values() }
 // The letters in the editors' order, and then the tone marks.
 pub fn Alphabet.sounds(self) -> List<Text> { @letter_names() + @tone_names() }
 
-// Those of `sounds` that this alphabet has, in its order.
+// Those of `sounds` that this alphabet has, in its order. Replies list a child's sounds this way.
 pub fn Alphabet.in_order(self, sounds: Set<Text>) -> List<Text> {
   claim every sound: Text {
     result.has(sound) == (@has_sound(sound) and sounds.has(sound))

@@ -11,9 +11,9 @@ pub fn is_open_to(progress: Progress, book: Book, share: Percent) -> Bool {
 }
 
 // `choice` is the id of the story that her adult chose, which comes first if she's ready for it.
-// Among the stories that are open to her, a new one comes before a second reading. Then
-// comes the one with the most of her stumbles, then the lowest stage, then the fewest unreadable
-// words, and then the earliest.
+// Among the stories that are open to her, a new one comes before a second reading. Then comes the
+// one with the most of her stumbles, then the lowest stage, then the fewest unreadable words, and
+// then the earliest.
 pub fn choose(books: [Book], progress: Progress, share: Percent, choice: Text?) -> Book? {
   claim if result is some(book) {
     books.has(book)
